@@ -1,0 +1,37 @@
+import ./stripe { Bay, Stripe, bay_count }
+
+// Builds a stripe from a sketch with one character for each bay: `.` is unused, `o` is sound, `?`
+// is a hidden bad spot, `x` is a known one, `m` is missing and `b` is blank.
+pub fn sketched(sketch: Str) -> Stripe {
+  var uses_bay = [false; bay_count]
+  for bay in 0..bay_count { uses_bay[bay] = sketch[bay] != '.' }
+  var made = Stripe(uses_bay) else panic("a stripe has five or six pieces")
+  for bay in 0..bay_count {
+    match sketch[bay] {
+      'x' => made.hide_bad_spot(bay)
+      'm' => made.lose_disk(bay)
+      'b' => made.replace_disk(bay)
+      else => continue
+    }
+  }
+
+  made.read()
+  for bay in 0..bay_count {
+    if sketch[bay] == '?' { made.hide_bad_spot(bay) }
+  }
+
+  made
+}
+
+// The sketch of what's known about a stripe.
+pub fn sketch_of(shown: Stripe) -> Text {
+  shown.pieces
+    .map(piece => match piece {
+      :unused => "."
+      :sound => "o"
+      :bad_spot => "x"
+      :missing => "m"
+      :blank => "b"
+    })
+    .join("")
+}

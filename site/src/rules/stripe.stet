@@ -1,0 +1,139 @@
+// A stripe is one slice of a file, spread over several disks with at most one piece on each.
+
+pub const bay_count = 8
+
+// Any four of a stripe's pieces are enough to work out the others.
+pub const data_pieces = 4
+
+pub type Bay = Int where 0 <= it < bay_count
+pub type Spare = Int where 1 <= it <= 2
+
+// What the console knows about a stripe's piece in one bay.
+pub type Piece =
+  | unused    // The stripe keeps nothing in this bay.
+  | sound     // It's readable, as far as anyone knows.
+  | bad_spot  // A read of it has failed.
+  | missing   // Its disk is dead.
+  | blank     // Its disk is a replacement, and it hasn't been rebuilt there yet.
+
+pub table is_lost(piece: Piece) -> Bool {
+  :unused or :sound               => false
+  :bad_spot or :missing or :blank => true
+}
+
+// A lost piece can be written again only where there's a working disk to write it to.
+pub table can_be_rewritten(piece: Piece) -> Bool {
+  :bad_spot or :blank           => true
+  :unused or :sound or :missing => false
+}
+
+pub type Stripe {
+  pub readonly spare: Spare,
+  pub readonly pieces: [Piece; bay_count],
+  // These are the bad spots that no read has met. They're private, so that neither the console nor
+  // the order of repairs can depend on them.
+  hidden_spots: [Bool; bay_count],
+}
+  claim @pieces.count(piece => piece != :unused) == data_pieces + @spare
+  claim every bay in 0..bay_count {
+    if @hidden_spots[bay] { @pieces[bay] == :sound }
+  }
+
+// Makes a whole stripe, with a piece in each bay that's marked. Five bays give it one spare piece,
+// and six give it two.
+pub fn Stripe.new(uses_bay: [Bool; bay_count]) -> Stripe? {
+  claim if result is some(stripe) { stripe.true_lost_count() == 0 }
+
+  var pieces = [Piece.unused; bay_count]
+  for bay in 0..bay_count {
+    if uses_bay[bay] { pieces[bay] = :sound }
+  }
+
+  spare = try Spare.of(pieces.count(piece => piece != :unused) - data_pieces)
+  Stripe { spare, pieces, hidden_spots: [false; bay_count] }
+}
+
+pub fn Stripe.lost_count(self) -> Int { @pieces.count(is_lost) }
+
+// This counts the hidden bad spots too. Only a claim can ask for it.
+pub spec fn Stripe.true_lost_count(self) -> Int {
+  @lost_count() + @hidden_spots.count(is_bad => is_bad)
+}
+
+// How many more pieces the stripe is known to be able to lose. It's negative once it's unreadable.
+pub fn Stripe.protection(self) -> Int { @spare - @lost_count() }
+
+pub fn Stripe.is_unreadable(self) -> Bool {
+  claim result == (@lost_count() > @spare)
+
+  // It's never given up while enough pieces are left, and never trusted once too few are.
+  claim result == (@pieces.count(piece => piece == :sound) < data_pieces)
+
+  @protection() < 0
+}
+
+pub fn Stripe.is_repairable(self) -> Bool { not @is_unreadable() and @pieces.any(can_be_rewritten) }
+
+// A piece goes bad, and nothing that can be seen changes.
+pub fn Stripe.hide_bad_spot(edit self, bay: Bay) {
+  claim @pieces == old @pieces and @spare == old @spare
+
+  if @pieces[bay] == :sound { @hidden_spots[bay] = true }
+}
+
+// Reads every piece, which brings the hidden bad spots to light.
+pub fn Stripe.read(edit self) {
+  claim @spare == old @spare
+  claim @lost_count() == old @true_lost_count() and @true_lost_count() == @lost_count()
+  claim every bay in 0..bay_count {
+    @pieces[bay] == if old @hidden_spots[bay] { Piece.bad_spot } else { old @pieces[bay] }
+  }
+
+  for bay in 0..bay_count {
+    if @hidden_spots[bay] { @pieces[bay] = :bad_spot }
+    @hidden_spots[bay] = false
+  }
+}
+
+pub fn Stripe.lose_disk(edit self, bay: Bay) { @take_away(bay, :missing) }
+
+// The new disk is empty, so the stripe is no better protected until it has been rebuilt.
+pub fn Stripe.replace_disk(edit self, bay: Bay) {
+  claim @protection() <= old @protection()
+  claim @pieces[bay] == :blank or @pieces[bay] == :unused
+
+  @take_away(bay, :blank)
+}
+
+fn Stripe.take_away(edit self, bay: Bay, left: Piece) {
+  proved require is_lost(left)
+
+  if @pieces[bay] == :unused { return }
+  @pieces[bay] = left
+  @hidden_spots[bay] = false
+}
+
+// Reads the stripe, and works out its lost pieces from the rest if enough of those turn out good.
+pub fn Stripe.repair(edit self) {
+  claim @spare == old @spare
+  claim @is_unreadable() == (old @true_lost_count() > @spare)
+  claim if not @is_unreadable() {
+    @true_lost_count() == old @pieces.count(it => it == :missing)
+  }
+
+  // No piece is ever made up from too little.
+  claim if @is_unreadable() {
+    every bay in 0..bay_count {
+      if @pieces[bay] == :sound { old @pieces[bay] == :sound }
+    }
+  }
+
+  @read()
+  if not @is_unreadable() { @rewrite() }
+}
+
+fn Stripe.rewrite(edit self) {
+  for bay in 0..bay_count {
+    if can_be_rewritten(@pieces[bay]) { @pieces[bay] = :sound }
+  }
+}
