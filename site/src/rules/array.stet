@@ -1,0 +1,88 @@
+// The disk array: eight bays, and the stripes that are spread over them.
+import ./repair_order
+import ./stripe { Bay, Stripe, bay_count }
+
+pub type Disk = aging | clicking | dead | replacement
+
+pub type DiskArray { pub readonly disks: [Disk; bay_count], pub readonly stripes: List<Stripe> }
+  // Nothing is ever counted as being on a dead disk, or as missing from one that works.
+  claim every each_stripe in @stripes { agrees_with(each_stripe, @disks) }
+
+spec fn agrees_with(subject: Stripe, disks: [Disk; bay_count]) -> Bool {
+  every bay in 0..bay_count {
+    subject.pieces[bay] == :unused or (subject.pieces[bay] == :missing) == (disks[bay] == :dead)
+  }
+}
+
+// Every piece that's sound afterward was sound before.
+spec fn gains_nothing(after: [Stripe], before: [Stripe]) -> Bool {
+  after.size == before.size and every at in 0..after.size {
+    every bay in 0..bay_count {
+      if after[at].pieces[bay] == :sound { before[at].pieces[bay] == :sound }
+    }
+  }
+}
+
+spec fn differs_only_at(changed: Int, after: [Stripe], before: [Stripe]) -> Bool {
+  after.size == before.size
+    and every at in 0..after.size { at == changed or after[at] == before[at] }
+}
+
+pub fn DiskArray.new() -> DiskArray { DiskArray { disks: [Disk.aging; bay_count], stripes: [] } }
+
+// Adds a stripe over the marked bays, which have to be five or six.
+pub fn DiskArray.add_stripe(edit self, uses_bay: [Bool; bay_count]) {
+  require not @disks.has(:dead)
+
+  @stripes.push(Stripe(uses_bay) else panic("a stripe has five or six pieces"))
+}
+
+pub fn DiskArray.hide_bad_spot(edit self, at: Int, bay: Bay) {
+  claim every other in 0..@stripes.size { @stripes[other].pieces == old @stripes[other].pieces }
+
+  @stripes[at].hide_bad_spot(bay)
+}
+
+pub fn DiskArray.read(edit self, at: Int) {
+  claim gains_nothing(@stripes, old @stripes) and differs_only_at(at, @stripes, old @stripes)
+
+  @stripes[at].read()
+}
+
+pub fn DiskArray.start_clicking(edit self, bay: Bay) {
+  if @disks[bay] == :aging { @disks[bay] = :clicking }
+}
+
+pub fn DiskArray.lose_disk(edit self, bay: Bay) {
+  claim gains_nothing(@stripes, old @stripes)
+
+  @disks[bay] = :dead
+  for edit each_stripe in @stripes { each_stripe.lose_disk(bay) }
+}
+
+// Whatever was in the bay goes, even if it still worked, and the new disk holds nothing yet.
+pub fn DiskArray.replace_disk(edit self, bay: Bay) {
+  claim gains_nothing(@stripes, old @stripes)
+  claim every each_stripe in @stripes { each_stripe.pieces[bay] != :sound }
+
+  @disks[bay] = :replacement
+  for edit each_stripe in @stripes { each_stripe.replace_disk(bay) }
+}
+
+// Repairs one stripe, and returns its position. No caller gets to say which.
+pub fn DiskArray.repair_next(edit self) -> Int? {
+  claim (result is none) == not (old @stripes).any(it => it.is_repairable())
+  claim if result is none { @stripes == old @stripes }
+  claim if result is some(chosen) {
+    differs_only_at(chosen, @stripes, old @stripes)
+      and not @stripes[chosen].is_repairable()
+      and (old @stripes)[chosen].is_repairable()
+      and every other in old @stripes {
+        if other.is_repairable() { (old @stripes)[chosen].protection() <= other.protection() }
+      }
+  }
+
+  chosen = try repair_order.next(@stripes)
+  @stripes[chosen].repair()
+  chosen
+}
