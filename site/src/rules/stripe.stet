@@ -72,6 +72,9 @@ pub fn Stripe.is_unreadable(self) -> Bool {
   @protection() < 0
 }
 
+// Whether losing this one disk would take the stripe from readable to unreadable.
+pub fn Stripe.depends_on(self, bay: Bay) -> Bool { @protection() == 0 and @pieces[bay] == :sound }
+
 pub fn Stripe.is_repairable(self) -> Bool { not @is_unreadable() and @pieces.any(can_be_rewritten) }
 
 // A piece goes bad, and nothing that can be seen changes.
@@ -95,11 +98,16 @@ pub fn Stripe.read(edit self) {
   }
 }
 
-pub fn Stripe.lose_disk(edit self, bay: Bay) { @take_away(bay, :missing) }
+pub fn Stripe.lose_disk(edit self, bay: Bay) {
+  claim @is_unreadable() == (old @is_unreadable() or old @depends_on(bay))
+
+  @take_away(bay, :missing)
+}
 
 // The new disk is empty, so the stripe is no better protected until it has been rebuilt.
 pub fn Stripe.replace_disk(edit self, bay: Bay) {
   claim @protection() <= old @protection()
+  claim @is_unreadable() == (old @is_unreadable() or old @depends_on(bay))
   claim @pieces[bay] == :blank or @pieces[bay] == :unused
 
   @take_away(bay, :blank)

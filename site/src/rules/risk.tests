@@ -1,0 +1,30 @@
+import ./helpers { sketched }
+
+fn standing_of(sketches: [Str]) -> Standing { standing(sketches.map(sketched)) }
+
+test "a file is as safe as its weakest stripe" {
+  expect standing_of(["oooooo..", "ooooo..."]) == :whole
+  expect standing_of(["oooooo..", "booooo.."]) == :weakened
+  expect standing_of(["booooo..", "boooo..."]) == :at_risk
+  expect standing_of(["boooo...", "bxooo..."]) == :unreadable
+}
+
+expect standing_of(["b?oooo.."]) == :weakened
+
+test "only the bays under an exposed stripe are fatal" {
+  expect fatal_bays(["m.oo.oo.", "mo..oooo"].map(sketched)) == [2, 3, 5, 6]
+}
+
+fn file_over(start: Size, end: Size) -> OfficeFile {
+  OfficeFile { id: start, name: "", about: "", use: :working, spare: 2, start, end }
+}
+
+test "the files that a disk would take are those that go when it does" (bay: Bay) {
+  var stripes = ["moooo...", ".ooooo..", "m...oooo", "mooooo..", "mxooo..."].map(sketched)
+  files = [file_over(0, 2), file_over(2, 3), file_over(3, 4)]
+  expect files_at_risk(files, stripes).map(it => it.id) == [0, 2]
+
+  foretold = files_lost_with(bay, files, stripes)
+  for edit each_stripe in stripes { each_stripe.lose_disk(bay) }
+  expect foretold == files.filter(file => standing(file.stripes_in(stripes)) == :unreadable)
+}
