@@ -86,3 +86,9 @@ pub fn DiskArray.repair_next(edit self) -> Int? {
   @stripes[chosen].repair()
   chosen
 }
+
+pub fn DiskArray.restore(edit self, at: Int) {
+  claim differs_only_at(at, @stripes, old @stripes)
+
+  @stripes[at].restore()
+}

@@ -1,13 +1,6 @@
-import ./helpers { sketch_of }
+import ./helpers { array_of, sketch_of }
 
-// Two stripes with two spare pieces, and then one with a single spare piece.
-fn small_array() -> DiskArray {
-  var disks = DiskArray()
-  disks.add_stripe([true, true, true, true, true, true, false, false])
-  disks.add_stripe([false, false, true, true, true, true, true, true])
-  disks.add_stripe([true, true, true, true, true, false, false, false])
-  disks
-}
+fn small_array() -> DiskArray { array_of(["oooooo..", "..oooooo", "ooooo..."]) }
 
 test "there's nothing to repair until a dead disk has been replaced" {
   var disks = small_array()

@@ -1,11 +1,10 @@
+import ./array { DiskArray }
 import ./stripe { Bay, Stripe, bay_count }
 
 // Builds a stripe from a sketch with one character for each bay: `.` is unused, `o` is sound, `?`
 // is a hidden bad spot, `x` is a known one, `m` is missing and `b` is blank.
 pub fn sketched(sketch: Str) -> Stripe {
-  var uses_bay = [false; bay_count]
-  for bay in 0..bay_count { uses_bay[bay] = sketch[bay] != '.' }
-  var made = Stripe(uses_bay) else panic("a stripe has five or six pieces")
+  var made = Stripe(bays_in(sketch)) else panic("a stripe has five or six pieces")
   for bay in 0..bay_count {
     match sketch[bay] {
       'x' => made.hide_bad_spot(bay)
@@ -34,4 +33,17 @@ pub fn sketch_of(shown: Stripe) -> Text {
       :blank => "b"
     })
     .join("")
+}
+
+// An array of whole stripes, in which each uses the bays that aren't a `.` in its sketch.
+pub fn array_of(sketches: [Str]) -> DiskArray {
+  var made = DiskArray()
+  for sketch in sketches { made.add_stripe(bays_in(sketch)) }
+  made
+}
+
+fn bays_in(sketch: Str) -> [Bool; bay_count] {
+  var uses_bay = [false; bay_count]
+  for bay in 0..bay_count { uses_bay[bay] = sketch[bay] != '.' }
+  uses_bay
 }

@@ -140,7 +140,26 @@ pub fn Stripe.repair(edit self) {
   if not @is_unreadable() { @rewrite() }
 }
 
+// Writing a copy back only helps if there are enough working disks to hold it.
+pub fn Stripe.can_be_restored(self) -> Bool {
+  @is_unreadable() and @pieces.count(piece => piece == :missing) <= @spare
+}
+
+// Writes the stripe afresh onto every working disk, from a copy that was kept elsewhere.
+pub fn Stripe.restore(edit self) {
+  claim if old @can_be_restored() { not @is_unreadable() }
+
+  @read()
+  @rewrite()
+}
+
 fn Stripe.rewrite(edit self) {
+  claim @spare == old @spare and @hidden_spots == old @hidden_spots
+  claim @lost_count() == old @pieces.count(piece => piece == :missing)
+  claim every bay in 0..bay_count {
+    @pieces[bay] == if can_be_rewritten(old @pieces[bay]) { Piece.sound } else { old @pieces[bay] }
+  }
+
   for bay in 0..bay_count {
     if can_be_rewritten(@pieces[bay]) { @pieces[bay] = :sound }
   }
