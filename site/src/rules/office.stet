@@ -1,0 +1,43 @@
+// The staff's work, which goes only as fast as the array lets it.
+import ./calendar
+import ./catalog
+import ./plan { Shares }
+import ./risk
+import ./stripe { Stripe }
+
+pub const returns_due = 200
+
+// Work is counted in percent of the array's speed, for one tick.
+pub const work_per_return = 135
+
+// An array on which every stripe has lost a piece is this many percent slower, since each read has
+// to work that piece out.
+const worst_drag = 15
+
+// What the state of the array costs the staff, in percent.
+pub data Hindrance { drag: Int, blocked: Int }
+
+pub fn hindrance(stripes: [Stripe]) -> Hindrance {
+  working = catalog.files.filter(file => file.use == :working)
+  unreadable = working.count(file => risk.standing(file.stripes_in(stripes)) == :unreadable)
+  Hindrance {
+    drag: worst_drag * stripes.count(it => it.lost_count() > 0) / stripes.size,
+    blocked: 100 * unreadable / working.size,
+  }
+}
+
+// The work that gets done in one tick, given the shares that the jobs have left over.
+pub fn work_done(tick: Int, shares: Shares, held_back: Hindrance) -> Int {
+  speed = shares * 10 * (100 - held_back.drag) / 100
+  min(speed, calendar.demand_at(tick)) * (100 - held_back.blocked) / 100
+}
+
+pub fn returns_from(work: Int) -> Int { work / work_per_return }
+
+test "the staff get what they ask for, up to what's left" {
+  (lunch, afternoon) = (calendar.tick_at(:wednesday, 12), calendar.tick_at(:wednesday, 15))
+  healthy = Hindrance { drag: 0, blocked: 0 }
+  expect work_done(lunch, 7, healthy) == 60 and work_done(afternoon, 7, healthy) == 70
+  expect work_done(afternoon, 7, Hindrance { drag: 10, blocked: 0 }) == 63
+  expect work_done(lunch, 7, Hindrance { drag: 10, blocked: 50 }) == 30
+}
