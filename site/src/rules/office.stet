@@ -32,7 +32,19 @@ pub fn work_done(tick: Int, shares: Shares, held_back: Hindrance) -> Int {
   min(speed, calendar.demand_at(tick)) * (100 - held_back.blocked) / 100
 }
 
-pub fn returns_from(work: Int) -> Int { work / work_per_return }
+// The work that's been done toward the returns, and the work that has to be done over first.
+pub data Books { work: Int = 0, rework: Int = 0 }
+
+pub fn Books.add(edit self, work: Int) {
+  redone = min(work, @rework)
+  @rework -= redone
+  @work += work - redone
+}
+
+// A stripe has come back from an outdated copy, and the changes since then must be typed in again.
+pub fn Books.lose_changes(edit self) { @rework += work_per_return }
+
+pub fn Books.returns_filed(self) -> Int { min(@work / work_per_return, returns_due) }
 
 test "the staff get what they ask for, up to what's left" {
   (lunch, afternoon) = (calendar.tick_at(:wednesday, 12), calendar.tick_at(:wednesday, 15))
@@ -40,4 +52,14 @@ test "the staff get what they ask for, up to what's left" {
   expect work_done(lunch, 7, healthy) == 60 and work_done(afternoon, 7, healthy) == 70
   expect work_done(afternoon, 7, Hindrance { drag: 10, blocked: 0 }) == 63
   expect work_done(lunch, 7, Hindrance { drag: 10, blocked: 50 }) == 30
+}
+
+test "lost changes are made again before any more returns are filed" {
+  var books = Books {}
+  books.add(2 * work_per_return)
+  books.lose_changes()
+  books.add(work_per_return)
+  expect books.returns_filed() == 2
+  books.add(work_per_return)
+  expect books.returns_filed() == 3
 }

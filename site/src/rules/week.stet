@@ -1,0 +1,197 @@
+// One week at the office: the technician's moves, and all that happens as the clock runs.
+import ./array { DiskArray }
+import ./calendar { Shift }
+import ./catalog
+import ./journal { Entry, Event, Fate, Reader }
+import ./office
+import ./plan { Job, Plan, Shares, Split }
+import ./repair_order
+import ./scenario { Cue, Happening, Scenario }
+import ./stripe { Bay, bay_count }
+import ./tape { Tape }
+
+pub const courier_hours = 26
+
+pub type Move =
+  | replace_disk(Bay)
+  | give(shift: Shift, job: Job, shares: Shares)
+  | pin(file: Int, is_pinned: Bool)
+
+pub type Week {
+  pub readonly now: Int = 0,
+  pub readonly array: DiskArray,
+  pub readonly tape: Tape,
+  pub readonly plan: Plan = Plan.factory(),
+  pub readonly books: office.Books = office.Books {},
+  // This is none while there's a spare disk on the shelf.
+  pub readonly spare_due: Int? = none,
+  pub readonly last_read: List<Int?> = List.filled(catalog.stripe_count, none),
+  pub readonly fates: List<Fate> = List.filled(catalog.files.size, Fate.readable),
+  pub readonly journal: List<Entry> = [],
+  // For each job, the effort that has gone toward its next stripe.
+  efforts: [Int; 3] = [0; 3],
+  next_to_check: Int = 0,
+  script: List<Cue>,
+}
+
+pub fn Week.new(chosen: Scenario, seed: Int) -> Week {
+  setup = scenario.set_up(chosen, seed)
+  var week = Week { array: setup.array, tape: setup.tape, script: setup.script }
+  week.note(:disk_failed(setup.dead_bay))
+  week
+}
+
+pub fn Week.is_over(self) -> Bool { @now >= calendar.deadline }
+
+pub fn Week.can_replace_disk(self) -> Bool { @spare_due is none and not @is_over() }
+
+pub fn Week.make(edit self, move: Move) {
+  if @is_over() { return }
+  match move {
+    :replace_disk(bay) => @replace_disk(bay)
+    :give(shift, job, shares) => @plan.set(shift, job, shares)
+    :pin(id, is_pinned) => {
+      file = catalog.files[id]
+      for at in file.start..file.end { @tape.set_pinned(at, is_pinned) }
+    }
+  }
+}
+
+fn Week.replace_disk(edit self, bay: Bay) {
+  if not @can_replace_disk() { return }
+  @array.replace_disk(bay)
+  @spare_due = @now + courier_hours * calendar.ticks_per_hour
+  @note(:disk_replaced(bay))
+  @note_fates()
+}
+
+// The stripes that a job has yet to do, in order. The check goes round and round.
+pub fn Week.queue(self, job: Job) -> List<Int> {
+  count = @array.stripes.size
+  match job {
+    :rebuild => repair_order.queue(@array.stripes)
+    :check => List.filled_by(count, step => (@next_to_check + step) % count)
+    :backup => @tape.queue(@array.stripes)
+  }
+}
+
+// When the job will have got through its queue, if nothing changes.
+pub fn Week.finish_time(self, job: Job) -> Int? {
+  @plan.finish_time(job, @now, @queue(job).size * job.cost - @efforts[Int(job)])
+}
+
+// A job that has nothing to do leaves its share to the staff.
+pub fn Week.split_in_use(self, shift: Shift) -> Split {
+  var split = @plan.during(shift)
+  for job in Job.all {
+    if @queue(job).is_empty() { split = split.giving(job, 0) }
+  }
+
+  split
+}
+
+// Lets ten minutes go by.
+pub fn Week.advance(edit self) {
+  if @is_over() { return }
+  split = @split_in_use(calendar.shift_of(@now))
+  @books.add(office.work_done(@now, split.left_over(), office.hindrance(@array.stripes)))
+
+  @now += 1
+  for job in Job.all { @run(job, split.shares_for(job)) }
+  for cue in @script.filter(cue => cue.tick == @now) { @undergo(cue.happening) }
+  if @spare_due == @now {
+    @spare_due = none
+    @note(:spare_arrived)
+  }
+
+  // Nothing stays hidden at the end, so it never pays to avoid looking.
+  if @is_over() {
+    for at in 0..@array.stripes.size { @read(at, :audit) }
+  }
+}
+
+// A job picks its stripe only once the effort is there, so it always acts on the latest news.
+fn Week.run(edit self, job: Job, shares: Shares) {
+  var effort = @efforts[Int(job)] + shares
+  while effort >= job.cost {
+    at = @queue(job).first() else break
+    effort -= job.cost
+    match job {
+      :rebuild => @rebuild(at)
+      :check => @check(at)
+      :backup => @back_up(at)
+    }
+  }
+
+  @efforts[Int(job)] = if @queue(job).is_empty() { 0 } else { effort }
+}
+
+fn Week.rebuild(edit self, at: Int) {
+  // A read can only make this stripe more urgent, so it's still next unless it's beyond repair.
+  @read(at, :rebuild)
+  if not @array.stripes[at].is_repairable() { return }
+  before = @array.stripes[at]
+  _ = @array.repair_next()
+  for bay in 0..bay_count {
+    is_waiting = @array.stripes.any(it => it.pieces[bay] == :blank and it.is_repairable())
+    if before.pieces[bay] == :blank and not is_waiting { @note(:disk_rebuilt(bay)) }
+  }
+}
+
+fn Week.check(edit self, at: Int) {
+  @read(at, :check)
+  @next_to_check = (at + 1) % @array.stripes.size
+}
+
+fn Week.back_up(edit self, at: Int) {
+  @read(at, :backup)
+  loses_changes = @array.stripes[at].can_be_restored() and @tape.backups[at] == :outdated
+  @tape.work_on(edit @array, at)
+  if loses_changes { @books.lose_changes() }
+  @note_fates()
+}
+
+// The script is about the old disks, so a replacement is spared whatever was coming to its bay.
+fn Week.undergo(edit self, happening: Happening) {
+  match happening {
+    :bad_spot(at, bay) => if @array.disks[bay] != :replacement { @array.hide_bad_spot(at, bay) }
+    :clicking(bay) => if @array.disks[bay] == :aging {
+      @array.start_clicking(bay)
+      @note(:disk_clicking(bay))
+    }
+    :failure(bay) => if @array.disks[bay] == :clicking {
+      @array.lose_disk(bay)
+      @note(:disk_failed(bay))
+      @note_fates()
+    }
+    :opened(at) => @read(at, :staff)
+    :edited(at) => {
+      @read(at, :staff)
+      if not @array.stripes[at].is_unreadable() { @tape.outdate(at) }
+    }
+  }
+}
+
+fn Week.read(edit self, at: Int, reader: Reader) {
+  before = @array.stripes[at]
+  @array.read(at)
+  @last_read[at] = @now
+  for bay in 0..bay_count {
+    if @array.stripes[at].pieces[bay] != before.pieces[bay] {
+      @note(:bad_spot_found(at, bay, reader))
+      @note_fates()
+    }
+  }
+}
+
+fn Week.note_fates(edit self) {
+  for file in catalog.files {
+    fate = journal.fate_of(file, @array.stripes, @tape)
+    if fate != @fates[file.id] { @note(:file_became(file.id, fate)) }
+    @fates[file.id] = fate
+  }
+}
+
+fn Week.note(edit self, event: Event) {
+  @journal.push(Entry { id: @journal.size, tick: @now, event })
+}

@@ -1,0 +1,125 @@
+import ./stripe { Stripe }
+
+fn dead_bay(week: Week) -> Bay {
+  Bay.of(week.array.disks.find(:dead) else -1) else panic("no disk is dead")
+}
+
+fn run_until(edit week: Week, tick: Int) {
+  while week.now < tick { week.advance() }
+}
+
+fn pieces_in(week: Week, state: stripe.Piece) -> Int {
+  week.array.stripes.sum(it => it.pieces.count(piece => piece == state))
+}
+
+test "a rebuild does one stripe for each 14 shares, and ends when it said it would" {
+  var week = Week(:kind, 1)
+  bay = dead_bay(week)
+  missing = pieces_in(week, :missing)
+  week.make(:replace_disk(bay))
+  week.make(:give(:day, :rebuild, 7))
+  run_until(edit week, 11)
+  expect pieces_in(week, :blank) == missing - 5
+
+  week.make(:give(:day, :rebuild, 10))
+  week.make(:give(:night, :rebuild, 10))
+  run_until(edit week, 90)
+  finish = week.finish_time(:rebuild) else panic("the rebuild has time to finish")
+  run_until(edit week, finish - 1)
+  expect week.queue(:rebuild).size == 1
+  week.advance()
+  expect pieces_in(week, :blank) == 0
+  expect week.journal.count(it => it.event == :disk_rebuilt(bay)) == 1
+}
+
+test "the one spare can't be used twice, and the next takes 26 hours" {
+  var week = Week(:kind, 1)
+  week.make(:replace_disk(0))
+  week.make(:replace_disk(1))
+  expect week.array.disks.count(disk => disk == :replacement) == 1
+  run_until(edit week, 26 * 6 - 1)
+  expect not week.can_replace_disk()
+  week.advance()
+  expect week.can_replace_disk()
+}
+
+test "a pass of the check finds every old bad spot" {
+  var week = Week(:busy, 2)
+  week.make(:give(:day, :rebuild, 0))
+  week.make(:give(:day, :check, 8))
+  run_until(edit week, 48)
+  expect pieces_in(week, :bad_spot) == Scenario.busy.old_spots
+  expect week.journal.count(it => it.event is :bad_spot_found(..)) == Scenario.busy.old_spots
+}
+
+test "a job with nothing to do doesn't slow the staff" {
+  var week = Week(:kind, 1)
+  week.make(:give(:day, :rebuild, 10))
+  expect week.split_in_use(:day).left_over() == 10
+  week.make(:replace_disk(dead_bay(week)))
+  week.advance()
+  expect week.books.work == 0
+}
+
+test "a disk that's replaced while it clicks doesn't go on to fail" {
+  var week = Week(:busy, 3)
+  while not week.array.disks.has(:clicking) { week.advance() }
+  week.make(:replace_disk(Bay(week.array.disks.find(:clicking) else -1)))
+  run_until(edit week, calendar.deadline)
+  expect week.journal.count(it => it.event is :disk_failed(_)) == 1
+}
+
+test "nothing changes after the deadline" {
+  var week = Week(:kind, 1)
+  run_until(edit week, calendar.deadline)
+  ended = week
+  week.advance()
+  week.make(:replace_disk(dead_bay(week)))
+  expect week == ended
+}
+
+type Hours = Int where 0 <= it <= 30
+type Turn { pull: Bay?, shift: Shift, job: Job, shares: Shares, hours: Hours }
+
+fn sound_pieces(subject: Stripe) -> Int { subject.pieces.count(piece => piece == :sound) }
+
+// The files that the journal has declared unreadable, and not taken back.
+fn declared_unreadable(week: Week) -> List<Int> {
+  var declared = Set<Int>()
+  for entry in week.journal {
+    :file_became(id, fate) = entry.event else continue
+    if fate == :readable { declared.swap_remove(id) } else { declared.add(id) }
+  }
+
+  catalog.files.map(it => it.id).filter(id => declared.has(id))
+}
+
+// No readable stripe may gain a piece while a less protected one waits for a rewrite.
+fn check_repairs(before: [Stripe], after: [Stripe]) {
+  for at, was in before {
+    if sound_pieces(was) < 4 or sound_pieces(after[at]) <= sound_pieces(was) { continue }
+    for other, waiting in before {
+      is_passed_over = after[other] == waiting and waiting.is_repairable()
+      if is_passed_over { expect sound_pieces(waiting) >= sound_pieces(was) }
+    }
+  }
+}
+
+test "the rules hold at every tick, whatever the technician does" (seed: u8, turns: [Turn; 4]) {
+  set_time_limit(2m)
+  var week = Week(:cursed, seed)
+  for turn in turns {
+    if turn.pull is some(bay) { week.make(:replace_disk(bay)) }
+    week.make(:give(turn.shift, turn.job, turn.shares))
+    for _ in 0..turn.hours * 6 {
+      before = week.array.stripes
+      week.advance()
+      check_repairs(before, week.array.stripes)
+      short = catalog.files.filter(file => {
+        file.stripes_in(week.array.stripes).any(it => sound_pieces(it) < 4)
+      })
+
+      expect declared_unreadable(week) == short.map(it => it.id)
+    }
+  }
+}
