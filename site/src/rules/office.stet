@@ -8,7 +8,7 @@ import ./stripe { Stripe }
 pub const returns_due = 200
 
 // Work is counted in percent of the array's speed, for one tick.
-pub const work_per_return = 135
+pub const work_per_return = 125
 
 // An array on which every stripe has lost a piece is this many percent slower, since each read has
 // to work that piece out.

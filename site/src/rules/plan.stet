@@ -10,7 +10,7 @@ pub type Shares = Int where 0 <= it <= all_shares
 pub table Job | label: Str | cost: Int {
   rebuild     | "Rebuild"  | 14
   check       | "Check"    | 4
-  backup      | "Back up"  | 14
+  backup      | "Back up"  | 12
 }
 
 pub type Split {

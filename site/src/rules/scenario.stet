@@ -10,7 +10,7 @@ import ./tape { Backup, Tape }
 pub table Scenario | title: Str           | about: Str                                  | old_spots: Int | new_spots: Int {
   kind             | "A kind week"        | "One dead disk, and a few bad spots."       | 8              | 8
   busy             | "Tax week"           | "The other disks came from the same batch." | 16             | 16
-  cursed           | "The week from hell" | "The air conditioning has failed too."      | 22             | 24
+  cursed           | "The week from hell" | "The air conditioning has failed too."      | 20             | 20
 }
 
 pub type Happening =
@@ -106,7 +106,7 @@ fn failure_times(scenario: Scenario) -> List<Int> {
   match scenario {
     :kind => []
     :busy => [tick_at(:wednesday, 6)]
-    :cursed => [tick_at(:tuesday, 10), tick_at(:thursday, 4)]
+    :cursed => [tick_at(:wednesday, 2), tick_at(:thursday, 12)]
   }
 }
 
