@@ -1,0 +1,17 @@
+main {
+  display: grid;
+  grid-template-columns: minmax(0, 1fr);
+  gap: 12px;
+  max-width: 1560px;
+  margin-inline: auto;
+  padding: 12px 20px 32px;
+}
+
+header { display: flex; flex-wrap: wrap; align-items: center; gap: 8px 16px }
+hgroup { margin-inline-end: auto }
+h1 { margin: 0; font-size: 1.65rem; line-height: 1.15 }
+hgroup p { margin: 0; color: var(--muted-foreground) }
+
+@media (max-width: 700px) {
+  main { padding-inline: 10px }
+}

@@ -1,0 +1,41 @@
+// The week that's being played, and its clock.
+import ./rules/week { Move, Week }
+
+pub table Speed | label: Str | tick_time: Duration {
+  slow          | "1×"       | 500ms
+  fast          | "3×"       | 167ms
+  fastest       | "10×"      | 50ms
+}
+
+pub var current = Week(:busy, 1)
+pub var speed = Speed.slow
+pub var is_running = false
+
+pub live stripes = @current.array.stripes
+
+pub fn make(move: Move) { @current.make(move) }
+
+pub fn toggle_clock() { @is_running = not @is_running and not @current.is_over() }
+
+pub fn run_at(chosen: Speed) {
+  @speed = chosen
+  @is_running = not @current.is_over()
+}
+
+task keep_time {
+  run while @is_running
+
+  loop {
+    await sleep(@speed.tick_time)
+
+    // The week mustn't slip by while the technician is in another tab.
+    if Window.is_visible() { tick() } else { @is_running = false }
+  }
+}
+
+fn tick() {
+  seen = @current.journal.size
+  @current.advance()
+  has_alarm = @current.journal[seen..].any(entry => entry.event.is_alarm())
+  if has_alarm or @current.is_over() { @is_running = false }
+}

@@ -1,0 +1,67 @@
+.map { display: flex; gap: 5px; overflow-x: auto; padding-inline: 4px 34px; scrollbar-width: thin }
+.file { position: relative; display: flex; flex-basis: 0; padding-top: calc(var(--names-height) + var(--row-gap)) }
+
+.name {
+  position: absolute;
+  top: calc(var(--names-height) - 13px);
+  left: calc(50% - 2px);
+  rotate: -42deg;
+  transform-origin: 0 50%;
+  font-size: 11px;
+  line-height: 14px;
+  white-space: nowrap;
+  color: #99a2a8;
+}
+
+[data-standing=at_risk] .name { color: var(--exposed) }
+[data-standing=unreadable] .name { color: var(--lost); text-decoration: line-through }
+
+.column {
+  display: grid;
+  flex: 1;
+  grid-template-columns: minmax(0, 1fr);
+  grid-template-rows: repeat(10, var(--row-height)) 18px;
+  gap: var(--row-gap);
+  width: 9px;
+  padding-inline: 1px;
+  --sound: #3d5a56;
+}
+
+.trusted { --sound: #4f9c8a }
+.just-read { --sound: #c4fff0 }
+.exposed { --sound: #a97a26 }
+.exposed.trusted { --sound: #e0a434 }
+.unreadable, .unreadable.trusted { --sound: #7c322c }
+
+.protection {
+  display: grid;
+  place-content: center;
+  border-radius: 2px;
+  font: 11px var(--font-digits);
+  color: #8d979d;
+}
+
+.exposed .protection { background: var(--exposed); color: #000; font-weight: 700 }
+.unreadable .protection { background: var(--lost); color: #000; font-weight: 700 }
+
+.heads { position: relative }
+
+.head {
+  position: absolute;
+  left: calc(50% - 9px);
+  display: grid;
+  place-content: center;
+  width: 18px;
+  height: 18px;
+  border-radius: 2px 50% 50%;
+  rotate: 45deg;
+  background: var(--job);
+  color: #000;
+  font-size: 11px;
+}
+
+.head > :global(svg) { width: 12px; height: 12px; rotate: -45deg }
+
+@media (max-width: 700px) {
+  .column { width: 14px }
+}
