@@ -16,9 +16,22 @@
   --lost: light-dark(#c9352b, #ff6a5c);
 }
 
-body { background: var(--paper) }
+html, body { background: var(--paper) }
 
 h1, h2 { font-family: var(--font-heading); letter-spacing: 0 }
+
+.panel {
+  display: flex;
+  flex-direction: column;
+  gap: 10px;
+  min-width: 0;
+  padding: 12px 16px;
+  border: 1px solid var(--border);
+  border-radius: 12px;
+  background: var(--card);
+}
+
+.panel h2 { margin: 0; font-size: 1.2rem }
 
 .job-rebuild { --job: var(--rebuild) }
 .job-check { --job: var(--check) }

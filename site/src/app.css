@@ -12,6 +12,9 @@ hgroup { margin-inline-end: auto }
 h1 { margin: 0; font-size: 1.65rem; line-height: 1.15 }
 hgroup p { margin: 0; color: var(--muted-foreground) }
 
+.desk { display: grid; grid-template-columns: minmax(0, 4fr) minmax(0, 6fr) minmax(0, 4.4fr); gap: 12px }
+
 @media (max-width: 700px) {
+  .desk { grid-template-columns: minmax(0, 1fr) }
   main { padding-inline: 10px }
 }

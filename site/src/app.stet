@@ -1,5 +1,6 @@
 // A console over an aging disk array, in the busiest week of an accounting office.
 import ./views/clock { WeekClock }
+import ./views/planner { Planner }
 import ./views/rack { Rack }
 
 view Page() {
@@ -12,5 +13,8 @@ view Page() {
       <WeekClock/>
     </header>
     <Rack/>
+    <div class="desk">
+      <Planner/>
+    </div>
   </main>
 }

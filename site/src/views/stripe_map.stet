@@ -6,6 +6,7 @@ import ../rules/catalog { OfficeFile }
 import ../rules/plan { Job }
 import ../rules/risk
 import ../rules/stripe { bay_count }
+import ./planner { icon_for }
 
 // The stripe that each job is about to do, for the jobs that are working now.
 live heads = Job.all.filter_map(job => {
@@ -13,14 +14,6 @@ live heads = Job.all.filter_map(job => {
   if shares == 0 or game.current.is_over() { return none }
   game.current.queue(job).first().map(at => (job, at))
 })
-
-pub fn icon_for(job: Job) -> icons.Drawing {
-  match job {
-    :rebuild => icons.wrench
-    :check => icons.search
-    :backup => icons.cassette_tape
-  }
-}
 
 pub view StripeMap() {
   <div class="map">

@@ -1,0 +1,20 @@
+.planner { justify-content: space-between }
+p { display: flex; flex-wrap: wrap; align-items: center; gap: 0 6px; margin: 0 }
+small { color: var(--muted-foreground) }
+.pair { display: grid; grid-template-columns: 1fr 1fr; gap: 10px }
+
+.shift { display: grid; gap: 5px; padding: 8px 10px; border-radius: 8px; background: var(--secondary) }
+.shift p:first-child { display: grid; line-height: 1.3 }
+.now { box-shadow: inset 0 0 0 2px var(--primary) }
+.left-over { font-size: 0.87rem }
+
+.bar { display: flex; height: 10px; overflow: hidden; border-radius: 3px; background: var(--staff) }
+.shift-night .bar { background: var(--accent) }
+.bar span { background: var(--job); transition: width 150ms }
+
+.job { display: grid; gap: 2px }
+.job :global(svg) { color: var(--job) }
+.outlook { margin-inline-start: auto }
+.slider { display: flex; align-items: center; gap: 4px }
+.slider input { flex: 1; width: 0; min-width: 0; accent-color: var(--job) }
+.percent { width: 2.9em; text-align: end; font-variant-numeric: tabular-nums }

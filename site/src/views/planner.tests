@@ -1,0 +1,30 @@
+import test_tabs { css, open_tab, wait }
+
+with test_tabs
+
+test "raising one job past what's free takes from another" {
+  tab = open_tab("/")
+  tab.type("Check, overnight", "5")
+  tab.type("Back up, overnight", "4")
+  expect tab.texts(css(".percent")) == ["10%", "30%", "0%", "30%", "0%", "40%"]
+  expect tab.value("Check, overnight") == "3"
+}
+
+test "the rebuild takes nothing from the staff until there's a disk to rebuild onto" {
+  tab = open_tab("/")
+  tab.type("Rebuild, office hours", "4")
+  expect tab.texts(css(".left-over")) == ["100% left for the staff", "100% unused"]
+  tab.click(css(".disk-dead"))
+  expect tab.texts(css(".left-over")) == ["60% left for the staff", "70% unused"]
+}
+
+test "each job says when it will be done" {
+  tab = open_tab("/")
+  expect tab.texts(css(".outlook"))[..2] == ["nothing to do for now", "a full pass, not running"]
+
+  // A pass is 96 stripes at 4 shares each, which at 8 shares a tick takes 48 ticks, or 8 hours.
+  tab.type("Check, office hours", "8")
+  expect tab.texts(css(".outlook"))[1] == "a full pass, done by Mon 16:00"
+  tab.type("Back up, overnight", "1")
+  expect tab.texts(css(".outlook"))[2].ends_with("stripes, not done by the deadline")
+}
