@@ -1,5 +1,6 @@
 // A console over an aging disk array, in the busiest week of an accounting office.
 import ./views/clock { WeekClock }
+import ./views/file_list { FileList }
 import ./views/planner { Planner }
 import ./views/rack { Rack }
 
@@ -15,6 +16,7 @@ view Page() {
     <Rack/>
     <div class="desk">
       <Planner/>
+      <FileList/>
     </div>
   </main>
 }

@@ -1,4 +1,6 @@
 // The week that's being played, and its clock.
+import ./rules/catalog
+import ./rules/risk
 import ./rules/week { Move, Week }
 
 pub table Speed | label: Str | tick_time: Duration {
@@ -12,6 +14,7 @@ pub var speed = Speed.slow
 pub var is_running = false
 
 pub live stripes = @current.array.stripes
+pub live files_at_risk = risk.files_at_risk(catalog.files, @stripes)
 
 pub fn make(move: Move) { @current.make(move) }
 

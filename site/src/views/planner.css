@@ -16,5 +16,5 @@ small { color: var(--muted-foreground) }
 .job :global(svg) { color: var(--job) }
 .outlook { margin-inline-start: auto }
 .slider { display: flex; align-items: center; gap: 4px }
-.slider input { flex: 1; width: 0; min-width: 0; accent-color: var(--job) }
+.slider input { flex: 1; width: 0; min-width: 0; --primary: var(--job); --ring: var(--job); accent-color: var(--job) }
 .percent { width: 2.9em; text-align: end; font-variant-numeric: tabular-nums }

@@ -1,0 +1,8 @@
+.files { gap: 4px }
+header { display: flex; flex-wrap: wrap; align-items: center; justify-content: space-between; gap: 0 12px }
+
+/* The list scrolls inside whatever height its neighbors have, so the page holds still. */
+.listing { position: relative; flex: 1; min-height: 280px; margin: 0; padding: 0 }
+.rows { --background: var(--card); position: absolute; inset: 0; max-height: 100% }
+.rows :global(:is(td, th)) { height: 34px; padding: 0 8px; white-space: nowrap }
+.fatal { font: 0.85rem var(--font-digits) }

@@ -1,0 +1,140 @@
+// The list of files, and above all of those that are one failure from loss.
+import fields
+import extra/data_table
+import widgets/tabs
+import ../game
+import ../rules/catalog { OfficeFile }
+import ../rules/risk
+import ../rules/week { Week }
+
+table Listing | label: Str   | when_empty: Str {
+  at_risk     | "At risk"    | "No file is one failure from loss, as far as anyone knows."
+  unreadable  | "Unreadable" | "Every file can be read, as far as anyone knows."
+  everything  | "All"        | ""
+}
+
+// The worst comes first, which is how the table sorts.
+pub table Condition | label: Str       | tone: Literal {
+  gone              | "Lost for good"  | "danger"
+  on_tape           | "Needs the tape" | "danger"
+  at_risk           | "At risk"        | "warning"
+  weakened          | "Weakened"       | ""
+  whole             | "Whole"          | "success"
+}
+
+data Line {
+  id: Int,
+  name: Text,
+  condition: Condition,
+  fatal_disks: Text,
+  stripes: Int,
+  copied: Int,
+  outdated: Int,
+  is_pinned: Bool,
+}
+
+Line is fields.Fields
+
+const columns: List<data_table.Column> = [
+  data_table.column("name", "File"),
+  data_table.column("condition", "State"),
+  data_table.column("fatal_disks", "Lost with disk", sortable: false),
+  data_table.column("copied", "On tape"),
+  data_table.column("is_pinned", "Back up first", sortable: false),
+]
+
+pub fn condition_of(played: Week, file: OfficeFile) -> Condition {
+  match risk.standing(file.stripes_in(played.array.stripes)) {
+    :unreadable => if played.fates[file.id] == :gone { :gone } else { :on_tape }
+    :at_risk => :at_risk
+    :weakened => :weakened
+    :whole => :whole
+  }
+}
+
+fn line_for(played: Week, file: OfficeFile) -> Line {
+  condition = condition_of(played, file)
+  fatal_bays = risk.fatal_bays(file.stripes_in(played.array.stripes))
+  backups = played.tape.backups[file.start..file.end]
+  Line {
+    id: file.id,
+    name: file.name,
+    condition,
+    fatal_disks: if condition == :at_risk {
+      fatal_bays.map(bay => "{bay + 1}").join(" ")
+    } else {
+      ""
+    },
+    stripes: file.size(),
+    copied: backups.count(backup => backup != :absent),
+    outdated: backups.count(backup => backup == :outdated),
+    is_pinned: played.tape.pinned.has(file.start),
+  }
+}
+
+fn files_in(listing: Listing) -> List<OfficeFile> {
+  match listing {
+    :at_risk => game.files_at_risk
+    :unreadable => catalog.files.filter(file => game.current.fates[file.id] != :readable)
+    :everything => catalog.files
+  }
+}
+
+pub view FileList() {
+  var listing = Listing.at_risk
+  live lines = files_in(@listing).map(file => line_for(game.current, file))
+  live table =
+    data_table.table(@lines, line => "{line.id}", columns, default_sort: "condition,name")
+
+  <section class="panel files" aria-labelledby="files-title">
+    <header>
+      <h2 id="files-title">"Files"</h2>
+      <tabs.Tabs
+        id="listing"
+        aria-label="Which files"
+        items={Listing.all}
+        selected={@listing}
+        on.select={@listing = value}
+      >
+        view label(tab) { "{tab.label} ({files_in(tab).size})" }
+      </tabs.Tabs>
+    </header>
+    <tabs.Panel id="listing" class="listing">
+      <data_table.Table
+        table={@table}
+        label="Files"
+        empty={@listing.when_empty}
+        cards={false}
+        class="rows"
+      >
+        view cell(line, field) { <Cell line={line} field={field}/> }
+      </data_table.Table>
+    </tabs.Panel>
+  </section>
+}
+
+pub view ConditionBadge(condition: Condition) {
+  <span class="badge {condition.tone}">{condition.label}</span>
+}
+
+view Cell(line: Line, field: Str) {
+  match field {
+    "name" => <span class="file-name">{line.name}</span>
+    "condition" => <ConditionBadge condition={line.condition}/>
+    "fatal_disks" => <span class="fatal">{line.fatal_disks}</span>
+    "copied" => <span class="copied" class.muted={line.copied == 0}>{tape_text(line)}</span>
+    else => <input
+      type="checkbox"
+      aria-label="Back up {line.name} first"
+      checked={line.is_pinned}
+      disabled={game.current.is_over()}
+      on.change={game.make(:pin(line.id, checked))}
+    />
+  }
+}
+
+fn tape_text(line: Line) -> Text {
+  if line.copied == 0 { return "None" }
+  amount = if line.copied == line.stripes { "All" } else { "{line.copied} of {line.stripes}" }
+  if line.outdated == 0 { amount } else { "{amount}, {line.outdated} outdated" }
+}
