@@ -1,7 +1,9 @@
 // A console over an aging disk array, in the busiest week of an accounting office.
+import ./game
 import ./views/clock { WeekClock }
 import ./views/file_list { FileList }
 import ./views/planner { Planner }
+import ./views/pulling { PullDialog }
 import ./views/rack { Rack }
 
 view Page() {
@@ -18,5 +20,9 @@ view Page() {
       <Planner/>
       <FileList/>
     </div>
+    match game.overlay {
+      :nothing => {}
+      :pulling(bay) => <PullDialog bay={bay}/>
+    }
   </main>
 }

@@ -1,6 +1,7 @@
 // The week that's being played, and its clock.
 import ./rules/catalog
 import ./rules/risk
+import ./rules/stripe { Bay }
 import ./rules/week { Move, Week }
 
 pub table Speed | label: Str | tick_time: Duration {
@@ -9,14 +10,22 @@ pub table Speed | label: Str | tick_time: Duration {
   fastest       | "10×"      | 50ms
 }
 
+// A dialog that covers the console. The clock waits while one is open.
+pub type Overlay = nothing | pulling(Bay)
+
 pub var current = Week(:busy, 1)
 pub var speed = Speed.slow
 pub var is_running = false
+pub var overlay = Overlay.nothing
 
 pub live stripes = @current.array.stripes
 pub live files_at_risk = risk.files_at_risk(catalog.files, @stripes)
 
 pub fn make(move: Move) { @current.make(move) }
+
+pub fn open(chosen: Overlay) { @overlay = chosen }
+
+pub fn close() { @overlay = :nothing }
 
 pub fn toggle_clock() { @is_running = not @is_running and not @current.is_over() }
 
@@ -26,7 +35,7 @@ pub fn run_at(chosen: Speed) {
 }
 
 task keep_time {
-  run while @is_running
+  run while @is_running and @overlay == :nothing
 
   loop {
     await sleep(@speed.tick_time)

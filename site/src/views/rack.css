@@ -32,6 +32,7 @@ p { margin: 0 }
 }
 
 .plate small { display: block; font: 0.75rem var(--font-sans); letter-spacing: 0; color: #99a2a8 }
+.shelf { align-self: center; font-size: 0.8rem; color: #d9cdb0 }
 .row-name { align-self: center; text-align: end; font-size: 0.8rem; color: #aab3b9 }
 
 .caddy {

@@ -2,7 +2,11 @@
 import ../game
 import ../rules/array { Disk }
 import ../rules/stripe { Bay, bay_count }
+import ./caption { Caption }
+import ./pointing
+import ./pulling
 import ./stripe_map { StripeMap }
+import ./wording
 
 pub view Rack() {
   <section class="rack dark" aria-label="The disk array">
@@ -13,6 +17,14 @@ pub view Rack() {
       <p class="row-name">"On tape"</p>
     </div>
     <StripeMap/>
+    <p class="shelf">
+      if game.current.spare_due is some(due) {
+        "Next spare: {wording.arrival_text(due)}"
+      } else {
+        "One spare on the shelf"
+      }
+    </p>
+    <Caption/>
   </section>
 }
 
@@ -20,15 +32,20 @@ view Caddy(bay: Bay) {
   live disk = game.current.array.disks[bay]
   live held = game.stripes.count(it => it.pieces[bay] != :unused)
   live blank = game.stripes.count(it => it.pieces[bay] == :blank)
+  live state = condition(@disk, @held - @blank, @held)
 
   <button
     class="plain caddy disk-{@disk.name}"
     class.filling={@blank > 0}
-    aria-label="Replace disk {bay + 1}"
-    on.click={game.make(:replace_disk(bay))}
+    aria-label="Disk {bay + 1}: {@state}"
+    on.click={pulling.begin(bay)}
+    on.pointerenter={pointing.point_at(:disk(bay))}
+    on.pointerleave={pointing.point_at(:nothing)}
+    on.focus={pointing.point_at(:disk(bay))}
+    on.blur={pointing.point_at(:nothing)}
   >
     <b>{bay + 1}</b>
-    <span class="condition">{condition(@disk, @held - @blank, @held)}</span>
+    <span class="condition">{@state}</span>
     <span class="lamp"></span>
   </button>
 }

@@ -32,6 +32,8 @@
 .exposed { --sound: #a97a26 }
 .exposed.trusted { --sound: #e0a434 }
 .unreadable, .unreadable.trusted { --sound: #7c322c }
+.doomed, .doomed.trusted { --sound: var(--lost); --exposed: var(--lost) }
+.pointed { border-radius: 3px; background: #ffffff24 }
 
 .protection {
   display: grid;

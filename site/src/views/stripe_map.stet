@@ -7,6 +7,7 @@ import ../rules/plan { Job }
 import ../rules/risk
 import ../rules/stripe { bay_count }
 import ./planner { icon_for }
+import ./pointing
 
 // The stripe that each job is about to do, for the jobs that are working now.
 live heads = Job.all.filter_map(job => {
@@ -16,7 +17,7 @@ live heads = Job.all.filter_map(job => {
 })
 
 pub view StripeMap() {
-  <div class="map">
+  <div class="map" on.pointerleave={pointing.point_at(:nothing)}>
     for file in catalog.files { <FileColumns file={file}/> }
   </div>
 }
@@ -41,7 +42,10 @@ view Column(at: Int) {
     class.unreadable={@shown.is_unreadable()}
     class.trusted={@age is some(ticks) and ticks < calendar.ticks_per_day}
     class.just-read={@age is some(ticks) and ticks < 2}
+    class.doomed={pointing.target is :disk(bay) and @shown.depends_on(bay)}
+    class.pointed={pointing.target == :stripe(at)}
     data-stripe={at}
+    on.pointerenter={pointing.point_at(:stripe(at))}
   >
     <span class="protection">
       if @shown.is_unreadable() { "×" } else { "{@protection}" }

@@ -1,0 +1,41 @@
+// Phrases that several views share.
+import ../rules/calendar
+import ../rules/catalog { OfficeFile }
+import ../rules/stripe { Stripe, data_pieces }
+
+// Such as "Payroll, Deeds and Old mail". Past `most` names, the rest are only counted.
+pub fn names_of(files: [OfficeFile], most: Int = 24) -> Text {
+  var names = files[..min(most, files.size)].map(file => file.name)
+  if files.size > most { names.push("{files.size - most} more") }
+  last = names.pop() else return "nothing"
+  if names.is_empty() { last } else { "{names.join(", ")} and {last}" }
+}
+
+pub fn stripe_name(at: Int) -> Text {
+  file = catalog.file_of(at)
+  "{file.name}, stripe {at - file.start + 1} of {file.size()}"
+}
+
+pub fn stripe_state(shown: Stripe) -> Text {
+  total = data_pieces + shown.spare
+  left = "{total - shown.lost_count()} of its {total} pieces are left"
+  if shown.is_unreadable() {
+    return "{left}, and it needs {data_pieces}, so it's unreadable."
+  }
+
+  if shown.protection() == 0 { return "{left}, so it can't lose another." }
+  "{left}, so it can lose {shown.protection()} more."
+}
+
+pub fn last_read_text(tick: Int?) -> Text {
+  at = tick else return "It hasn't been read this week, and may hide bad spots."
+  "It was last read on {calendar.stamp(at)}."
+}
+
+pub fn arrival_text(due: Int) -> Text {
+  if due < calendar.deadline { calendar.stamp(due) } else { "next week" }
+}
+
+expect names_of(catalog.files[..1]) == "Client list"
+expect names_of(catalog.files[..3]) == "Client list, Alder Dental and Returns 2019"
+expect names_of(catalog.files[..4], most: 2) == "Client list, Alder Dental and 2 more"
