@@ -2,6 +2,8 @@
 import ./game
 import ./views/clock { WeekClock }
 import ./views/file_list { FileList }
+import ./views/log { EventLog }
+import ./views/office_panel { OfficePanel }
 import ./views/planner { Planner }
 import ./views/pulling { PullDialog }
 import ./views/rack { Rack }
@@ -19,6 +21,10 @@ view Page() {
     <div class="desk">
       <Planner/>
       <FileList/>
+      <div class="news">
+        <OfficePanel/>
+        <EventLog/>
+      </div>
     </div>
     match game.overlay {
       :nothing => {}

@@ -1,5 +1,6 @@
 // The week that's being played, and its clock.
 import ./rules/catalog
+import ./rules/forecast
 import ./rules/risk
 import ./rules/stripe { Bay }
 import ./rules/week { Move, Week }
@@ -20,6 +21,8 @@ pub var overlay = Overlay.nothing
 
 pub live stripes = @current.array.stripes
 pub live files_at_risk = risk.files_at_risk(catalog.files, @stripes)
+pub live work_ahead = forecast.work_ahead(@current)
+pub live returns_expected = forecast.returns_after(@current, @work_ahead)
 
 pub fn make(move: Move) { @current.make(move) }
 

@@ -6,6 +6,7 @@ import ./journal { Entry, Event, Fate, Reader }
 import ./office
 import ./plan { Job, Plan, Shares, Split }
 import ./repair_order
+import ./risk
 import ./scenario { Cue, Happening, Scenario }
 import ./stripe { Bay, bay_count }
 import ./tape { Tape }
@@ -16,6 +17,9 @@ pub type Move =
   | replace_disk(Bay)
   | give(shift: Shift, job: Job, shares: Shares)
   | pin(file: Int, is_pinned: Bool)
+
+// How one tick went: the staff's work during it, and the number of files at risk when it began.
+pub data Sample { work: Int, at_risk: Int }
 
 pub type Week {
   pub readonly now: Int = 0,
@@ -28,6 +32,7 @@ pub type Week {
   pub readonly last_read: List<Int?> = List.filled(catalog.stripe_count, none),
   pub readonly fates: List<Fate> = List.filled(catalog.files.size, Fate.readable),
   pub readonly journal: List<Entry> = [],
+  pub readonly history: List<Sample> = [],
   // For each job, the effort that has gone toward its next stripe.
   efforts: [Int; 3] = [0; 3],
   next_to_check: Int = 0,
@@ -94,7 +99,9 @@ pub fn Week.split_in_use(self, shift: Shift) -> Split {
 pub fn Week.advance(edit self) {
   if @is_over() { return }
   split = @split_in_use(calendar.shift_of(@now))
-  @books.add(office.work_done(@now, split.left_over(), office.hindrance(@array.stripes)))
+  work = office.work_done(@now, split.left_over(), office.hindrance(@array.stripes))
+  @books.add(work)
+  @history.push(Sample { work, at_risk: risk.files_at_risk(catalog.files, @array.stripes).size })
 
   @now += 1
   for job in Job.all { @run(job, split.shares_for(job)) }

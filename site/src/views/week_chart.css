@@ -1,0 +1,17 @@
+figure { display: grid; margin: 0; font-size: 0.8rem; color: var(--muted-foreground) }
+svg { display: block; width: 100%; border-bottom: 1px solid var(--border) }
+.work { height: var(--chart-height, 52px) }
+.risk { height: calc(var(--chart-height, 52px) / 2) }
+path { fill: var(--ink) }
+line { stroke: var(--foreground); vector-effect: non-scaling-stroke }
+
+.wanted { --ink: light-dark(#f0a79e, #8a3a32) }
+.expected { --ink: light-dark(#e9e0c9, #3f392b) }
+.done { --ink: light-dark(#b39c64, #a8945f) }
+.at-risk { --ink: var(--exposed) }
+
+.days { position: relative; height: 1.5em }
+.days span { position: absolute; translate: -50% }
+
+figcaption { display: flex; flex-wrap: wrap; gap: 0 14px; margin: 0; font-size: inherit }
+figcaption span::before { content: ""; display: inline-block; width: 9px; height: 9px; margin-inline-end: 5px; border-radius: 2px; background: var(--ink) }
