@@ -7,8 +7,7 @@ main {
   padding: 12px 20px 32px;
 }
 
-header { display: flex; flex-wrap: wrap; align-items: center; gap: 8px 16px }
-hgroup { margin-inline-end: auto }
+header { display: flex; flex-wrap: wrap; justify-content: space-between; align-items: center; gap: 8px 16px }
 h1 { margin: 0; font-size: 1.65rem; line-height: 1.15 }
 hgroup p { margin: 0; color: var(--muted-foreground) }
 

@@ -1,6 +1,7 @@
 // The week that's being played, and its clock.
 import ./rules/catalog
 import ./rules/forecast
+import ./rules/journal { Event }
 import ./rules/risk
 import ./rules/stripe { Bay }
 import ./rules/week { Move, Week }
@@ -19,6 +20,9 @@ pub var speed = Speed.slow
 pub var is_running = false
 pub var overlay = Overlay.nothing
 
+// What stopped the clock, until it's run again.
+pub var alarms: List<Event> = []
+
 pub live stripes = @current.array.stripes
 pub live files_at_risk = risk.files_at_risk(catalog.files, @stripes)
 pub live work_ahead = forecast.work_ahead(@current)
@@ -30,11 +34,14 @@ pub fn open(chosen: Overlay) { @overlay = chosen }
 
 pub fn close() { @overlay = :nothing }
 
-pub fn toggle_clock() { @is_running = not @is_running and not @current.is_over() }
+pub fn toggle_clock() {
+  if @is_running { @is_running = false } else { run_at(@speed) }
+}
 
 pub fn run_at(chosen: Speed) {
   @speed = chosen
   @is_running = not @current.is_over()
+  @alarms = []
 }
 
 task keep_time {
@@ -51,6 +58,12 @@ task keep_time {
 fn tick() {
   seen = @current.journal.size
   @current.advance()
-  has_alarm = @current.journal[seen..].any(entry => entry.event.is_alarm())
-  if has_alarm or @current.is_over() { @is_running = false }
+  @alarms = @current.journal[seen..].map(entry => entry.event).filter(needs_a_decision)
+  if not @alarms.is_empty() or @current.is_over() { @is_running = false }
+}
+
+// A delivery is only worth stopping for if there's a disk to use it on.
+fn needs_a_decision(event: Event) -> Bool {
+  if event != :spare_arrived { return event.is_alarm() }
+  @current.array.disks.any(disk => disk is :dead | :clicking)
 }

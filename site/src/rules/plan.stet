@@ -71,6 +71,10 @@ pub fn Plan.during(self, shift: Shift) -> Split {
   if shift == :day { @day } else { @night }
 }
 
+pub fn Plan.has_time_for(self, job: Job) -> Bool {
+  @day.shares_for(job) + @night.shares_for(job) > 0
+}
+
 pub fn Plan.set(edit self, shift: Shift, job: Job, shares: Shares) {
   match shift {
     :day => @day = @day.giving(job, shares)

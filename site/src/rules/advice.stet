@@ -1,0 +1,44 @@
+// The one thing that most needs the technician's attention, going only by what the console knows.
+import ./calendar
+import ./office
+import ./plan { Job }
+import ./stripe { Bay }
+import ./array { Disk }
+import ./week { Week }
+
+pub type Advice =
+  | week_is_over
+  | replace(Bay)
+  | start_restore
+  | wait_for_spare(bay: Bay, due: Int)
+  | expect_failure(Bay)
+  | start_rebuild
+  | use_the_night(percent: Int)
+  | ease_off
+  | start_check
+  | start_backup
+  | carry_on
+
+pub fn most_pressing(played: Week, returns_expected: Int) -> Advice {
+  if played.is_over() { return :week_is_over }
+  dead = bay_with(played, :dead)
+  if dead is some(bay) and played.can_replace_disk() { return :replace(bay) }
+  if played.fates.has(:on_tape) and is_neglected(played, :backup) { return :start_restore }
+  if (dead, played.spare_due) is (some(bay), some(due)) { return :wait_for_spare(bay, due) }
+  if bay_with(played, :clicking) is some(bay) { return :expect_failure(bay) }
+  if is_neglected(played, :rebuild) { return :start_rebuild }
+
+  unused = played.split_in_use(:night).left_over()
+  has_night_left = played.now < calendar.tick_at(:friday, 7)
+  if unused >= 3 and has_night_left { return :use_the_night(unused * 10) }
+  if returns_expected < office.returns_due { return :ease_off }
+  if is_neglected(played, :check) { return :start_check }
+  if is_neglected(played, :backup) { :start_backup } else { :carry_on }
+}
+
+fn bay_with(played: Week, disk: Disk) -> Bay? { Bay.of(try played.array.disks.find(disk)) }
+
+// The job has work to do, and no time in which to do it.
+fn is_neglected(played: Week, job: Job) -> Bool {
+  not played.queue(job).is_empty() and not played.plan.has_time_for(job)
+}

@@ -1,0 +1,21 @@
+test "the advice moves on as each thing is seen to" {
+  var played = Week(:busy, 1)
+  expect most_pressing(played, 200) == :replace(7)
+  played.make(:replace_disk(7))
+  expect most_pressing(played, 200) == :use_the_night(70)
+  played.make(:give(:night, :rebuild, 10))
+  expect most_pressing(played, 199) == :ease_off
+  expect most_pressing(played, 200) == :start_check
+  played.make(:give(:night, :check, 2))
+  expect most_pressing(played, 200) == :start_backup
+  played.make(:give(:night, :backup, 1))
+  expect most_pressing(played, 200) == :carry_on
+}
+
+test "after the wrong disk is pulled, the tape comes first and then the wait" {
+  var played = Week(:busy, 1)
+  played.make(:replace_disk(3))
+  expect most_pressing(played, 200) == :start_restore
+  played.make(:give(:day, :backup, 1))
+  expect most_pressing(played, 200) == :wait_for_spare(7, 26 * 6)
+}

@@ -1,0 +1,39 @@
+import test_tabs { becomes_true, css, open_tab, role, wait }
+
+with test_tabs
+
+test "the banner's button replaces the dead disk, and then goes" {
+  tab = open_tab("/")
+  tab.click("Replace disk 8")
+  expect tab.is_visible("Disk 8: New, 0 of 72") and not tab.is_visible("Replace disk 8")
+  expect tab.texts(css(".advice"))[0].starts_with("Overnight, 70% of the array goes unused")
+}
+
+test "the clock stops at a warning, says why, and forgets it when it's run again" {
+  set_time_limit(2m)
+  tab = open_tab("/")
+  tab.click("Replace disk 8")
+  tab.type("Rebuild, overnight", "10")
+  tab.click("10×")
+  wait(20s)
+  expect tab.count(css(".disk-clicking")) == 1 and tab.is_visible("Run")
+  expect tab.texts(css(".banner b"))[0].ends_with("has started clicking. The clock has stopped.")
+  tab.click("Run")
+  expect tab.count(css(".banner b")) == 0
+}
+
+test "the tally counts the files at risk, the files lost and the returns" {
+  tab = open_tab("/")
+  expect tab.texts(css(".tally dd")) == ["6", "0", "0 of 200"]
+
+  // The staff want 60 a tick until 09:00, and a return takes 125.
+  tab.click("Run")
+  wait(2600ms)
+  tab.click("Pause")
+  expect tab.texts(css(".tally dd"))[2] == "2 of 200"
+
+  // Of the four files that disk 4 takes, one is on tape.
+  tab.click("Disk 4: Aging")
+  tab.click("Pull it")
+  expect tab.texts(css(".tally dd"))[1] == "3"
+}
