@@ -51,3 +51,6 @@ h1, h2 { font-family: var(--font-heading); letter-spacing: 0 }
 .tape { margin-block: 6px; background: #ffffff12 }
 .tape-current { background: var(--backup) }
 .tape-outdated { background: linear-gradient(transparent 55%, var(--backup) 0); box-shadow: inset 0 0 0 1px #c19bff80 }
+
+dialog.broad { width: min(760px, 100vw - 20px); max-width: none }
+dialog.broad h2 { margin: 0; font-size: 1.7rem }

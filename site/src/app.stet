@@ -1,6 +1,8 @@
 // A console over an aging disk array, in the busiest week of an accounting office.
+import icons { Icon }
 import ./game
 import ./views/banner { Banner }
+import ./views/briefing { Briefing }
 import ./views/clock { WeekClock }
 import ./views/file_list { FileList }
 import ./views/log { EventLog }
@@ -8,6 +10,7 @@ import ./views/office_panel { OfficePanel }
 import ./views/planner { Planner }
 import ./views/pulling { PullDialog }
 import ./views/rack { Rack }
+import ./views/report { Report }
 import ./views/tally { Tally }
 
 view Page() {
@@ -15,10 +18,15 @@ view Page() {
     <header>
       <hgroup>
         <h1>"Rebuilding the Old Server"</h1>
-        <p>"Hartley & Voss, Accountants"</p>
+        <p>"Hartley & Voss, Accountants · {game.chosen.title}, no. {game.number}"</p>
       </hgroup>
       <Tally/>
-      <WeekClock/>
+      <div class="row">
+        <WeekClock/>
+        <button class="ghost" on.click={game.open(:briefing)}>
+          <Icon name={icons.rotate_ccw}/>"New week"
+        </button>
+      </div>
     </header>
     <Banner/>
     <Rack/>
@@ -32,6 +40,8 @@ view Page() {
     </div>
     match game.overlay {
       :nothing => {}
+      :briefing => <Briefing/>
+      :report => <Report/>
       :pulling(bay) => <PullDialog bay={bay}/>
     }
   </main>

@@ -1,9 +1,10 @@
-import test_tabs { css, open_tab, role, wait }
+import test_tabs { css, role, wait }
+import ./playing { begin_week }
 
 with test_tabs
 
 test "the clock stands until it's run, and then goes at the chosen speed" {
-  tab = open_tab("/")
+  tab = begin_week()
   wait(5s)
   expect tab.texts(role(:timer)) == ["Monday 08:00"]
   tab.click("Run")
@@ -17,7 +18,7 @@ test "the clock stands until it's run, and then goes at the chosen speed" {
 }
 
 test "the clock stops when the tab is hidden" {
-  tab = open_tab("/")
+  tab = begin_week()
   tab.click("Run")
   tab.hide()
   wait(1m)
@@ -26,7 +27,7 @@ test "the clock stops when the tab is hidden" {
 }
 
 test "a replacement turns the missing pieces into blank ones" {
-  tab = open_tab("/")
+  tab = begin_week()
   missing = tab.count(css(".map .piece-missing"))
   tab.click(css(".disk-dead"))
   expect missing > 0 and tab.count(css(".map .piece-blank")) == missing

@@ -3,6 +3,7 @@ import ./rules/catalog
 import ./rules/forecast
 import ./rules/journal { Event }
 import ./rules/risk
+import ./rules/scenario { Scenario, WeekNumber }
 import ./rules/stripe { Bay }
 import ./rules/week { Move, Week }
 
@@ -13,12 +14,14 @@ pub table Speed | label: Str | tick_time: Duration {
 }
 
 // A dialog that covers the console. The clock waits while one is open.
-pub type Overlay = nothing | pulling(Bay)
+pub type Overlay = nothing | briefing | pulling(Bay) | report
 
+pub var chosen = Scenario.busy
+pub var number: WeekNumber = 1
 pub var current = Week(:busy, 1)
 pub var speed = Speed.slow
 pub var is_running = false
-pub var overlay = Overlay.nothing
+pub var overlay = Overlay.briefing
 
 // What stopped the clock, until it's run again.
 pub var alarms: List<Event> = []
@@ -28,9 +31,17 @@ pub live files_at_risk = risk.files_at_risk(catalog.files, @stripes)
 pub live work_ahead = forecast.work_ahead(@current)
 pub live returns_expected = forecast.returns_after(@current, @work_ahead)
 
+pub fn start(wanted: Scenario, seed: WeekNumber) {
+  (@chosen, @number) = (wanted, seed)
+  @current = Week(wanted, seed)
+  @is_running = false
+  @alarms = []
+  @overlay = :nothing
+}
+
 pub fn make(move: Move) { @current.make(move) }
 
-pub fn open(chosen: Overlay) { @overlay = chosen }
+pub fn open(wanted: Overlay) { @overlay = wanted }
 
 pub fn close() { @overlay = :nothing }
 
@@ -38,8 +49,8 @@ pub fn toggle_clock() {
   if @is_running { @is_running = false } else { run_at(@speed) }
 }
 
-pub fn run_at(chosen: Speed) {
-  @speed = chosen
+pub fn run_at(wanted: Speed) {
+  @speed = wanted
   @is_running = not @current.is_over()
   @alarms = []
 }
@@ -58,8 +69,14 @@ task keep_time {
 fn tick() {
   seen = @current.journal.size
   @current.advance()
+  if @current.is_over() {
+    @is_running = false
+    @overlay = :report
+    return
+  }
+
   @alarms = @current.journal[seen..].map(entry => entry.event).filter(needs_a_decision)
-  if not @alarms.is_empty() or @current.is_over() { @is_running = false }
+  if not @alarms.is_empty() { @is_running = false }
 }
 
 // A delivery is only worth stopping for if there's a disk to use it on.

@@ -7,7 +7,7 @@ import ./week { Week }
 pub table Goal | label: Str {
   keep_files   | "Lose no file for good"
   file_returns | "File every return by the deadline"
-  leave_safe   | "Leave no file at risk or unreadable"
+  leave_safe   | "Leave no file at risk or waiting for the tape"
 }
 
 pub fn files_gone(played: Week) -> List<catalog.OfficeFile> {

@@ -13,6 +13,9 @@ pub table Scenario | title: Str           | about: Str                          
   cursed           | "The week from hell" | "The air conditioning has failed too."      | 20             | 20
 }
 
+// The seed, which people see as the week's number.
+pub type WeekNumber = Int where 1 <= it <= 9999
+
 pub type Happening =
   | bad_spot(at: Int, bay: Bay)
   | clicking(Bay)

@@ -20,7 +20,9 @@ pub view Banner() {
     </p>
     if @pressing is :replace(bay) {
       <button class="danger small" on.click={pulling.begin(bay)}>"Replace disk {bay + 1}"</button>
-    } else if not game.is_running and not game.current.is_over() {
+    } else if game.current.is_over() {
+      <button class="small" on.click={game.open(:report)}>"See the report"</button>
+    } else if not game.is_running {
       <span class="muted">"Paused"</span>
     }
   </div>

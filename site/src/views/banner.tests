@@ -1,9 +1,10 @@
-import test_tabs { becomes_true, css, open_tab, role, wait }
+import test_tabs { css, role, wait }
+import ../playing { begin_week }
 
 with test_tabs
 
 test "the banner's button replaces the dead disk, and then goes" {
-  tab = open_tab("/")
+  tab = begin_week()
   tab.click("Replace disk 8")
   expect tab.is_visible("Disk 8: New, 0 of 72") and not tab.is_visible("Replace disk 8")
   expect tab.texts(css(".advice"))[0].starts_with("Overnight, 70% of the array goes unused")
@@ -11,7 +12,7 @@ test "the banner's button replaces the dead disk, and then goes" {
 
 test "the clock stops at a warning, says why, and forgets it when it's run again" {
   set_time_limit(2m)
-  tab = open_tab("/")
+  tab = begin_week()
   tab.click("Replace disk 8")
   tab.type("Rebuild, overnight", "10")
   tab.click("10×")
@@ -23,7 +24,7 @@ test "the clock stops at a warning, says why, and forgets it when it's run again
 }
 
 test "the tally counts the files at risk, the files lost and the returns" {
-  tab = open_tab("/")
+  tab = begin_week()
   expect tab.texts(css(".tally dd")) == ["6", "0", "0 of 200"]
 
   // The staff want 60 a tick until 09:00, and a return takes 125.

@@ -1,5 +1,6 @@
-import test_tabs { BrowserTab, css, open_tab, role, wait }
+import test_tabs { BrowserTab, css, role, wait }
 import ../rules/catalog
+import ../playing { begin_week }
 
 with test_tabs
 
@@ -19,7 +20,7 @@ fn files_whose_weakest_has(tab: BrowserTab, is_wanted: fn(Int) -> Bool) -> List<
 }
 
 test "the list has exactly the files with a stripe that's down to four pieces" {
-  tab = open_tab("/")
+  tab = begin_week()
   expect listed(tab)
     == ["Deeds", "Old mail", "Party photos", "Payroll", "Returns 2019", "Templates"]
   expect listed(tab) == files_whose_weakest_has(tab, sound => sound == 4)
@@ -34,7 +35,7 @@ test "the list has exactly the files with a stripe that's down to four pieces" {
 }
 
 test "a row names the disks that its exposed stripes rest on, and what's on tape" {
-  tab = open_tab("/")
+  tab = begin_week()
 
   // Only the first of the two stripes in Templates had a piece on the dead disk.
   var disks = List<Text>()
@@ -49,7 +50,7 @@ test "a row names the disks that its exposed stripes rest on, and what's on tape
 }
 
 test "a file that's ticked goes to tape before the others" {
-  tab = open_tab("/")
+  tab = begin_week()
   tab.click("Back up Templates first")
   tab.type("Back up, office hours", "6")
   tab.click("Run")
@@ -60,7 +61,7 @@ test "a file that's ticked goes to tape before the others" {
 }
 
 test "an empty list says so" {
-  tab = open_tab("/")
+  tab = begin_week()
   tab.click("Unreadable (0)")
   expect tab.is_visible("Every file can be read, as far as anyone knows.")
   tab.click("All (24)")

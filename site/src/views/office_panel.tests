@@ -1,9 +1,10 @@
-import test_tabs { css, open_tab, wait }
+import test_tabs { css, wait }
+import ../playing { begin_week }
 
 with test_tabs
 
 test "the forecast and the staff's mood follow the sliders" {
-  tab = open_tab("/")
+  tab = begin_week()
   expect tab.is_visible("On course for all 200 returns")
   expect tab.is_visible("Whatever you're doing, carry on.")
 
@@ -15,7 +16,7 @@ test "the forecast and the staff's mood follow the sliders" {
 }
 
 test "the chart draws the work that was done, what's expected, and the files at risk" {
-  tab = open_tab("/")
+  tab = begin_week()
   tab.click("Run")
   wait(1100ms)
   tab.click("Pause")
@@ -28,7 +29,7 @@ test "the chart draws the work that was done, what's expected, and the files at 
 }
 
 test "the log has the newest entry first" {
-  tab = open_tab("/")
+  tab = begin_week()
   tab.click("Disk 8: Dead")
   expect tab.texts(css(".log .what"))
     == ["You put a blank disk in bay 8, and ordered another.", "Disk 8 has failed."]

@@ -1,9 +1,10 @@
-import test_tabs { css, open_tab, wait }
+import test_tabs { css, wait }
+import ../playing { begin_week }
 
 with test_tabs
 
 test "raising one job past what's free takes from another" {
-  tab = open_tab("/")
+  tab = begin_week()
   tab.type("Check, overnight", "5")
   tab.type("Back up, overnight", "4")
   expect tab.texts(css(".percent")) == ["10%", "30%", "0%", "30%", "0%", "40%"]
@@ -11,7 +12,7 @@ test "raising one job past what's free takes from another" {
 }
 
 test "the rebuild takes nothing from the staff until there's a disk to rebuild onto" {
-  tab = open_tab("/")
+  tab = begin_week()
   tab.type("Rebuild, office hours", "4")
   expect tab.texts(css(".left-over")) == ["100% left for the staff", "100% unused"]
   tab.click(css(".disk-dead"))
@@ -19,7 +20,7 @@ test "the rebuild takes nothing from the staff until there's a disk to rebuild o
 }
 
 test "each job says when it will be done" {
-  tab = open_tab("/")
+  tab = begin_week()
   expect tab.texts(css(".outlook"))[..2] == ["nothing to do for now", "a full pass, not running"]
 
   // A pass is 96 stripes at 4 shares each, which at 8 shares a tick takes 48 ticks, or 8 hours.

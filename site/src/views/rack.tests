@@ -1,9 +1,10 @@
-import test_tabs { css, open_tab, role, wait }
+import test_tabs { css, role, wait }
+import ../playing { begin_week }
 
 with test_tabs
 
 test "pointing at a disk names the files that it would take, and pulling it takes just those" {
-  tab = open_tab("/")
+  tab = begin_week()
   tab.hover("Disk 4: Aging")
   foretold = "Returns 2019, Payroll, Templates and Deeds"
   expect tab.texts(css(".explanation")) == ["If disk 4 failed now, it would take {foretold}."]
@@ -19,7 +20,7 @@ test "pointing at a disk names the files that it would take, and pulling it take
 }
 
 test "the clock waits for the answer, and a disk that's left in is unharmed" {
-  tab = open_tab("/")
+  tab = begin_week()
   tab.click("Run")
   tab.click("Disk 1: Aging")
   wait(1m)
@@ -31,7 +32,7 @@ test "the clock waits for the answer, and a disk that's left in is unharmed" {
 }
 
 test "a second press on a replaced disk says when the next spare is due" {
-  tab = open_tab("/")
+  tab = begin_week()
   tab.click("Disk 8: Dead")
   expect tab.is_visible("Next spare: Tue 10:00")
   tab.click("Disk 8: New, 0 of 72")
@@ -39,7 +40,7 @@ test "a second press on a replaced disk says when the next spare is due" {
 }
 
 test "pointing at a stripe counts its pieces" {
-  tab = open_tab("/")
+  tab = begin_week()
   tab.hover(css("[data-stripe='56']"))
   expect tab.texts(css(".explanation"))[0].starts_with(
     "Templates, stripe 1 of 2: 4 of its 5 pieces are left, so it can't lose another. It hasn't been read"

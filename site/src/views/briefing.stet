@@ -1,0 +1,57 @@
+// The first screen, where a week is chosen.
+import icons { Icon }
+import widgets/dialog
+import ../game
+import ../rules/office
+import ../rules/scenario { Scenario, WeekNumber }
+import ./primer { Primer }
+
+pub view Briefing() {
+  var chosen = game.chosen
+  var number: WeekNumber? = game.number
+  live is_midweek = game.current.now > 0 and not game.current.is_over()
+
+  <dialog.Dialog class="broad" aria-labelledby="briefing-title" on.close={game.close()}>
+    <form on.submit={if @number is some(seed) { game.start(@chosen, seed) }}>
+      <h2 id="briefing-title">"Monday, 08:00. A disk has died."</h2>
+      <p class="story">
+        "You look after the server at Hartley & Voss, part time. They have {office.returns_due} tax returns to file by "
+        "Friday at five, and every minute that you spend rebuilding, checking or backing up slows them down. "
+        <b>"Lose no file, let them finish, and leave nothing at risk."</b>
+      </p>
+      <Primer/>
+      <fieldset>
+        <legend>"How bad a week?"</legend>
+        for choice in Scenario.all {
+          <label class="choice">
+            <input
+              type="radio"
+              name="scenario"
+              aria-label={choice.title}
+              checked={@chosen == choice}
+              on.change={@chosen = choice}
+            />
+            <span><b>{choice.title}</b> <small>{choice.about}</small></span>
+          </label>
+        }
+      </fieldset>
+      <footer>
+        <label class="number-field">
+          "Week number" <input inputmode="numeric" value={edit @number}/>
+        </label>
+        <button type="button" class="ghost shuffle" on.click={@number = 1 + Random.below(9999)}>
+          <Icon name={icons.dices}/>"Shuffle"
+        </button>
+        if @is_midweek {
+          <button type="button" on.click={game.close()}>"Keep playing"</button>
+        }
+        <button class="primary" autofocus disabled={@number is none}>
+          if @is_midweek { "Give up and start over" } else { "Start the week" }
+        </button>
+      </footer>
+      if @number is none {
+        <p class="danger" role="alert">"A week's number is from 1 to 9999."</p>
+      }
+    </form>
+  </dialog.Dialog>
+}

@@ -1,0 +1,37 @@
+import test_tabs { css, open_tab, role, wait }
+import ../playing { begin_week }
+
+with test_tabs
+
+test "the week that starts is the one that was chosen" {
+  tab = open_tab("/")
+  tab.click("A kind week")
+  tab.type("Week number", "42")
+  tab.click("Start the week")
+  expect tab.texts(css("hgroup p"))[0].ends_with("A kind week, no. 42")
+}
+
+test "a week number that's out of range starts nothing, and Shuffle mends it" {
+  tab = open_tab("/")
+  tab.type("Week number", each("", "0", "10000", "soon"))
+  expect tab.is_disabled("Start the week") and tab.is_visible("A week's number is from 1 to 9999.")
+  tab.click("Shuffle")
+  expect not tab.is_disabled("Start the week")
+}
+
+test "looking at the other weeks doesn't end this one, and starting over does" {
+  tab = begin_week()
+  tab.click("Replace disk 8")
+  tab.click("Run")
+  wait(1100ms)
+  tab.click("New week")
+  tab.click("The week from hell")
+  tab.click("Keep playing")
+  expect tab.texts(role(:timer)) == ["Monday 08:20"]
+  expect tab.texts(css("hgroup p"))[0].ends_with("Tax week, no. 1")
+
+  tab.click("New week")
+  tab.click("Give up and start over")
+  wait(2s)
+  expect tab.texts(role(:timer)) == ["Monday 08:00"] and tab.is_visible("Disk 8: Dead")
+}

@@ -1,0 +1,68 @@
+// How the week went, once the closing audit has read everything.
+import icons { Icon }
+import widgets/dialog
+import ../game
+import ../rules/goals { Goal }
+import ../rules/office
+import ../rules/week { Week }
+import ./week_chart { WeekChart }
+import ./wording
+
+table verdict(stars: Int) -> Str {
+  3    => "Nobody noticed a thing."
+  2    => "You got through it, mostly."
+  1    => "Mr. Voss would like a word."
+  else => "They're pricing the cloud."
+}
+
+pub view Report() {
+  <dialog.Dialog class="broad" aria-labelledby="report-title" on.close={game.close()}>
+    <div class="report">
+      <h2 id="report-title">"Friday, 17:00. {verdict(goals.stars(game.current))}"</h2>
+      <ul>
+        for goal in Goal.all { <Outcome goal={goal}/> }
+      </ul>
+      <WeekChart/>
+      <p class="audit">{audit_text(game.current)}</p>
+      <footer>
+        <button class="ghost" on.click={game.close()}>"Look at the array"</button>
+        <button on.click={game.start(game.chosen, game.number)}>"Same week again"</button>
+        <button class="primary" on.click={game.open(:briefing)}>"Choose another week"</button>
+      </footer>
+    </div>
+  </dialog.Dialog>
+}
+
+view Outcome(goal: Goal) {
+  live is_met = goal.is_met(game.current)
+
+  <li class.met={@is_met}>
+    <Icon name={icons.star}/>
+    <div>
+      <b>
+        {goal.label}
+        <span class="sr-only">
+          if @is_met { ": met" } else { ": missed" }
+        </span>
+      </b>
+      <p class="detail">{detail(goal, game.current)}</p>
+    </div>
+  </li>
+}
+
+fn detail(goal: Goal, played: Week) -> Text {
+  match goal {
+    :keep_files if goal.is_met(played) => "Every file is still there."
+    :keep_files => "Lost: {wording.names_of(goals.files_gone(played))}."
+    :file_returns => "The staff filed {played.books.returns_filed()} of {office.returns_due}."
+    :leave_safe if goal.is_met(played) => "Every remaining file would survive another failure."
+    :leave_safe => "Still exposed: {wording.names_of(goals.files_exposed(played))}."
+  }
+}
+
+fn audit_text(played: Week) -> Text {
+  found = played.journal.count(entry => entry.event is :bad_spot_found(..))
+  late = played.journal.count(entry => entry.event is :bad_spot_found(_, _, :audit))
+  "{(found - late).with_noun("bad spot", "bad spots")} came to light during the week. "
+    + "The closing audit read every stripe, and found {late} more."
+}

@@ -1,0 +1,39 @@
+import test_tabs { css, open_tab, role }
+import ../playing { begin_week, play_to_the_end }
+
+with test_tabs
+
+test "a kind week that's well planned earns three stars" {
+  set_time_limit(2m)
+  tab = open_tab("/")
+  tab.click("A kind week")
+  tab.click("Start the week")
+  tab.type("Rebuild, office hours", "2")
+  tab.type("Rebuild, overnight", "5")
+  tab.type("Check, overnight", "5")
+  play_to_the_end(tab)
+  expect tab.is_visible("Friday, 17:00. Nobody noticed a thing.") and tab.count(css(".met")) == 3
+  expect tab.texts(css(".detail"))[..2]
+    == ["Every file is still there.", "The staff filed 200 of 200."]
+}
+
+test "a neglected week's report names the files that the list does" {
+  set_time_limit(2m)
+  tab = begin_week()
+  play_to_the_end(tab)
+  details = tab.texts(css(".detail"))
+  tab.click("Look at the array")
+  expect tab.texts(role(:timer)) == ["Friday 17:00"] and tab.is_disabled("Run")
+
+  tab.click("All (24)")
+  badges = tab.texts(css("td .badge"))
+  expect badges.has("Lost for good") and badges.has("At risk")
+  for row, name in tab.texts(css(".file-name")) {
+    expect details[0].contains(name) == (badges[row] == "Lost for good")
+    expect details[2].contains(name) == (badges[row] is "At risk" | "Needs the tape")
+  }
+
+  tab.click("See the report")
+  tab.click("Same week again")
+  expect tab.texts(role(:timer)) == ["Monday 08:00"] and tab.is_visible("At risk (6)")
+}
