@@ -5,6 +5,7 @@ import ./views/banner { Banner }
 import ./views/briefing { Briefing }
 import ./views/clock { WeekClock }
 import ./views/file_list { FileList }
+import ./views/inspector { Inspector }
 import ./views/log { EventLog }
 import ./views/office_panel { OfficePanel }
 import ./views/planner { Planner }
@@ -42,6 +43,7 @@ view Page() {
       :nothing => {}
       :briefing => <Briefing/>
       :report => <Report/>
+      :inspecting(at) => <Inspector at={at}/>
       :pulling(bay) => <PullDialog bay={bay}/>
     }
   </main>

@@ -14,7 +14,7 @@ pub table Speed | label: Str | tick_time: Duration {
 }
 
 // A dialog that covers the console. The clock waits while one is open.
-pub type Overlay = nothing | briefing | pulling(Bay) | report
+pub type Overlay = nothing | briefing | pulling(Bay) | inspecting(at: Int) | report
 
 pub var chosen = Scenario.busy
 pub var number: WeekNumber = 1

@@ -119,7 +119,9 @@ pub view ConditionBadge(condition: Condition) {
 
 view Cell(line: Line, field: Str) {
   match field {
-    "name" => <span class="file-name">{line.name}</span>
+    "name" => <button class="link file-name" on.click={inspect(catalog.files[line.id])}>
+      {line.name}
+    </button>
     "condition" => <ConditionBadge condition={line.condition}/>
     "fatal_disks" => <span class="fatal">{line.fatal_disks}</span>
     "copied" => <span class="copied" class.muted={line.copied == 0}>{tape_text(line)}</span>
@@ -131,6 +133,13 @@ view Cell(line: Line, field: Str) {
       on.change={game.make(:pin(line.id, checked))}
     />
   }
+}
+
+// Opens the file at its weakest stripe.
+fn inspect(file: OfficeFile) {
+  positions = List.filled_by(file.size(), step => file.start + step)
+  weakest = positions.min_by(at => game.stripes[at].protection()) else file.start
+  game.open(:inspecting(weakest))
 }
 
 fn tape_text(line: Line) -> Text {

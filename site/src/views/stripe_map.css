@@ -24,6 +24,7 @@
   gap: var(--row-gap);
   width: 9px;
   padding-inline: 1px;
+  cursor: pointer;
   --sound: #3d5a56;
 }
 

@@ -46,6 +46,7 @@ view Column(at: Int) {
     class.pointed={pointing.target == :stripe(at)}
     data-stripe={at}
     on.pointerenter={pointing.point_at(:stripe(at))}
+    on.click={game.open(:inspecting(at))}
   >
     <span class="protection">
       if @shown.is_unreadable() { "×" } else { "{@protection}" }

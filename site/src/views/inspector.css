@@ -1,0 +1,36 @@
+.inspector, .stripe { display: grid; grid-template-columns: minmax(0, 1fr); gap: 12px; margin: 0; padding: 0 }
+header { display: flex; flex-wrap: wrap; align-items: center; gap: 2px 12px }
+header p { flex-basis: 100% }
+p { margin: 0 }
+footer { display: flex; justify-content: end }
+
+.cards {
+  --sound: #2f7566;
+  display: flex;
+  flex-wrap: wrap;
+  justify-content: center;
+  gap: 12px;
+  margin: 0;
+  padding: 14px;
+  border-radius: 10px;
+  background: #1b1f22;
+  color: #d5dadd;
+  list-style: none;
+}
+
+.cards li { display: grid; gap: 4px; width: 84px; margin: 0; text-align: center }
+.cards small { line-height: 1.3; color: #aab3b9 }
+.piece { display: grid; place-content: center; height: 52px; border-radius: 5px; font: 1.3rem var(--font-digits); color: #fff }
+.piece-bad_spot { background: #c9352b }
+
+.working {
+  min-height: 5.9em;
+  margin: 0;
+  padding: 8px 14px;
+  border-inline-start: 3px double var(--lost);
+  background: var(--paper);
+  font: 1.1rem/1.6 var(--font-heading);
+  list-style: none;
+}
+
+.working li { margin: 0 }
