@@ -19,7 +19,9 @@ view Page() {
     <header>
       <hgroup>
         <h1>"Rebuilding the Old Server"</h1>
-        <p>"Hartley & Voss, Accountants · {game.chosen.title}, no. {game.number}"</p>
+        <p>
+          "Hartley & Voss, Accountants · {game.record.scenario.title}, no. {game.record.number}"
+        </p>
       </hgroup>
       <Tally/>
       <div class="row">

@@ -33,3 +33,40 @@ test "a replacement turns the missing pieces into blank ones" {
   expect missing > 0 and tab.count(css(".map .piece-blank")) == missing
   expect tab.texts(css(".disk-replacement .condition")) == ["New, 0 of {missing}"]
 }
+
+test "a reload comes back to the same moment, paused" {
+  tab = begin_week()
+  tab.click("Replace disk 8")
+  tab.type("Check, office hours", "5")
+  tab.click("Back up Deeds first")
+  tab.click("10×")
+  wait(2s)
+  tab.click("Pause")
+  tab.click("1×")
+  before = tab.texts(css(".tally, .time, .rack, .desk"))
+  tab.reload()
+  wait(1s)
+  expect tab.texts(css(".tally, .time, .rack, .desk")) == before
+  expect tab.is_checked("Back up Deeds first") and tab.count(css("dialog")) == 0
+}
+
+test "a save that's damaged gives a new week" {
+  tab = begin_week()
+  tab.store(
+    :local,
+    "week",
+    each("not JSON", `{"now": 9999}`, `{"moves": [{"tick": 0, "move": {"pin": [99, true]}}]}`),
+  )
+  tab.reload()
+  expect tab.is_visible("Start the week")
+}
+
+test "two tabs play their own weeks at once, and the later save is the one that's kept" {
+  first = begin_week()
+  second = begin_week()
+  first.click("Replace disk 8")
+  second.type("Check, overnight", "4")
+  expect second.is_visible("Disk 8: Dead") and first.value("Check, overnight") == "0"
+  first.reload()
+  expect first.is_visible("Disk 8: Dead") and first.value("Check, overnight") == "4"
+}

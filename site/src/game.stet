@@ -1,11 +1,15 @@
 // The week that's being played, and its clock.
+import storage
+import ./best
 import ./rules/catalog
 import ./rules/forecast
+import ./rules/goals
 import ./rules/journal { Event }
+import ./rules/record { Record, TimedMove }
 import ./rules/risk
 import ./rules/scenario { Scenario, WeekNumber }
 import ./rules/stripe { Bay }
-import ./rules/week { Move, Week }
+import ./rules/week { Move }
 
 pub table Speed | label: Str | tick_time: Duration {
   slow          | "1×"       | 500ms
@@ -16,12 +20,19 @@ pub table Speed | label: Str | tick_time: Duration {
 // A dialog that covers the console. The clock waits while one is open.
 pub type Overlay = nothing | briefing | pulling(Bay) | inspecting(at: Int) | report
 
-pub var chosen = Scenario.busy
-pub var number: WeekNumber = 1
-pub var current = Week(:busy, 1)
+live saved = storage.slot("week", Record {})
+
+// Each tab plays its own week from what was saved when it opened, and the latest save wins.
+pub var record = @saved.value
+pub var current = @record.replay()
 pub var speed = Speed.slow
 pub var is_running = false
-pub var overlay = Overlay.briefing
+
+pub var overlay = if @record.now == 0 and @record.moves.is_empty() {
+  Overlay.briefing
+} else {
+  Overlay.nothing
+}
 
 // What stopped the clock, until it's run again.
 pub var alarms: List<Event> = []
@@ -32,14 +43,19 @@ pub live work_ahead = forecast.work_ahead(@current)
 pub live returns_expected = forecast.returns_after(@current, @work_ahead)
 
 pub fn start(wanted: Scenario, seed: WeekNumber) {
-  (@chosen, @number) = (wanted, seed)
-  @current = Week(wanted, seed)
+  @record = Record { scenario: wanted, number: seed }
+  @saved.set(@record)
+  @current = @record.replay()
   @is_running = false
   @alarms = []
   @overlay = :nothing
 }
 
-pub fn make(move: Move) { @current.make(move) }
+pub fn make(move: Move) {
+  @current.make(move)
+  @record.moves.push(TimedMove { tick: @current.now, move })
+  @saved.set(@record)
+}
 
 pub fn open(wanted: Overlay) { @overlay = wanted }
 
@@ -69,9 +85,12 @@ task keep_time {
 fn tick() {
   seen = @current.journal.size
   @current.advance()
+  @record.now = @current.now
+  @saved.set(@record)
   if @current.is_over() {
     @is_running = false
     @overlay = :report
+    best.note(@record.scenario, goals.stars(@current))
     return
   }
 

@@ -4,8 +4,12 @@ import ./stripe { Spare, Stripe }
 // The staff open working files all day, and nobody reads the archives.
 pub type Use = working | archive
 
+const file_count = 24
+
+pub type FileId = Int where 0 <= it < file_count
+
 pub data OfficeFile {
-  key id: Int,
+  key id: FileId,
   name: Text,
   about: Text,
   use: Use,
@@ -66,7 +70,7 @@ pub fn file_of(at: Int) -> OfficeFile {
   files.first_where(file => file.holds(at)) else panic("every stripe is in a file")
 }
 
-expect stripe_count == 96
+expect files.size == file_count and stripe_count == 96
 expect (file_of(2).name, file_of(3).name) == ("Client list", "Alder Dental")
 
 test "each stripe is in exactly one file" {

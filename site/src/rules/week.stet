@@ -16,7 +16,7 @@ pub const courier_hours = 26
 pub type Move =
   | replace_disk(Bay)
   | give(shift: Shift, job: Job, shares: Shares)
-  | pin(file: Int, is_pinned: Bool)
+  | pin(file: catalog.FileId, is_pinned: Bool)
 
 // How one tick went: the staff's work during it, and the number of files at risk when it began.
 pub data Sample { work: Int, at_risk: Int }

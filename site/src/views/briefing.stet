@@ -1,14 +1,15 @@
 // The first screen, where a week is chosen.
 import icons { Icon }
 import widgets/dialog
+import ../best
 import ../game
 import ../rules/office
 import ../rules/scenario { Scenario, WeekNumber }
 import ./primer { Primer }
 
 pub view Briefing() {
-  var chosen = game.chosen
-  var number: WeekNumber? = game.number
+  var chosen = game.record.scenario
+  var number: WeekNumber? = game.record.number
   live is_midweek = game.current.now > 0 and not game.current.is_over()
 
   <dialog.Dialog class="broad" aria-labelledby="briefing-title" on.close={game.close()}>
@@ -31,7 +32,9 @@ pub view Briefing() {
               checked={@chosen == choice}
               on.change={@chosen = choice}
             />
-            <span><b>{choice.title}</b> <small>{choice.about}</small></span>
+            <span>
+              <b>{choice.title}</b> <small>{choice.about}</small> <BestResult choice={choice}/>
+            </span>
           </label>
         }
       </fieldset>
@@ -54,4 +57,12 @@ pub view Briefing() {
       }
     </form>
   </dialog.Dialog>
+}
+
+view BestResult(choice: Scenario) {
+  if best.stars_for(choice) is some(stars) {
+    <small class="best warning" role="img" aria-label="Your best: {stars} of 3 stars">
+      "{"★".repeat(stars)}{"☆".repeat(3 - stars)}"
+    </small>
+  }
 }

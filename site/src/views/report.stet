@@ -26,7 +26,9 @@ pub view Report() {
       <p class="audit">{audit_text(game.current)}</p>
       <footer>
         <button class="ghost" on.click={game.close()}>"Look at the array"</button>
-        <button on.click={game.start(game.chosen, game.number)}>"Same week again"</button>
+        <button on.click={game.start(game.record.scenario, game.record.number)}>
+          "Same week again"
+        </button>
         <button class="primary" on.click={game.open(:briefing)}>"Choose another week"</button>
       </footer>
     </div>

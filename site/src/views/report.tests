@@ -15,6 +15,15 @@ test "a kind week that's well planned earns three stars" {
   expect tab.is_visible("Friday, 17:00. Nobody noticed a thing.") and tab.count(css(".met")) == 3
   expect tab.texts(css(".detail"))[..2]
     == ["Every file is still there.", "The staff filed 200 of 200."]
+
+  // A worse week afterward leaves the best result alone.
+  tab.click("Same week again")
+  tab.type("Check, office hours", "10")
+  play_to_the_end(tab)
+  expect tab.is_visible("The staff filed 0 of 200.")
+  tab.reload()
+  tab.click("New week")
+  expect tab.texts(css(".best")) == ["★★★"]
 }
 
 test "a neglected week's report names the files that the list does" {

@@ -4,7 +4,7 @@ import ../rules/catalog { OfficeFile }
 import ../rules/stripe { Stripe, data_pieces }
 
 // Such as "Payroll, Deeds and Old mail". Past `most` names, the rest are only counted.
-pub fn names_of(files: [OfficeFile], most: Int = 24) -> Text {
+pub fn names_of(files: [OfficeFile], most: Int = Int.max_value()) -> Text {
   var names = files[..min(most, files.size)].map(file => file.name)
   if files.size > most { names.push("{files.size - most} more") }
   last = names.pop() else return "nothing"
