@@ -1,10 +1,12 @@
 // A console over an aging disk array, in the busiest week of an accounting office.
 import icons { Icon }
+import widgets/shortcuts
 import ./game
 import ./views/banner { Banner }
 import ./views/briefing { Briefing }
 import ./views/clock { WeekClock }
 import ./views/file_list { FileList }
+import ./views/help { Help }
 import ./views/inspector { Inspector }
 import ./views/log { EventLog }
 import ./views/office_panel { OfficePanel }
@@ -15,7 +17,9 @@ import ./views/report { Report }
 import ./views/tally { Tally }
 
 view Page() {
-  <main>
+  var listener = shortcuts.Listener()
+
+  <main on.keydown={if @listener.press(event, help.commands) is some(chosen) { help.run(chosen) }}>
     <header>
       <hgroup>
         <h1>"Rebuilding the Old Server"</h1>
@@ -28,6 +32,9 @@ view Page() {
         <WeekClock/>
         <button class="ghost" on.click={game.open(:briefing)}>
           <Icon name={icons.rotate_ccw}/>"New week"
+        </button>
+        <button class="ghost icon" aria-label="Help" on.click={game.open(:help)}>
+          <Icon name={icons.circle_question_mark}/>
         </button>
       </div>
     </header>
@@ -44,6 +51,7 @@ view Page() {
     match game.overlay {
       :nothing => {}
       :briefing => <Briefing/>
+      :help => <Help/>
       :report => <Report/>
       :inspecting(at) => <Inspector at={at}/>
       :pulling(bay) => <PullDialog bay={bay}/>

@@ -18,7 +18,7 @@ pub table Speed | label: Str | tick_time: Duration {
 }
 
 // A dialog that covers the console. The clock waits while one is open.
-pub type Overlay = nothing | briefing | pulling(Bay) | inspecting(at: Int) | report
+pub type Overlay = nothing | briefing | help | pulling(Bay) | inspecting(at: Int) | report
 
 live saved = storage.slot("week", Record {})
 

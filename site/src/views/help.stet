@@ -1,0 +1,52 @@
+// The page's keys, and the dialog that explains how everything works.
+import widgets/dialog
+import widgets/shortcuts { Command }
+import ../game { Speed }
+import ../rules/plan { Job }
+import ./primer { Primer }
+
+pub type Action = toggle_clock | run_at(Speed) | help
+
+pub const commands: List<Command<Action>> = [
+  Command { id: Action.toggle_clock, label: "Run or pause", keys: "p" },
+  Command { id: Action.run_at(:slow), label: "Run at 1×", keys: "1" },
+  Command { id: Action.run_at(:fast), label: "Run at 3×", keys: "2" },
+  Command { id: Action.run_at(:fastest), label: "Run at 10×", keys: "3" },
+  Command { id: Action.help, label: "Show this help", keys: "?" },
+]
+
+pub fn run(chosen: Action) {
+  match chosen {
+    :toggle_clock => game.toggle_clock()
+    :run_at(speed) => game.run_at(speed)
+    :help => game.open(:help)
+  }
+}
+
+table purpose(job: Job) -> Str {
+  :rebuild => "fills a new disk and rewrites known bad spots. It reads each stripe first, and may get a shock."
+  :check   => "reads every stripe in turn, so that the rebuild hears of bad spots in time. It's the quickest job."
+  :backup  => "restores what's unreadable. Then it copies the files that you tick, and then the least protected stripes that have no copy."
+}
+
+pub view Help() {
+  <dialog.Dialog class="broad" aria-labelledby="help-title" on.close={game.close()}>
+    <div class="stack">
+      <h2 id="help-title">"How it works"</h2>
+      <Primer/>
+      <ul>
+        for job in Job.all { <li><b>{job.label}</b> " {purpose(job)}"</li> }
+        <li>
+          <b>"The staff"</b>
+          " get what's left. Lost pieces slow them a little, and an unreadable working file slows them more."
+        </li>
+        <li>
+          <b>"Point at a disk"</b>
+          " to see what it would take with it, and press it to replace it. Press a stripe to look inside."
+        </li>
+      </ul>
+      <shortcuts.Sheet commands={commands}/>
+      <footer><button on.click={game.close()}>"Close"</button></footer>
+    </div>
+  </dialog.Dialog>
+}

@@ -1,0 +1,24 @@
+import test_tabs { role, wait }
+import ../playing { begin_week }
+
+with test_tabs
+
+test "the keys run and pause the clock, even from a slider" {
+  tab = begin_week()
+  tab.press("3")
+  wait(320ms)
+  tab.press_in("Check, overnight", "p")
+  wait(1s)
+  expect tab.texts(role(:timer)) == ["Monday 09:00"]
+}
+
+test "the help holds the clock, and the keys do nothing behind it" {
+  tab = begin_week()
+  tab.press("1")
+  tab.press("?")
+  tab.press("p")
+  wait(5s)
+  expect tab.is_visible("How it works") and tab.texts(role(:timer)) == ["Monday 08:00"]
+  tab.click("Close")
+  expect tab.is_visible("Pause")
+}
