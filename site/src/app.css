@@ -7,12 +7,18 @@ main {
   padding: 12px 20px 32px;
 }
 
-header { display: flex; flex-wrap: wrap; justify-content: space-between; align-items: center; gap: 8px 16px }
+header { display: flex; flex-wrap: wrap; align-items: center; justify-content: end; gap: 8px 12px }
+hgroup { margin-inline-end: auto }
+.extras { display: flex; align-items: center }
 h1 { margin: 0; font-size: 1.65rem; line-height: 1.15 }
 hgroup p { margin: 0; color: var(--muted-foreground) }
 
 .desk { display: grid; grid-template-columns: minmax(0, 4fr) minmax(0, 6fr) minmax(0, 4.4fr); gap: 12px }
 .news { display: grid; grid-template: auto 1fr / minmax(0, 1fr); gap: 12px }
+
+@media (max-width: 1360px) {
+  .words { display: none }
+}
 
 @media (max-width: 1240px) {
   .desk { grid-template-columns: minmax(0, 2fr) minmax(0, 3fr) }
@@ -24,5 +30,8 @@ hgroup p { margin: 0; color: var(--muted-foreground) }
 }
 
 @media (max-width: 700px) {
-  main { padding-inline: 10px }
+  main { padding: 12px 10px 76px }
+  header { justify-content: start; gap: 8px 0 }
+  h1 { font-size: 1.4rem }
+  header > :global(.tally) { order: 1 }
 }

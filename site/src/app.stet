@@ -20,24 +20,7 @@ view Page() {
   var listener = shortcuts.Listener()
 
   <main on.keydown={if @listener.press(event, help.commands) is some(chosen) { help.run(chosen) }}>
-    <header>
-      <hgroup>
-        <h1>"Rebuilding the Old Server"</h1>
-        <p>
-          "Hartley & Voss, Accountants · {game.record.scenario.title}, no. {game.record.number}"
-        </p>
-      </hgroup>
-      <Tally/>
-      <div class="row">
-        <WeekClock/>
-        <button class="ghost" on.click={game.open(:briefing)}>
-          <Icon name={icons.rotate_ccw}/>"New week"
-        </button>
-        <button class="ghost icon" aria-label="Help" on.click={game.open(:help)}>
-          <Icon name={icons.circle_question_mark}/>
-        </button>
-      </div>
-    </header>
+    <Masthead/>
     <Banner/>
     <Rack/>
     <div class="desk">
@@ -57,4 +40,24 @@ view Page() {
       :pulling(bay) => <PullDialog bay={bay}/>
     }
   </main>
+}
+
+view Masthead() {
+  <header>
+    <hgroup>
+      <h1>"Rebuilding the Old Server"</h1>
+      <p>"Hartley & Voss · {game.record.scenario.title}, no. {game.record.number}"</p>
+    </hgroup>
+    <Tally/>
+    <WeekClock/>
+    <div class="extras">
+      <button class="ghost" aria-label="New week" on.click={game.open(:briefing)}>
+        <Icon name={icons.rotate_ccw}/>
+        <span class="words">"New week"</span>
+      </button>
+      <button class="ghost icon" aria-label="Help" on.click={game.open(:help)}>
+        <Icon name={icons.circle_question_mark}/>
+      </button>
+    </div>
+  </header>
 }

@@ -34,6 +34,13 @@ test "a replacement turns the missing pieces into blank ones" {
   expect tab.texts(css(".disk-replacement .condition")) == ["New, 0 of {missing}"]
 }
 
+test "the page fits a phone, with the clock in reach" {
+  tab = begin_week()
+  tab.resize(360, 740)
+  expect not tab.overflows_horizontally(css("html"))
+  expect not tab.overflows_horizontally(css(".clock"))
+}
+
 test "a reload comes back to the same moment, paused" {
   tab = begin_week()
   tab.click("Replace disk 8")

@@ -15,4 +15,4 @@
 .urgent > :global(svg) { color: var(--lost) }
 p { margin: 0; line-height: 1.3 }
 button { flex: none }
-.muted { margin-inline-start: auto }
+.muted { flex: none; margin-inline-start: auto }

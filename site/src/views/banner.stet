@@ -22,8 +22,8 @@ pub view Banner() {
       <button class="danger small" on.click={pulling.begin(bay)}>"Replace disk {bay + 1}"</button>
     } else if game.current.is_over() {
       <button class="small" on.click={game.open(:report)}>"See the report"</button>
-    } else if not game.is_running {
-      <span class="muted">"Paused"</span>
+    } else if not game.is_running and game.alarms.is_empty() {
+      <span class="muted wide-only">"Paused. Press Run when you're ready."</span>
     }
   </div>
 }

@@ -19,6 +19,12 @@ fieldset { display: grid; grid-template-columns: repeat(auto-fit, minmax(190px, 
 .choice small { display: block }
 
 footer { display: flex; flex-wrap: wrap; align-items: center; gap: 8px; margin: 0 }
-.number-field { display: flex; align-items: center; gap: 8px; white-space: nowrap }
-.number-field input { width: 5em }
+.number-field { display: flex; flex: none; align-items: center; gap: 8px; white-space: nowrap }
+.number-field input { flex: none; width: 5em }
 .shuffle { margin-inline-end: auto }
+
+/* Where the briefing has to scroll, the way to start stays in view. */
+@media (max-width: 700px), (max-height: 620px) {
+  footer { position: sticky; bottom: -24px; padding-bottom: 16px; background: var(--popover) }
+  footer .primary { flex-grow: 1 }
+}

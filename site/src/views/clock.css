@@ -1,4 +1,20 @@
 .clock { display: flex; flex-wrap: wrap; align-items: center; gap: 8px }
-.time { display: flex; align-items: center; gap: 8px; margin: 0 8px 0 0; font-size: 1.15rem }
+.time { display: flex; align-items: center; gap: 8px; justify-content: end; width: 12em; margin: 0 8px 0 0; font-size: 1.15rem; white-space: nowrap }
 .time b { font-family: var(--font-digits) }
 .run { width: 6.5em }
+
+/* A phone shows one panel at a time, so the clock stays within reach at the bottom. */
+@media (max-width: 700px) {
+  .clock {
+    position: fixed;
+    z-index: 10;
+    inset: auto 0 0;
+    flex-wrap: nowrap;
+    padding: 8px 10px;
+    border-top: 1px solid var(--border);
+    background: var(--card);
+  }
+
+  .time { flex: 1; justify-content: start; width: 0; margin: 0; font-size: 0.95rem; line-height: 1.2; white-space: normal }
+  .time b { display: block }
+}

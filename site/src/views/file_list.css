@@ -6,3 +6,9 @@ header { display: flex; flex-wrap: wrap; align-items: center; justify-content: s
 .rows { --background: var(--card); position: absolute; inset: 0; max-height: 100% }
 .rows :global(:is(td, th)) { height: 34px; padding: 0 8px; white-space: nowrap }
 .fatal { font: 0.85rem var(--font-digits) }
+.file-name { white-space: nowrap }
+
+@media (max-width: 700px) {
+  .rows :global(:is(td, th)) { padding-inline: 4px; white-space: normal }
+  .rows :global(:is(td, th):nth-child(3)) { display: none }
+}

@@ -88,5 +88,6 @@ p { margin: 0 }
 @media (max-width: 700px) {
   .rack { --row-height: 28px; grid-template-columns: 112px minmax(0, 1fr); gap: 0 6px; padding-inline: 8px }
   .caddy { gap: 4px; padding: 0 4px; font-size: 0.75rem }
+  .shelf { display: flex; grid-column: 1 / -1; justify-content: space-between; gap: 8px }
   .condition::after, .plate small { display: none }
 }

@@ -23,6 +23,7 @@ pub view Rack() {
       } else {
         "One spare on the shelf"
       }
+      <span class="narrow-only">"Swipe the map for more →"</span>
     </p>
     <Caption/>
   </section>

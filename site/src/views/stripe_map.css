@@ -1,4 +1,4 @@
-.map { display: flex; gap: 5px; overflow-x: auto; padding-inline: 4px 34px; scrollbar-width: thin }
+.map { display: flex; gap: 5px; overflow-x: auto; padding-inline: 4px 40px; scrollbar-width: thin }
 .file { position: relative; display: flex; flex-basis: 0; padding-top: calc(var(--names-height) + var(--row-gap)) }
 
 .name {
@@ -19,11 +19,15 @@
 .column {
   display: grid;
   flex: 1;
+  place-items: stretch;
   grid-template-columns: minmax(0, 1fr);
   grid-template-rows: repeat(10, var(--row-height)) 18px;
   gap: var(--row-gap);
   width: 9px;
-  padding-inline: 1px;
+  min-width: 0;
+  min-height: 0;
+  padding: 0 1px;
+  border-radius: 3px;
   cursor: pointer;
   --sound: #3d5a56;
 }
@@ -34,7 +38,7 @@
 .exposed.trusted { --sound: #e0a434 }
 .unreadable, .unreadable.trusted { --sound: #7c322c }
 .doomed, .doomed.trusted { --sound: var(--lost); --exposed: var(--lost) }
-.pointed { border-radius: 3px; background: #ffffff24 }
+.pointed { background: #ffffff24 }
 
 .protection {
   display: grid;
@@ -65,6 +69,11 @@
 
 .head > :global(svg) { width: 12px; height: 12px; rotate: -45deg }
 
+@media (min-width: 701px) and (max-width: 1240px) {
+  .map { gap: 3px }
+  .column { width: 7px; padding-inline: 0.5px }
+}
+
 @media (max-width: 700px) {
-  .column { width: 14px }
+  .column { width: 11px }
 }

@@ -8,6 +8,7 @@ import ../rules/risk
 import ../rules/stripe { bay_count }
 import ./planner { icon_for }
 import ./pointing
+import ./wording
 
 // The stripe that each job is about to do, for the jobs that are working now.
 live heads = Job.all.filter_map(job => {
@@ -36,12 +37,15 @@ view Column(at: Int) {
   live protection = @shown.protection()
   live age = game.current.last_read[at].map(tick => game.current.now - tick)
 
-  <div
-    class="column"
+  // The Tab key skips the map's 96 buttons, since the list of files opens the same dialog.
+  <button
+    class="plain column"
+    tabindex="-1"
+    aria-label={wording.stripe_name(at)}
     class.exposed={@protection == 0}
     class.unreadable={@shown.is_unreadable()}
     class.trusted={@age is some(ticks) and ticks < calendar.ticks_per_day}
-    class.just-read={@age is some(ticks) and ticks < 2}
+    class.just-read={@age is some(ticks) and ticks < 2 and not game.current.is_over()}
     class.doomed={pointing.target is :disk(bay) and @shown.depends_on(bay)}
     class.pointed={pointing.target == :stripe(at)}
     data-stripe={at}
@@ -60,5 +64,5 @@ view Column(at: Int) {
         }
       }
     </span>
-  </div>
+  </button>
 }
