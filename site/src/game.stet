@@ -42,6 +42,12 @@ pub live files_at_risk = risk.files_at_risk(catalog.files, @stripes)
 pub live work_ahead = forecast.work_ahead(@current)
 pub live returns_expected = forecast.returns_after(@current, @work_ahead)
 
+// The files that a disk would take with it, leaving out those that are past saving.
+pub fn victims_of(bay: Bay) -> List<catalog.OfficeFile> {
+  risk.files_depending_on(bay, catalog.files, @stripes)
+    .filter(file => @current.fates[file.id] != :gone)
+}
+
 pub fn start(wanted: Scenario, seed: WeekNumber) {
   @record = Record { scenario: wanted, number: seed }
   @saved.set(@record)

@@ -42,7 +42,8 @@ pub fn fatal_bays(stripes: [Stripe]) -> List<Bay> {
   bays
 }
 
-// The files that can be read now, and couldn't be if this bay's disk went.
-pub fn files_lost_with(bay: Bay, files: [OfficeFile], stripes: [Stripe]) -> List<OfficeFile> {
-  files_at_risk(files, stripes).filter(file => fatal_bays(file.stripes_in(stripes)).has(bay))
+// The files that would have one more unreadable stripe if this bay's disk went. A file that's
+// already unreadable counts too, since the next stripe to go may be one that isn't on tape.
+pub fn files_depending_on(bay: Bay, files: [OfficeFile], stripes: [Stripe]) -> List<OfficeFile> {
+  files.filter(file => file.stripes_in(stripes).any(it => it.depends_on(bay)))
 }

@@ -24,7 +24,14 @@ test "the files that a disk would take are those that go when it does" (bay: Bay
   files = [file_over(0, 2), file_over(2, 3), file_over(3, 4)]
   expect files_at_risk(files, stripes).map(it => it.id) == [0, 2]
 
-  foretold = files_lost_with(bay, files, stripes)
+  foretold = files_depending_on(bay, files, stripes)
   for edit each_stripe in stripes { each_stripe.lose_disk(bay) }
   expect foretold == files.filter(file => standing(file.stripes_in(stripes)) == :unreadable)
+}
+
+test "a file that's already unreadable still depends on the disks under its other stripes" {
+  stripes = ["mxooo...", "m...oooo"].map(sketched)
+  expect files_at_risk([file_over(0, 2)], stripes).is_empty()
+  expect files_depending_on(7, [file_over(0, 2)], stripes).size == 1
+  expect files_depending_on(2, [file_over(0, 2)], stripes).is_empty()
 }

@@ -4,7 +4,6 @@ import ../game
 import ../rules/advice { Advice }
 import ../rules/catalog
 import ../rules/journal { Event }
-import ../rules/risk
 import ./pulling
 import ./wording
 
@@ -54,7 +53,7 @@ fn advice_text(pressing: Advice) -> Text {
       "The tape can bring an unreadable file back. Give Back up some time, and it restores first."
     :wait_for_spare(bay, due) => "Disk {bay + 1} is dead, and the next spare is due {wording.arrival_text(due)}. Until then, back up what's at risk."
     :expect_failure(bay) => {
-      count = risk.files_lost_with(bay, catalog.files, game.stripes).size
+      count = game.victims_of(bay).size
       "Disk {bay + 1} won't last a day, and is known to be vital to {count.with_noun("file", "files")}. Rebuild, check and back up while it still works."
     }
     :start_rebuild => "Stripes are waiting to be rebuilt, and Rebuild has been given no time."

@@ -1,7 +1,5 @@
 // The line under the map. It explains whatever is pointed at, and otherwise gives the key.
 import ../game
-import ../rules/catalog
-import ../rules/risk
 import ../rules/stripe { Bay }
 import ./pointing
 import ./wording
@@ -23,7 +21,7 @@ fn what_if(bay: Bay) -> Text {
     return "Disk {bay + 1} is dead. Press it to replace it."
   }
 
-  victims = risk.files_lost_with(bay, catalog.files, game.stripes)
+  victims = game.victims_of(bay)
   if victims.is_empty() {
     return "If disk {bay + 1} failed now, no more files would be unreadable, as far as anyone knows."
   }

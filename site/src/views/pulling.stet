@@ -1,8 +1,6 @@
 // Replacing a disk. Pulling one that still works is the classic way to lose an array, so that asks.
 import widgets/dialog
 import ../game
-import ../rules/catalog
-import ../rules/risk
 import ../rules/stripe { Bay }
 import ../rules/week
 import ./wording
@@ -30,7 +28,7 @@ pub view PullDialog(bay: Bay) {
 
 view Warning(bay: Bay) {
   live pieces = game.stripes.count(it => it.pieces[bay] == :sound)
-  live victims = risk.files_lost_with(bay, catalog.files, game.stripes)
+  live victims = game.victims_of(bay)
 
   fn pull() {
     game.make(:replace_disk(bay))
@@ -47,7 +45,7 @@ view Warning(bay: Bay) {
       "No file is known to depend on it, but a hidden bad spot could change that."
     </p>
   } else {
-    <p class="alert danger">"This would make {wording.names_of(@victims)} unreadable."</p>
+    <p class="alert danger">"This would leave {wording.names_of(@victims)} unreadable."</p>
   }
   <footer>
     <button autofocus on.click={game.close()}>"Leave it in"</button>

@@ -11,7 +11,7 @@ test "pointing at a disk names the files that it would take, and pulling it take
   doomed = tab.count(css(".doomed"))
 
   tab.click("Disk 4: Aging")
-  expect tab.is_visible("This would make {foretold} unreadable.")
+  expect tab.is_visible("This would leave {foretold} unreadable.")
   tab.click("Pull it")
   expect doomed >= 4 and tab.count(css(".column.unreadable")) == doomed
   tab.click("Unreadable (4)")
