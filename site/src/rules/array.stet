@@ -15,7 +15,7 @@ spec fn agrees_with(subject: Stripe, disks: [Disk; bay_count]) -> Bool {
 }
 
 // Every piece that's sound afterward was sound before.
-spec fn gains_nothing(after: [Stripe], before: [Stripe]) -> Bool {
+pub spec fn gains_nothing(after: [Stripe], before: [Stripe]) -> Bool {
   after.size == before.size and every at in 0..after.size {
     every bay in 0..bay_count {
       if after[at].pieces[bay] == :sound { before[at].pieces[bay] == :sound }

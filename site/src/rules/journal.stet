@@ -26,6 +26,11 @@ pub type Event =
 pub data Entry { key id: Int, tick: Int, event: Event }
 
 pub fn fate_of(file: catalog.OfficeFile, stripes: [Stripe], copies: Tape) -> Fate {
+  require file.end <= stripes.size and file.end <= copies.backups.size
+  claim (result == :readable)
+    == every at in file.start..file.end { not stripes[at].is_unreadable() }
+  claim (result == :gone) == any at in file.start..file.end { copies.is_gone_for_good(stripes, at) }
+
   var fate = Fate.readable
   for at in file.start..file.end {
     if copies.is_gone_for_good(stripes, at) { return :gone }

@@ -61,7 +61,11 @@ pub spec fn Stripe.true_lost_count(self) -> Int {
 }
 
 // How many more pieces the stripe is known to be able to lose. It's negative once it's unreadable.
-pub fn Stripe.protection(self) -> Int { @spare - @lost_count() }
+pub fn Stripe.protection(self) -> Int {
+  claim result == @pieces.count(piece => piece == :sound) - data_pieces
+
+  @spare - @lost_count()
+}
 
 pub fn Stripe.is_unreadable(self) -> Bool {
   claim result == (@lost_count() > @spare)
@@ -75,7 +79,11 @@ pub fn Stripe.is_unreadable(self) -> Bool {
 // Whether losing this one disk would take the stripe from readable to unreadable.
 pub fn Stripe.depends_on(self, bay: Bay) -> Bool { @protection() == 0 and @pieces[bay] == :sound }
 
-pub fn Stripe.is_repairable(self) -> Bool { not @is_unreadable() and @pieces.any(can_be_rewritten) }
+pub fn Stripe.is_repairable(self) -> Bool {
+  claim result == (@protection() >= 0 and (@pieces.has(:bad_spot) or @pieces.has(:blank)))
+
+  not @is_unreadable() and @pieces.any(can_be_rewritten)
+}
 
 // A piece goes bad, and nothing that can be seen changes.
 pub fn Stripe.hide_bad_spot(edit self, bay: Bay) {
@@ -115,6 +123,7 @@ pub fn Stripe.replace_disk(edit self, bay: Bay) {
 
 fn Stripe.take_away(edit self, bay: Bay, left: Piece) {
   proved require is_lost(left)
+  claim every other in 0..bay_count { other == bay or @pieces[other] == old @pieces[other] }
 
   if @pieces[bay] == :unused { return }
   @pieces[bay] = left

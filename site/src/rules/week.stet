@@ -51,6 +51,10 @@ pub fn Week.is_over(self) -> Bool { @now >= calendar.deadline }
 pub fn Week.can_replace_disk(self) -> Bool { @spare_due is none and not @is_over() }
 
 pub fn Week.make(edit self, move: Move) {
+  // Nothing that the technician does protects a stripe by itself. That takes a rebuild or a
+  // restore.
+  claim array.gains_nothing(@array.stripes, old @array.stripes)
+
   if @is_over() { return }
   match move {
     :replace_disk(bay) => @replace_disk(bay)
