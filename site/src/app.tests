@@ -77,3 +77,8 @@ test "two tabs play their own weeks at once, and the later save is the one that'
   first.reload()
   expect first.is_visible("Disk 8: Dead") and first.value("Check, overnight") == "4"
 }
+
+test "pressing things at random breaks nothing" {
+  set_time_limit(2m)
+  begin_week().run_random_steps(60)
+}

@@ -1,10 +1,20 @@
 // Steps that the page tests share.
-import test_tabs { BrowserTab, open_tab, wait }
+import json
+import test_tabs { BrowserTab, open_blank_tab, open_tab, wait }
+import ./rules/record { Record }
 
 // This is tax week number 1, in which disk 8 is the dead one.
 pub fn begin_week() -> BrowserTab {
   tab = open_tab("/")
   tab.click("Start the week")
+  tab
+}
+
+// Opens the page on a week that's already under way.
+pub fn resume(saved: Record) -> BrowserTab {
+  tab = open_blank_tab()
+  tab.store(:local, "week", json.encode(saved))
+  tab.visit("/")
   tab
 }
 

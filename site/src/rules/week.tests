@@ -69,6 +69,30 @@ test "a disk that's replaced while it clicks doesn't go on to fail" {
   expect week.journal.count(it => it.event is :disk_failed(_)) == 1
 }
 
+test "the staff's changes outdate the tape's copy" {
+  var week = Week(:kind, 1)
+  week.back_up(0)
+  week.undergo(:opened(0))
+  expect week.tape.backups[0] == :current
+  week.undergo(:edited(0))
+  expect week.tape.backups[0] == :outdated
+}
+
+test "a restore costs the staff a return's work only if the copy was outdated" {
+  is_outdated = each(false, true)
+  var week = Week(:kind, 1)
+  week.back_up(0)
+  if is_outdated { week.undergo(:edited(0)) }
+  for bay in 0..bay_count { week.undergo(:bad_spot(0, bay)) }
+  week.undergo(:opened(0))
+  expect week.fates[0] == :on_tape
+
+  // One of the sixteen working files is unreadable.
+  expect office.hindrance(week.array.stripes).blocked == 6
+  week.back_up(0)
+  expect week.fates[0] == :readable and week.books.rework == if is_outdated { 125 } else { 0 }
+}
+
 test "nothing changes after the deadline" {
   var week = Week(:kind, 1)
   run_until(edit week, calendar.deadline)

@@ -1,5 +1,6 @@
 import test_tabs { css, role, wait }
-import ../playing { begin_week }
+import ../playing { begin_week, resume }
+import ../rules/record { Record, TimedMove }
 
 with test_tabs
 
@@ -37,4 +38,23 @@ test "the tally counts the files at risk, the files lost and the returns" {
   tab.click("Disk 4: Aging")
   tab.click("Pull it")
   expect tab.texts(css(".tally dd"))[1] == "3"
+}
+
+test "a failure that takes files names them in one sentence" {
+  // Disk 4 dies at 06:20 on Wednesday, and disk 8 was never replaced.
+  tab = resume(Record { now: 277 })
+  tab.click("Run")
+  wait(2s)
+  expect tab.texts(css(".banner b"))
+    == ["Disk 4 has failed. Lost for good: Payroll, Templates and Deeds. The clock has stopped."]
+  expect tab.texts(css(".tally dd"))[1] == "3"
+}
+
+test "the clock stops for a delivery only if a disk needs it" {
+  pulled = each(0, 7)
+  tab = resume(Record { moves: [TimedMove { tick: 0, move: :replace_disk(pulled) }], now: 155 })
+  tab.click("Run")
+  wait(1100ms)
+  expect tab.texts(role(:timer)) == [if pulled == 7 { "Tuesday 10:10" } else { "Tuesday 10:00" }]
+  expect tab.is_visible("Replace disk 8") == (pulled != 7)
 }

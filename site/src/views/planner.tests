@@ -17,6 +17,7 @@ test "the rebuild takes nothing from the staff until there's a disk to rebuild o
   expect tab.texts(css(".left-over")) == ["100% left for the staff", "100% unused"]
   tab.click(css(".disk-dead"))
   expect tab.texts(css(".left-over")) == ["60% left for the staff", "70% unused"]
+  expect (tab.attribute(css(".shift-day .job-rebuild"), "style") else "").contains("width: 40%")
 }
 
 test "each job says when it will be done" {

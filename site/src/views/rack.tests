@@ -10,7 +10,9 @@ test "pointing at a disk names the files that it would take, and pulling it take
   expect tab.texts(css(".explanation")) == ["If disk 4 failed now, it would take {foretold}."]
   doomed = tab.count(css(".doomed"))
 
+  held = tab.count(css(".column .piece-sound:nth-child(5)"))
   tab.click("Disk 4: Aging")
+  expect tab.has_text(css("dialog"), "The {held} pieces on it")
   expect tab.is_visible("This would leave {foretold} unreadable.")
   tab.click("Pull it")
   expect doomed >= 4 and tab.count(css(".column.unreadable")) == doomed

@@ -1,5 +1,6 @@
-import test_tabs { css, open_tab, role }
-import ../playing { begin_week, play_to_the_end }
+import test_tabs { css, open_tab, role, wait }
+import ../playing { begin_week, play_to_the_end, resume }
+import ../rules/record { Record }
 
 with test_tabs
 
@@ -45,4 +46,17 @@ test "a neglected week's report names the files that the list does" {
   tab.click("See the report")
   tab.click("Same week again")
   expect tab.texts(role(:timer)) == ["Monday 08:00"] and tab.is_visible("At risk (6)")
+}
+
+test "the report counts apart the bad spots that only the audit found" {
+  tab = resume(Record { scenario: :kind, now: 629 })
+  known = tab.count(css(".map .piece-bad_spot"))
+  logged = tab.texts(css(".log .what")).count(text => text.contains("found a bad spot"))
+  tab.click("Run")
+  wait(1s)
+  late = tab.count(css(".map .piece-bad_spot")) - known
+  expect late > 0 and logged > 1
+  expect tab.texts(css(".audit")) == [
+    "{logged} bad spots came to light during the week. The closing audit read every stripe, and found {late} more.",
+  ]
 }

@@ -1,0 +1,47 @@
+import test_tabs { BrowserTab, css, wait }
+import ../playing { begin_week, resume }
+import ../rules/record { Record, TimedMove }
+
+with test_tabs
+
+fn has(tab: BrowserTab, at: Int, selector: Str) -> Bool {
+  tab.count(css("[data-stripe='{at}']{selector}")) == 1
+}
+
+test "each column shows its own stripe, just after a second disk has failed" {
+  set_time_limit(2m)
+  moves: List<TimedMove> = [
+    TimedMove { tick: 0, move: :replace_disk(7) },
+    TimedMove { tick: 0, move: :give(:night, :backup, 6) },
+  ]
+
+  saved = Record { moves, now: 278 }
+  (tab, played) = (resume(saved), saved.replay())
+  numbers = tab.texts(css(".protection"))
+  for at, held in played.array.stripes {
+    sound = held.pieces.count(piece => piece == :sound)
+    expect numbers[at] == if sound < 4 { "×" } else { "{sound - 4}" }
+    expect has(tab, at, ".exposed") == (sound == 4) and has(tab, at, ".unreadable") == (sound < 4)
+    expect has(tab, at, ".trusted") == (played.last_read[at] is some(tick) and tick > 278 - 144)
+    expect has(tab, at, " .tape-{played.tape.backups[at].name}")
+    for bay, piece in held.pieces {
+      expect has(tab, at, " .piece-{piece.name}:nth-child({bay + 2})")
+    }
+  }
+
+  expect ["×", "0", "1", "2"].all(number => numbers.has(number))
+}
+
+test "the wrench is under the first exposed stripe, and moves on once that's rebuilt" {
+  tab = begin_week()
+  expect tab.count(css(".head")) == 0
+  tab.click("Replace disk 8")
+  tab.type("Rebuild, office hours", "7")
+
+  // Returns 2019 begins at stripe 7, and its second and fourth stripes were on the dead disk.
+  expect has(tab, 8, " .head.job-rebuild")
+  tab.click("Run")
+  wait(1100ms)
+  expect has(tab, 10, " .head.job-rebuild") and tab.is_visible("Disk 8: New, 1 of 72")
+  expect tab.texts(css(".protection"))[7..12] == ["1", "1", "1", "0", "1"]
+}
