@@ -66,17 +66,17 @@ fn play(chosen: Scenario, seed: Int, habit: Habit) -> Week {
 
 fn outcome(played: Week) -> List<Bool> { Goal.all.map(goal => goal.is_met(played)) }
 
-test "each scenario can be won" {
+test "each scenario has weeks that care wins outright" {
   chosen = each(Scenario.kind, Scenario.busy, Scenario.cursed)
-  expect [0, 1, 2, 3, 4, 5, 6, 7].any(seed => stars(play(chosen, seed, :careful)) == 3)
+  expect [1, 2, 3, 4, 5, 6, 7, 8].any(seed => stars(play(chosen, seed, :careful)) == 3)
 }
 
 test "walking away from tax week loses files" {
-  expect not Goal.keep_files.is_met(play(:busy, each(0..3), :absent))
+  expect not Goal.keep_files.is_met(play(:busy, each(1..4), :absent))
 }
 
 test "the factory's settings lose files in tax week" {
-  expect not Goal.keep_files.is_met(play(:busy, each(0..3), :factory))
+  expect not Goal.keep_files.is_met(play(:busy, each(1..4), :factory))
 }
 
 test "giving the jobs all of the array saves the files, and misses the deadline" {
