@@ -25,9 +25,20 @@ spec fn is_one_failure_from_loss(stripes: [Stripe]) -> Bool {
 
 pub fn files_at_risk(files: [OfficeFile], stripes: [Stripe]) -> List<OfficeFile> {
   require every file in files { file.end <= stripes.size }
-  claim result == files.filter(file => is_one_failure_from_loss(file.stripes_in(stripes)))
+  claim every file in result {
+    files.has(file) and is_one_failure_from_loss(file.stripes_in(stripes))
+  }
 
-  files.filter(file => standing(file.stripes_in(stripes)) == :at_risk)
+  claim every file in files {
+    if is_one_failure_from_loss(file.stripes_in(stripes)) { result.has(file) }
+  }
+
+  var found = List<OfficeFile>()
+  for file in files {
+    if standing(file.stripes_in(stripes)) == :at_risk { found.push(file) }
+  }
+
+  found
 }
 
 // The bays whose disk is all that keeps one of these stripes readable.
