@@ -12,6 +12,21 @@ fn pieces_in(week: Week, state: stripe.Piece) -> Int {
   week.array.stripes.sum(it => it.pieces.count(piece => piece == state))
 }
 
+fn sound_bay(week: Week, at: Int) -> Bay {
+  Bay.of(week.array.stripes[at].pieces.find(:sound) else -1) else panic("no piece is sound")
+}
+
+fn events_since(week: Week, seen: Int) -> List<Event> { week.journal[seen..].map(it => it.event) }
+
+// A week with its usual dead disk, in which no bad spot is hidden and nothing more is to happen.
+fn quiet_week() -> Week {
+  var week = Week(:kind, 1)
+  week.script = []
+  for at in 0..catalog.stripe_count { week.array.read(at) }
+  while week.array.repair_next() is not none {}
+  week
+}
+
 test "a rebuild does one stripe for each 14 shares, and ends when it said it would" {
   var week = Week(:kind, 1)
   bay = dead_bay(week)
@@ -30,6 +45,70 @@ test "a rebuild does one stripe for each 14 shares, and ends when it said it wou
   week.advance()
   expect pieces_in(week, :blank) == 0
   expect week.journal.count(it => it.event == :disk_rebuilt(bay)) == 1
+}
+
+test "the rebuild logs the bad spot that it finds, mends it, and notes when it read the stripe" {
+  var week = quiet_week()
+  week.make(:replace_disk(dead_bay(week)))
+  week.make(:give(:day, :rebuild, 7))
+  while week.array.stripes[week.queue(:rebuild)[0]].protection() == 0 { week.advance() }
+  at = week.queue(:rebuild)[0]
+  bay = sound_bay(week, at)
+  week.undergo(:bad_spot(at, bay))
+  seen = week.journal.size
+  expect week.last_read[at] is none
+
+  run_until(edit week, week.now + 2)
+  expect events_since(week, seen) == [:bad_spot_found(at, bay, :rebuild)]
+  expect week.last_read[at] == week.now and week.array.stripes[at].lost_count() == 0
+}
+
+test "a rebuild that meets one bad spot too many declares the file lost, and repairs no other" {
+  var week = quiet_week()
+  week.make(:replace_disk(dead_bay(week)))
+  week.make(:give(:day, :rebuild, 7))
+  at = week.queue(:rebuild).first_where(it => week.tape.backups[it] == :absent) else -1
+  while week.queue(:rebuild)[0] != at { week.advance() }
+  bay = sound_bay(week, at)
+  week.undergo(:bad_spot(at, bay))
+  (seen, blank) = (week.journal.size, pieces_in(week, :blank))
+
+  run_until(edit week, week.now + 2)
+  expect events_since(week, seen)
+    == [:bad_spot_found(at, bay, :rebuild), :file_became(catalog.file_of(at).id, :gone)]
+  expect pieces_in(week, :blank) == blank
+}
+
+test "the closing audit reads every stripe, and logs what it finds in each" {
+  var week = quiet_week(), hidden = List<Event>()
+  run_until(edit week, calendar.deadline - 1)
+  for at in 0..catalog.stripe_count {
+    bay = sound_bay(week, at)
+    week.undergo(:bad_spot(at, bay))
+    hidden.push(:bad_spot_found(at, bay, :audit))
+  }
+
+  seen = week.journal.size
+  week.advance()
+  expect events_since(week, seen).filter(it => it is :bad_spot_found(..)) == hidden
+  expect week.last_read.all(tick => tick == calendar.deadline)
+}
+
+test "a bad spot that was coming to a bay spares the replacement in it" {
+  is_replaced = each(false, true)
+  var week = quiet_week()
+  at = catalog.files[0].start
+  bay = sound_bay(week, at)
+  if is_replaced {
+    week.make(:replace_disk(bay))
+    week.make(:give(:day, :rebuild, 10))
+    while week.array.stripes[at].pieces[bay] == :blank { week.advance() }
+  }
+
+  week.undergo(:bad_spot(at, bay))
+  week.undergo(:opened(at))
+  expect week.array.stripes[at].pieces[bay]
+    == if is_replaced { stripe.Piece.sound } else { :bad_spot }
 }
 
 test "the one spare can't be used twice, and the next takes 26 hours" {
@@ -76,6 +155,16 @@ test "the staff's changes outdate the tape's copy" {
   expect week.tape.backups[0] == :current
   week.undergo(:edited(0))
   expect week.tape.backups[0] == :outdated
+}
+
+test "the staff can't change a stripe that's unreadable, even if their own read is what shows it" {
+  was_known = each(false, true)
+  var week = quiet_week()
+  week.back_up(0)
+  for bay in 0..bay_count { week.undergo(:bad_spot(0, bay)) }
+  if was_known { week.undergo(:opened(0)) }
+  week.undergo(:edited(0))
+  expect week.fates[0] == :on_tape and week.tape.backups[0] == :current
 }
 
 test "a restore costs the staff a return's work only if the copy was outdated" {
