@@ -23,9 +23,16 @@ pub spec fn gains_nothing(after: [Stripe], before: [Stripe]) -> Bool {
   }
 }
 
-spec fn differs_only_at(changed: Int, after: [Stripe], before: [Stripe]) -> Bool {
+pub spec fn differs_only_at(changed: Int, after: [Stripe], before: [Stripe]) -> Bool {
   after.size == before.size
     and every at in 0..after.size { at == changed or after[at] == before[at] }
+}
+
+// The disk in this bay is now `disk`, and the others are as they were.
+spec fn becomes(bay: Bay, disk: Disk, after: [Disk; bay_count], before: [Disk; bay_count]) -> Bool {
+  every other in 0..bay_count {
+    after[other] == if other == bay { disk } else { before[other] }
+  }
 }
 
 pub fn DiskArray.new() -> DiskArray { DiskArray { disks: [Disk.aging; bay_count], stripes: [] } }
@@ -39,22 +46,36 @@ pub fn DiskArray.add_stripe(edit self, uses_bay: [Bool; bay_count]) {
 
 pub fn DiskArray.hide_bad_spot(edit self, at: Int, bay: Bay) {
   claim every other in 0..@stripes.size { @stripes[other].pieces == old @stripes[other].pieces }
+  claim stripe.spoils_only(bay, @stripes[at], old @stripes[at])
+  claim differs_only_at(at, @stripes, old @stripes) and @disks == old @disks
 
   @stripes[at].hide_bad_spot(bay)
 }
 
 pub fn DiskArray.read(edit self, at: Int) {
+  claim stripe.is_read(@stripes[at], old @stripes[at]) and @disks == old @disks
   claim gains_nothing(@stripes, old @stripes) and differs_only_at(at, @stripes, old @stripes)
 
   @stripes[at].read()
 }
 
 pub fn DiskArray.start_clicking(edit self, bay: Bay) {
+  claim @stripes == old @stripes
+  claim becomes(
+    bay,
+    if old @disks[bay] == :aging { :clicking } else { old @disks[bay] },
+    @disks,
+    old @disks,
+  )
+
   if @disks[bay] == :aging { @disks[bay] = :clicking }
 }
 
 pub fn DiskArray.lose_disk(edit self, bay: Bay) {
-  claim gains_nothing(@stripes, old @stripes)
+  claim gains_nothing(@stripes, old @stripes) and becomes(bay, :dead, @disks, old @disks)
+  claim every at in 0..@stripes.size {
+    stripe.loses_only(bay, :missing, @stripes[at], old @stripes[at])
+  }
 
   @disks[bay] = :dead
   for edit each_stripe in @stripes { each_stripe.lose_disk(bay) }
@@ -62,8 +83,11 @@ pub fn DiskArray.lose_disk(edit self, bay: Bay) {
 
 // Whatever was in the bay goes, even if it still worked, and the new disk holds nothing yet.
 pub fn DiskArray.replace_disk(edit self, bay: Bay) {
-  claim gains_nothing(@stripes, old @stripes)
+  claim gains_nothing(@stripes, old @stripes) and becomes(bay, :replacement, @disks, old @disks)
   claim every each_stripe in @stripes { each_stripe.pieces[bay] != :sound }
+  claim every at in 0..@stripes.size {
+    stripe.loses_only(bay, :blank, @stripes[at], old @stripes[at])
+  }
 
   @disks[bay] = :replacement
   for edit each_stripe in @stripes { each_stripe.replace_disk(bay) }
@@ -82,13 +106,26 @@ pub fn DiskArray.repair_next(edit self) -> Int? {
       }
   }
 
+  // It mends all that it can of that stripe if enough pieces are really good, and else only reads
+  // it.
+  claim @disks == old @disks
+  claim if result is some(chosen) {
+    was = (old @stripes)[chosen]
+    if was.true_lost_count() <= was.spare {
+      stripe.is_rewritten(@stripes[chosen], was)
+    } else {
+      stripe.is_read(@stripes[chosen], was)
+    }
+  }
+
   chosen = try repair_order.next(@stripes)
   @stripes[chosen].repair()
   chosen
 }
 
 pub fn DiskArray.restore(edit self, at: Int) {
-  claim differs_only_at(at, @stripes, old @stripes)
+  claim stripe.is_rewritten(@stripes[at], old @stripes[at])
+  claim differs_only_at(at, @stripes, old @stripes) and @disks == old @disks
 
   @stripes[at].restore()
 }

@@ -60,6 +60,45 @@ pub spec fn Stripe.true_lost_count(self) -> Int {
   @lost_count() + @hidden_spots.count(is_bad => is_bad)
 }
 
+pub spec fn Stripe.hides_spot(self, bay: Bay) -> Bool { @hidden_spots[bay] }
+
+// Every spot that was hidden is now known, and nothing else has changed.
+pub spec fn is_read(after: Stripe, before: Stripe) -> Bool {
+  after.spare == before.spare and every bay in 0..bay_count {
+    not after.hides_spot(bay)
+      and after.pieces[bay] == if before.hides_spot(bay) { :bad_spot } else { before.pieces[bay] }
+  }
+}
+
+// Every piece on a working disk is now really good, and those on dead disks are still missing.
+pub spec fn is_rewritten(after: Stripe, before: Stripe) -> Bool {
+  after.spare == before.spare and every bay in 0..bay_count {
+    was = before.pieces[bay]
+    not after.hides_spot(bay)
+      and after.pieces[bay] == if was is :unused | :missing { was } else { :sound }
+  }
+}
+
+// Any piece in this bay has gone, leaving `left`. The other bays are as they were, out of sight
+// too.
+pub spec fn loses_only(bay: Bay, left: Piece, after: Stripe, before: Stripe) -> Bool {
+  after.spare == before.spare
+    and after.pieces[bay] == (if before.pieces[bay] == :unused { :unused } else { left })
+    and every other in 0..bay_count {
+      other == bay
+        or (after.pieces[other] == before.pieces[other]
+          and after.hides_spot(other) == before.hides_spot(other))
+    }
+}
+
+// The piece in this bay now hides a bad spot, if it was sound, and nothing else has changed.
+pub spec fn spoils_only(bay: Bay, after: Stripe, before: Stripe) -> Bool {
+  after.spare == before.spare and after.pieces == before.pieces and every other in 0..bay_count {
+    after.hides_spot(other)
+      == (before.hides_spot(other) or (other == bay and before.pieces[bay] == :sound))
+  }
+}
+
 // How many more pieces the stripe is known to be able to lose. It's negative once it's unreadable.
 pub fn Stripe.protection(self) -> Int {
   claim result == @pieces.count(piece => piece == :sound) - data_pieces
@@ -87,18 +126,15 @@ pub fn Stripe.is_repairable(self) -> Bool {
 
 // A piece goes bad, and nothing that can be seen changes.
 pub fn Stripe.hide_bad_spot(edit self, bay: Bay) {
-  claim @pieces == old @pieces and @spare == old @spare
+  claim spoils_only(bay, self, old self)
 
   if @pieces[bay] == :sound { @hidden_spots[bay] = true }
 }
 
 // Reads every piece, which brings the hidden bad spots to light.
 pub fn Stripe.read(edit self) {
-  claim @spare == old @spare
+  claim is_read(self, old self)
   claim @lost_count() == old @true_lost_count() and @true_lost_count() == @lost_count()
-  claim every bay in 0..bay_count {
-    @pieces[bay] == if old @hidden_spots[bay] { Piece.bad_spot } else { old @pieces[bay] }
-  }
 
   for bay in 0..bay_count {
     if @hidden_spots[bay] { @pieces[bay] = :bad_spot }
@@ -107,6 +143,7 @@ pub fn Stripe.read(edit self) {
 }
 
 pub fn Stripe.lose_disk(edit self, bay: Bay) {
+  claim loses_only(bay, :missing, self, old self)
   claim @is_unreadable() == (old @is_unreadable() or old @depends_on(bay))
 
   @take_away(bay, :missing)
@@ -114,6 +151,7 @@ pub fn Stripe.lose_disk(edit self, bay: Bay) {
 
 // The new disk is empty, so the stripe is no better protected until it has been rebuilt.
 pub fn Stripe.replace_disk(edit self, bay: Bay) {
+  claim loses_only(bay, :blank, self, old self)
   claim @protection() <= old @protection()
   claim @is_unreadable() == (old @is_unreadable() or old @depends_on(bay))
   claim @pieces[bay] == :blank or @pieces[bay] == :unused
@@ -123,7 +161,7 @@ pub fn Stripe.replace_disk(edit self, bay: Bay) {
 
 fn Stripe.take_away(edit self, bay: Bay, left: Piece) {
   proved require is_lost(left)
-  claim every other in 0..bay_count { other == bay or @pieces[other] == old @pieces[other] }
+  claim loses_only(bay, left, self, old self)
 
   if @pieces[bay] == :unused { return }
   @pieces[bay] = left
@@ -139,11 +177,7 @@ pub fn Stripe.repair(edit self) {
   }
 
   // No piece is ever made up from too little.
-  claim if @is_unreadable() {
-    every bay in 0..bay_count {
-      if @pieces[bay] == :sound { old @pieces[bay] == :sound }
-    }
-  }
+  claim if @is_unreadable() { is_read(self, old self) } else { is_rewritten(self, old self) }
 
   @read()
   if not @is_unreadable() { @rewrite() }
@@ -156,6 +190,7 @@ pub fn Stripe.can_be_restored(self) -> Bool {
 
 // Writes the stripe afresh onto every working disk, from a copy that was kept elsewhere.
 pub fn Stripe.restore(edit self) {
+  claim is_rewritten(self, old self)
   claim if old @can_be_restored() { not @is_unreadable() }
 
   @read()
