@@ -74,7 +74,9 @@ pub fn DiskArray.start_clicking(edit self, bay: Bay) {
 pub fn DiskArray.lose_disk(edit self, bay: Bay) {
   claim gains_nothing(@stripes, old @stripes) and becomes(bay, :dead, @disks, old @disks)
   claim every at in 0..@stripes.size {
-    stripe.loses_only(bay, :missing, @stripes[at], old @stripes[at])
+    was = (old @stripes)[at]
+    stripe.loses_only(bay, :missing, @stripes[at], was)
+      and @stripes[at].is_unreadable() == (was.is_unreadable() or was.depends_on(bay))
   }
 
   @disks[bay] = :dead
@@ -86,7 +88,9 @@ pub fn DiskArray.replace_disk(edit self, bay: Bay) {
   claim gains_nothing(@stripes, old @stripes) and becomes(bay, :replacement, @disks, old @disks)
   claim every each_stripe in @stripes { each_stripe.pieces[bay] != :sound }
   claim every at in 0..@stripes.size {
-    stripe.loses_only(bay, :blank, @stripes[at], old @stripes[at])
+    was = (old @stripes)[at]
+    stripe.loses_only(bay, :blank, @stripes[at], was)
+      and @stripes[at].is_unreadable() == (was.is_unreadable() or was.depends_on(bay))
   }
 
   @disks[bay] = :replacement

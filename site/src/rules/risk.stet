@@ -23,15 +23,26 @@ spec fn is_one_failure_from_loss(stripes: [Stripe]) -> Bool {
   }
 }
 
+// The ids only go up, as they do in the catalog, so no file comes twice.
+spec fn is_in_order(files: [OfficeFile]) -> Bool {
+  every later in 0..files.size {
+    every earlier in 0..later { files[earlier].id < files[later].id }
+  }
+}
+
 pub fn files_at_risk(files: [OfficeFile], stripes: [Stripe]) -> List<OfficeFile> {
   require every file in files { file.end <= stripes.size }
   claim every file in result {
-    files.has(file) and is_one_failure_from_loss(file.stripes_in(stripes))
+    files.has(file) and is_one_failure_from_loss(stripes[file.start..file.end])
   }
 
   claim every file in files {
-    if is_one_failure_from_loss(file.stripes_in(stripes)) { result.has(file) }
+    if is_one_failure_from_loss(stripes[file.start..file.end]) { result.has(file) }
   }
+
+  // The tally shows this list's size, so each file has to be in it just once.
+  claim result.size == files.count(file => is_one_failure_from_loss(stripes[file.start..file.end]))
+  claim if is_in_order(files) { is_in_order(result) }
 
   var found = List<OfficeFile>()
   for file in files {
@@ -56,5 +67,19 @@ pub fn fatal_bays(stripes: [Stripe]) -> List<Bay> {
 // The files that would have one more unreadable stripe if this bay's disk went. A file that's
 // already unreadable counts too, since the next stripe to go may be one that isn't on tape.
 pub fn files_depending_on(bay: Bay, files: [OfficeFile], stripes: [Stripe]) -> List<OfficeFile> {
+  require every file in files { file.end <= stripes.size }
+  claim every file in result { files.has(file) and rests_on(bay, file, stripes) }
+  claim every file in files {
+    if rests_on(bay, file, stripes) { result.has(file) }
+  }
+
+  claim if is_in_order(files) { is_in_order(result) }
+
   files.filter(file => file.stripes_in(stripes).any(it => it.depends_on(bay)))
+}
+
+// One of the file's stripes would become unreadable without this bay's disk. The claims of
+// `DiskArray.lose_disk` and `replace_disk` say that this is what `depends_on` foretells.
+spec fn rests_on(bay: Bay, file: OfficeFile, stripes: [Stripe]) -> Bool {
+  any subject in stripes[file.start..file.end] { subject.depends_on(bay) }
 }
