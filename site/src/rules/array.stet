@@ -104,6 +104,7 @@ pub fn DiskArray.repair_next(edit self) -> Int? {
   claim if result is some(chosen) {
     differs_only_at(chosen, @stripes, old @stripes)
       and not @stripes[chosen].is_repairable()
+      and repair_order.is_first(chosen, old @stripes)
       and (old @stripes)[chosen].is_repairable()
       and every other in old @stripes {
         if other.is_repairable() { (old @stripes)[chosen].protection() <= other.protection() }
@@ -129,6 +130,7 @@ pub fn DiskArray.repair_next(edit self) -> Int? {
 
 pub fn DiskArray.restore(edit self, at: Int) {
   claim stripe.is_rewritten(@stripes[at], old @stripes[at])
+  claim if old @stripes[at].can_be_restored() { not @stripes[at].is_unreadable() }
   claim differs_only_at(at, @stripes, old @stripes) and @disks == old @disks
 
   @stripes[at].restore()

@@ -191,7 +191,7 @@ pub fn Stripe.can_be_restored(self) -> Bool {
 // Writes the stripe afresh onto every working disk, from a copy that was kept elsewhere.
 pub fn Stripe.restore(edit self) {
   claim is_rewritten(self, old self)
-  claim if old @can_be_restored() { not @is_unreadable() }
+  claim old @can_be_restored() == (old @is_unreadable() and not @is_unreadable())
 
   @read()
   @rewrite()
