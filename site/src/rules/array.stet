@@ -16,11 +16,11 @@ spec fn agrees_with(subject: Stripe, disks: [Disk; bay_count]) -> Bool {
 
 // Every piece that's sound afterward was sound before.
 pub spec fn gains_nothing(after: [Stripe], before: [Stripe]) -> Bool {
-  after.size == before.size and every at in 0..after.size {
-    every bay in 0..bay_count {
-      if after[at].pieces[bay] == :sound { before[at].pieces[bay] == :sound }
-    }
-  }
+  after.size == before.size and every at in 0..after.size { not gains_piece(after[at], before[at]) }
+}
+
+pub spec fn gains_piece(after: Stripe, before: Stripe) -> Bool {
+  any bay in 0..bay_count { after.pieces[bay] == :sound and before.pieces[bay] != :sound }
 }
 
 pub spec fn differs_only_at(changed: Int, after: [Stripe], before: [Stripe]) -> Bool {
@@ -54,6 +54,9 @@ pub fn DiskArray.hide_bad_spot(edit self, at: Int, bay: Bay) {
 
 pub fn DiskArray.read(edit self, at: Int) {
   claim stripe.is_read(@stripes[at], old @stripes[at]) and @disks == old @disks
+  claim @stripes[at].lost_count()
+    == old @stripes[at].true_lost_count()
+    == @stripes[at].true_lost_count()
   claim gains_nothing(@stripes, old @stripes) and differs_only_at(at, @stripes, old @stripes)
 
   @stripes[at].read()
@@ -111,17 +114,8 @@ pub fn DiskArray.repair_next(edit self) -> Int? {
       }
   }
 
-  // It mends all that it can of that stripe if enough pieces are really good, and else only reads
-  // it.
+  claim if result is some(chosen) { stripe.is_repaired(@stripes[chosen], old @stripes[chosen]) }
   claim @disks == old @disks
-  claim if result is some(chosen) {
-    was = (old @stripes)[chosen]
-    if was.true_lost_count() <= was.spare {
-      stripe.is_rewritten(@stripes[chosen], was)
-    } else {
-      stripe.is_read(@stripes[chosen], was)
-    }
-  }
 
   chosen = try repair_order.next(@stripes)
   @stripes[chosen].repair()

@@ -50,6 +50,19 @@ pub const files: List<OfficeFile> = lay_out([
 
 pub const stripe_count: Int = files.sum(file => file.size())
 
+// The number of stripes in the files that come before this place in the catalog.
+pub spec fn stripes_before(place: Int) -> Int {
+  if 0 <= place < files.size { files[place].start } else { stripe_count }
+}
+
+// The files lie end to end in the order of their ids, so each stripe is in exactly one.
+pub proof fn files_lie_end_to_end() {
+  claim files.size == file_count and stripes_before(0) == 0
+  claim every place, file in files {
+    file.id == place and file.end == stripes_before(place + 1) and file.end <= stripe_count
+  }
+}
+
 fn lay_out(rows: [(Str, Str, Use, Spare, Size)]) -> List<OfficeFile> {
   var laid = List<OfficeFile>(), start: Size = 0
   for id, (name, about, use, spare, size) in rows {

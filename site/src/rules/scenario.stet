@@ -28,6 +28,8 @@ pub data Cue { tick: Int, happening: Happening }
 pub data Setup { array: DiskArray, tape: Tape, dead_bay: Bay, script: List<Cue> }
 
 pub fn set_up(scenario: Scenario, seed: Int) -> Setup {
+  claim result.array.stripes.size == result.tape.backups.size == catalog.stripe_count
+
   var rng = random.new(seed)
   var array = lay_stripes(edit rng)
   doomed = shuffled_bays(edit rng)
@@ -48,9 +50,16 @@ fn shuffled_bays(edit rng: Rng) -> List<Bay> {
 }
 
 fn lay_stripes(edit rng: Rng) -> DiskArray {
+  claim result.stripes.size == catalog.stripe_count
+
+  proof catalog.files_lie_end_to_end()
   var array = DiskArray()
-  for file in catalog.files {
-    for _ in file.start..file.end {
+  for done, file in catalog.files {
+    invariant array.stripes.size == catalog.stripes_before(done)
+
+    for at in file.start..file.end {
+      invariant array.stripes.size == at
+
       var uses_bay = [false; bay_count]
       for bay in shuffled_bays(edit rng)[..data_pieces + file.spare] { uses_bay[bay] = true }
       array.add_stripe(uses_bay)
@@ -129,9 +138,14 @@ fn staff_visits(edit rng: Rng) -> List<Cue> {
 
 // The nightly backup broke months ago, and had only ever covered some of the files.
 fn last_backup(edit rng: Rng) -> Tape {
+  claim result.backups.size == catalog.stripe_count
+
+  proof catalog.files_lie_end_to_end()
   covered = rng.sample(catalog.files, 6)
   var backups = List<Backup>()
-  for file in catalog.files {
+  for done, file in catalog.files {
+    invariant backups.size == catalog.stripes_before(done)
+
     kept = if file.use == :archive { Backup.current } else { Backup.outdated }
     backups.grow_by(file.size(), if covered.has(file) { kept } else { :absent })
   }

@@ -70,6 +70,9 @@ pub spec fn is_read(after: Stripe, before: Stripe) -> Bool {
   }
 }
 
+// Enough pieces are really good to work out the rest, whatever the console believes.
+pub spec fn Stripe.is_really_readable(self) -> Bool { @true_lost_count() <= @spare }
+
 // Every piece on a working disk is now really good, and those on dead disks are still missing.
 pub spec fn is_rewritten(after: Stripe, before: Stripe) -> Bool {
   after.spare == before.spare and every bay in 0..bay_count {
@@ -77,6 +80,16 @@ pub spec fn is_rewritten(after: Stripe, before: Stripe) -> Bool {
     not after.hides_spot(bay)
       and after.pieces[bay] == if was is :unused | :missing { was } else { :sound }
   }
+}
+
+// It's all mended if enough of its pieces were really good, and otherwise it has only been read.
+pub spec fn is_repaired(after: Stripe, before: Stripe) -> Bool {
+  after.is_unreadable() != before.is_really_readable()
+    and if before.is_really_readable() {
+      is_rewritten(after, before)
+    } else {
+      is_read(after, before)
+    }
 }
 
 // Any piece in this bay has gone, leaving `left`. The other bays are as they were, out of sight
@@ -177,7 +190,7 @@ pub fn Stripe.repair(edit self) {
   }
 
   // No piece is ever made up from too little.
-  claim if @is_unreadable() { is_read(self, old self) } else { is_rewritten(self, old self) }
+  claim is_repaired(self, old self)
 
   @read()
   if not @is_unreadable() { @rewrite() }

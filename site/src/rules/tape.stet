@@ -94,7 +94,7 @@ pub fn Tape.work_on(edit self, edit array: DiskArray, at: Int) {
       array.stripes[at] == was and @backups[at] == had
     } else {
       stripe.is_read(array.stripes[at], was)
-        and @backups[at] == if was.true_lost_count() <= was.spare { :current } else { had }
+        and @backups[at] == if was.is_really_readable() { :current } else { had }
     }
   }
 

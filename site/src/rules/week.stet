@@ -1,5 +1,5 @@
 // One week at the office: the technician's moves, and all that happens as the clock runs.
-import ./array { DiskArray }
+import ./array { DiskArray, differs_only_at, gains_nothing, gains_piece }
 import ./calendar { Shift }
 import ./catalog
 import ./journal { Entry, Event, Fate, Reader }
@@ -8,7 +8,7 @@ import ./plan { Job, Plan, Shares, Split }
 import ./repair_order
 import ./risk
 import ./scenario { Cue, Happening, Scenario }
-import ./stripe { Bay, bay_count }
+import ./stripe { Bay, Stripe, bay_count }
 import ./tape { Tape }
 
 pub const courier_hours = 26
@@ -38,6 +38,10 @@ pub type Week {
   next_to_check: Int = 0,
   script: List<Cue>,
 }
+  claim @array.stripes.size == @tape.backups.size == @last_read.size == catalog.stripe_count
+  claim @fates.size == catalog.files.size
+  // No job saves up more than a stripe's worth of effort.
+  claim every job: Job { 0 <= @efforts[Int(job)] < job.cost }
 
 pub fn Week.new(chosen: Scenario, seed: Int) -> Week {
   setup = scenario.set_up(chosen, seed)
@@ -53,7 +57,7 @@ pub fn Week.can_replace_disk(self) -> Bool { @spare_due is none and not @is_over
 pub fn Week.make(edit self, move: Move) {
   // Nothing that the technician does protects a stripe by itself. That takes a rebuild or a
   // restore.
-  claim array.gains_nothing(@array.stripes, old @array.stripes)
+  claim gains_nothing(@array.stripes, old @array.stripes)
 
   if @is_over() { return }
   match move {
@@ -91,6 +95,11 @@ pub fn Week.finish_time(self, job: Job) -> Int? {
 
 // A job that has nothing to do leaves its share to the staff.
 pub fn Week.split_in_use(self, shift: Shift) -> Split {
+  claim every job: Job {
+    result.shares_for(job)
+      == if @queue(job).is_empty() { 0 } else { @plan.during(shift).shares_for(job) }
+  }
+
   var split = @plan.during(shift)
   for job in Job.all {
     if @queue(job).is_empty() { split = split.giving(job, 0) }
@@ -99,8 +108,32 @@ pub fn Week.split_in_use(self, shift: Shift) -> Split {
   split
 }
 
+spec fn Week.shares_now(self, job: Job) -> Shares {
+  @plan.during(calendar.shift_of(@now)).shares_for(job)
+}
+
+// The rebuild may write only the stripe that's first in its order, and only if enough of it is
+// really good. The tape may write only a stripe that's past repair, and only if it has a copy.
+spec fn Week.may_write(self, job: Job, at: Int) -> Bool {
+  match job {
+    :rebuild =>
+      repair_order.is_first(at, @array.stripes) and @array.stripes[at].is_really_readable()
+    :check => false
+    :backup => not @array.stripes[at].is_really_readable() and @tape.backups[at] != :absent
+  }
+}
+
+spec fn Week.may_gain(self, at: Int) -> Bool {
+  any job: Job { @shares_now(job) > 0 and @may_write(job, at) }
+}
+
 // Lets ten minutes go by.
 pub fn Week.advance(edit self) {
+  // A piece becomes sound only by a repair of the least protected stripe, or from a copy on tape.
+  claim every at in 0..@array.stripes.size {
+    if gains_piece(@array.stripes[at], old @array.stripes[at]) { old @may_gain(at) }
+  }
+
   if @is_over() { return }
   split = @split_in_use(calendar.shift_of(@now))
   work = office.work_done(@now, split.left_over(), office.hindrance(@array.stripes))
@@ -108,8 +141,23 @@ pub fn Week.advance(edit self) {
   @history.push(Sample { work, at_risk: risk.files_at_risk(catalog.files, @array.stripes).size })
 
   @now += 1
-  for job in Job.all { @run(job, split.shares_for(job)) }
-  for cue in @script.filter(cue => cue.tick == @now) { @undergo(cue.happening) }
+  for turn, job in Job.all {
+    invariant if turn == 0 { @array == old @array }
+    invariant if turn <= 2 { @tape == old @tape }
+    invariant every at in 0..@array.stripes.size {
+      is_only_read(@array.stripes[at], old @array.stripes[at]) or old @may_gain(at)
+    }
+
+    @run(job, split.shares_for(job))
+  }
+
+  spec worked = @array.stripes
+  for cue in @script.filter(cue => cue.tick == @now) {
+    invariant gains_nothing(@array.stripes, worked)
+
+    @undergo(cue.happening)
+  }
+
   if @spare_due == @now {
     @spare_due = none
     @note(:spare_arrived)
@@ -117,14 +165,40 @@ pub fn Week.advance(edit self) {
 
   // Nothing stays hidden at the end, so it never pays to avoid looking.
   if @is_over() {
-    for at in 0..@array.stripes.size { @read(at, :audit) }
+    for at in 0..@array.stripes.size {
+      invariant gains_nothing(@array.stripes, worked)
+
+      @read(at, :audit)
+    }
   }
+}
+
+// At most, hidden spots have come to light.
+spec fn is_only_read(after: Stripe, before: Stripe) -> Bool {
+  not gains_piece(after, before) and after.is_really_readable() == before.is_really_readable()
 }
 
 // A job picks its stripe only once the effort is there, so it always acts on the latest news.
 fn Week.run(edit self, job: Job, shares: Shares) {
+  claim if job != :backup { @tape == old @tape }
+  claim every at in 0..@array.stripes.size {
+    is_only_read(@array.stripes[at], old @array.stripes[at])
+      or (shares > 0 and old @may_write(job, at))
+  }
+
   var effort = @efforts[Int(job)] + shares
   while effort >= job.cost {
+    invariant 0 <= effort <= old @efforts[Int(job)] + shares
+    invariant if job != :backup { @tape == old @tape }
+    invariant if job != :check and effort >= job.cost {
+      @array == old @array and @tape == old @tape
+    }
+
+    invariant every at in 0..@array.stripes.size {
+      is_only_read(@array.stripes[at], old @array.stripes[at])
+        or (shares > 0 and old @may_write(job, at))
+    }
+
     at = @queue(job).first() else break
     effort -= job.cost
     match job {
@@ -138,7 +212,13 @@ fn Week.run(edit self, job: Job, shares: Shares) {
 }
 
 fn Week.rebuild(edit self, at: Int) {
-  // A read can only make this stripe more urgent, so it's still next unless it's beyond repair.
+  proved require repair_order.is_first(at, @array.stripes)
+
+  // The stripe that's read is the one that's repaired. A read can only make it more urgent, so it's
+  // still next unless it's beyond repair.
+  claim stripe.is_repaired(@array.stripes[at], old @array.stripes[at])
+  claim differs_only_at(at, @array.stripes, old @array.stripes)
+
   @read(at, :rebuild)
   if not @array.stripes[at].is_repairable() { return }
   before = @array.stripes[at]
@@ -150,11 +230,18 @@ fn Week.rebuild(edit self, at: Int) {
 }
 
 fn Week.check(edit self, at: Int) {
+  claim stripe.is_read(@array.stripes[at], old @array.stripes[at])
+    and is_only_read(@array.stripes[at], old @array.stripes[at])
+  claim differs_only_at(at, @array.stripes, old @array.stripes) and @tape == old @tape
+
   @read(at, :check)
   @next_to_check = (at + 1) % @array.stripes.size
 }
 
 fn Week.back_up(edit self, at: Int) {
+  claim is_only_read(@array.stripes[at], old @array.stripes[at]) or old @may_write(:backup, at)
+  claim differs_only_at(at, @array.stripes, old @array.stripes)
+
   @read(at, :backup)
   loses_changes = @array.stripes[at].can_be_restored() and @tape.backups[at] == :outdated
   @tape.work_on(edit @array, at)
@@ -164,6 +251,8 @@ fn Week.back_up(edit self, at: Int) {
 
 // The script is about the old disks, so a replacement is spared whatever was coming to its bay.
 fn Week.undergo(edit self, happening: Happening) {
+  claim gains_nothing(@array.stripes, old @array.stripes)
+
   match happening {
     :bad_spot(at, bay) => if @array.disks[bay] != :replacement { @array.hide_bad_spot(at, bay) }
     :clicking(bay) => if @array.disks[bay] == :aging {
@@ -184,6 +273,12 @@ fn Week.undergo(edit self, happening: Happening) {
 }
 
 fn Week.read(edit self, at: Int, reader: Reader) {
+  claim stripe.is_read(@array.stripes[at], old @array.stripes[at])
+  claim @array.stripes[at].lost_count()
+    == old @array.stripes[at].true_lost_count()
+    == @array.stripes[at].true_lost_count()
+  claim differs_only_at(at, @array.stripes, old @array.stripes)
+
   before = @array.stripes[at]
   @array.read(at)
   @last_read[at] = @now

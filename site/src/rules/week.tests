@@ -218,16 +218,41 @@ fn check_repairs(before: [Stripe], after: [Stripe]) {
   }
 }
 
+// A piece is written only onto a working disk, from four others or from a copy on tape. Any stripe
+// that's written is made as whole as it can be, and a tick is too short to write more than two.
+fn check_gains(before: [Stripe], copies: [tape.Backup], after: Week) {
+  var written = 0
+  for at, was in before {
+    pieces = after.array.stripes[at].pieces
+    gained = List
+      .filled_by(bay_count, bay => bay)
+      .filter(bay => pieces[bay] == :sound and was.pieces[bay] != :sound)
+    if gained.is_empty() { continue }
+    written += 1
+    var really = was
+    really.read()
+    expect sound_pieces(really) >= 4 or copies[at] != :absent
+    expect gained.all(bay => was.pieces[bay] is :blank | :bad_spot) and not pieces.has(:blank)
+  }
+
+  expect written <= 2
+}
+
 test "the rules hold at every tick, whatever the technician does" (seed: u8, turns: [Turn; 4]) {
   set_time_limit(2m)
   var week = Week(:cursed, seed)
   for turn in turns {
-    if turn.pull is some(bay) { week.make(:replace_disk(bay)) }
+    if turn.pull is some(bay) and week.can_replace_disk() {
+      week.make(:replace_disk(bay))
+      expect week.array.stripes.all(it => it.pieces[bay] != :sound)
+    }
+
     week.make(:give(turn.shift, turn.job, turn.shares))
     for _ in 0..turn.hours * 6 {
-      before = week.array.stripes
+      (before, copies) = (week.array.stripes, week.tape.backups)
       week.advance()
       check_repairs(before, week.array.stripes)
+      check_gains(before, copies, week)
       short = catalog.files.filter(file => {
         file.stripes_in(week.array.stripes).any(it => sound_pieces(it) < 4)
       })
