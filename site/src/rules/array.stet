@@ -7,6 +7,14 @@ pub type Disk = aging | clicking | dead | replacement
 pub type DiskArray { pub readonly disks: [Disk; bay_count], pub readonly stripes: List<Stripe> }
   // Nothing is ever counted as being on a dead disk, or as missing from one that works.
   claim every each_stripe in @stripes { agrees_with(each_stripe, @disks) }
+  // A replacement has no bad spots, known or hidden.
+  claim every each_stripe in @stripes {
+    every bay in 0..bay_count {
+      if @disks[bay] == :replacement {
+        each_stripe.pieces[bay] != :bad_spot and not each_stripe.hides_spot(bay)
+      }
+    }
+  }
 
 spec fn agrees_with(subject: Stripe, disks: [Disk; bay_count]) -> Bool {
   every bay in 0..bay_count {
@@ -45,6 +53,7 @@ pub fn DiskArray.add_stripe(edit self, uses_bay: [Bool; bay_count]) {
 }
 
 pub fn DiskArray.hide_bad_spot(edit self, at: Int, bay: Bay) {
+  proved require @disks[bay] != :replacement
   claim every other in 0..@stripes.size { @stripes[other].pieces == old @stripes[other].pieces }
   claim stripe.spoils_only(bay, @stripes[at], old @stripes[at])
   claim differs_only_at(at, @stripes, old @stripes) and @disks == old @disks

@@ -50,7 +50,7 @@ fn shuffled_bays(edit rng: Rng) -> List<Bay> {
 }
 
 fn lay_stripes(edit rng: Rng) -> DiskArray {
-  claim result.stripes.size == catalog.stripe_count
+  claim result.stripes.size == catalog.stripe_count and not result.disks.has(:replacement)
 
   proof catalog.files_lie_end_to_end()
   var array = DiskArray()
@@ -77,6 +77,8 @@ fn any_sound_bay(array: DiskArray, at: Int, edit rng: Rng) -> Bay {
 // Each goes in a different stripe that can still spare a piece, so no file is lost before the week
 // has begun.
 fn hide_old_spots(edit array: DiskArray, count: Int, edit rng: Rng) {
+  proved require not array.disks.has(:replacement)
+
   var candidates = List<Int>()
   for at, subject in array.stripes {
     if subject.protection() > 0 { candidates.push(at) }

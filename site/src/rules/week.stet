@@ -42,6 +42,14 @@ pub type Week {
   claim @fates.size == catalog.files.size
   // No job saves up more than a stripe's worth of effort.
   claim every job: Job { 0 <= @efforts[Int(job)] < job.cost }
+  // A replacement never clicks or fails.
+  claim every method { keeps_replacements(@array, old @array) }
+
+spec fn keeps_replacements(after: DiskArray, before: DiskArray) -> Bool {
+  every bay in 0..bay_count {
+    if before.disks[bay] == :replacement { after.disks[bay] == :replacement }
+  }
+}
 
 pub fn Week.new(chosen: Scenario, seed: Int) -> Week {
   setup = scenario.set_up(chosen, seed)
