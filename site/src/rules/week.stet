@@ -44,6 +44,8 @@ pub type Week {
   claim every job: Job { 0 <= @efforts[Int(job)] < job.cost }
   // A replacement never clicks or fails.
   claim every method { keeps_replacements(@array, old @array) }
+  // The log is only ever added to.
+  claim every method { @journal.starts_with(old @journal) }
 
 spec fn keeps_replacements(after: DiskArray, before: DiskArray) -> Bool {
   every bay in 0..bay_count {
@@ -135,11 +137,31 @@ spec fn Week.may_gain(self, at: Int) -> Bool {
   any job: Job { @shares_now(job) > 0 and @may_write(job, at) }
 }
 
+spec fn Week.is_just_read(self, at: Int) -> Bool {
+  @last_read[at] == @now and every bay in 0..bay_count { not @array.stripes[at].hides_spot(bay) }
+}
+
+// The stripe has just been read, and the log says that this reader found each spot that it hid.
+spec fn Week.reports_read(self, at: Int, reader: Reader, before: Stripe) -> Bool {
+  @is_just_read(at) and every bay in 0..bay_count {
+    if before.hides_spot(bay) { @has_logged(:bad_spot_found(at, bay, reader)) }
+  }
+}
+
+spec fn Week.has_logged(self, event: Event) -> Bool {
+  any entry in @journal { entry.event == event and entry.tick == @now }
+}
+
 // Lets ten minutes go by.
 pub fn Week.advance(edit self) {
   // A piece becomes sound only by a repair of the least protected stripe, or from a copy on tape.
   claim every at in 0..@array.stripes.size {
     if gains_piece(@array.stripes[at], old @array.stripes[at]) { old @may_gain(at) }
+  }
+
+  // The closing audit leaves nothing hidden, in any stripe.
+  claim if @is_over() and not old @is_over() {
+    every at in 0..@array.stripes.size { @is_just_read(at) }
   }
 
   if @is_over() { return }
@@ -175,6 +197,7 @@ pub fn Week.advance(edit self) {
   if @is_over() {
     for at in 0..@array.stripes.size {
       invariant gains_nothing(@array.stripes, worked)
+      invariant every earlier in 0..at { @is_just_read(earlier) }
 
       @read(at, :audit)
     }
@@ -226,6 +249,7 @@ fn Week.rebuild(edit self, at: Int) {
   // still next unless it's beyond repair.
   claim stripe.is_repaired(@array.stripes[at], old @array.stripes[at])
   claim differs_only_at(at, @array.stripes, old @array.stripes)
+  claim @reports_read(at, :rebuild, old @array.stripes[at])
 
   @read(at, :rebuild)
   if not @array.stripes[at].is_repairable() { return }
@@ -241,6 +265,7 @@ fn Week.check(edit self, at: Int) {
   claim stripe.is_read(@array.stripes[at], old @array.stripes[at])
     and is_only_read(@array.stripes[at], old @array.stripes[at])
   claim differs_only_at(at, @array.stripes, old @array.stripes) and @tape == old @tape
+  claim @reports_read(at, :check, old @array.stripes[at])
 
   @read(at, :check)
   @next_to_check = (at + 1) % @array.stripes.size
@@ -249,6 +274,7 @@ fn Week.check(edit self, at: Int) {
 fn Week.back_up(edit self, at: Int) {
   claim is_only_read(@array.stripes[at], old @array.stripes[at]) or old @may_write(:backup, at)
   claim differs_only_at(at, @array.stripes, old @array.stripes)
+  claim @reports_read(at, :backup, old @array.stripes[at])
 
   @read(at, :backup)
   loses_changes = @array.stripes[at].can_be_restored() and @tape.backups[at] == :outdated
@@ -260,6 +286,9 @@ fn Week.back_up(edit self, at: Int) {
 // The script is about the old disks, so a replacement is spared whatever was coming to its bay.
 fn Week.undergo(edit self, happening: Happening) {
   claim gains_nothing(@array.stripes, old @array.stripes)
+  claim if happening is :opened(at) | :edited(at) {
+    @reports_read(at, :staff, old @array.stripes[at])
+  }
 
   match happening {
     :bad_spot(at, bay) => if @array.disks[bay] != :replacement { @array.hide_bad_spot(at, bay) }
@@ -286,11 +315,17 @@ fn Week.read(edit self, at: Int, reader: Reader) {
     == old @array.stripes[at].true_lost_count()
     == @array.stripes[at].true_lost_count()
   claim differs_only_at(at, @array.stripes, old @array.stripes)
+  claim @reports_read(at, reader, old @array.stripes[at])
+  claim @last_read == (old @last_read).with_item_at(at, @now)
 
   before = @array.stripes[at]
   @array.read(at)
   @last_read[at] = @now
   for bay in 0..bay_count {
+    invariant every earlier in 0..bay {
+      if before.hides_spot(earlier) { @has_logged(:bad_spot_found(at, earlier, reader)) }
+    }
+
     if @array.stripes[at].pieces[bay] != before.pieces[bay] {
       @note(:bad_spot_found(at, bay, reader))
       @note_fates()
