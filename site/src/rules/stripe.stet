@@ -139,7 +139,7 @@ pub fn Stripe.is_repairable(self) -> Bool {
 
 // A piece goes bad, and nothing that can be seen changes.
 pub fn Stripe.hide_bad_spot(edit self, bay: Bay) {
-  claim spoils_only(bay, self, old self)
+  claim spoils_only(bay, self, old self) and @true_lost_count() >= old @true_lost_count()
 
   if @pieces[bay] == :sound { @hidden_spots[bay] = true }
 }
@@ -156,7 +156,7 @@ pub fn Stripe.read(edit self) {
 }
 
 pub fn Stripe.lose_disk(edit self, bay: Bay) {
-  claim loses_only(bay, :missing, self, old self)
+  claim loses_only(bay, :missing, self, old self) and @true_lost_count() >= old @true_lost_count()
   claim @is_unreadable() == (old @is_unreadable() or old @depends_on(bay))
 
   @take_away(bay, :missing)
@@ -164,7 +164,7 @@ pub fn Stripe.lose_disk(edit self, bay: Bay) {
 
 // The new disk is empty, so the stripe is no better protected until it has been rebuilt.
 pub fn Stripe.replace_disk(edit self, bay: Bay) {
-  claim loses_only(bay, :blank, self, old self)
+  claim loses_only(bay, :blank, self, old self) and @true_lost_count() >= old @true_lost_count()
   claim @protection() <= old @protection()
   claim @is_unreadable() == (old @is_unreadable() or old @depends_on(bay))
   claim @pieces[bay] == :blank or @pieces[bay] == :unused

@@ -44,12 +44,26 @@ pub type Week {
   claim every job: Job { 0 <= @efforts[Int(job)] < job.cost }
   // A replacement never clicks or fails.
   claim every method { keeps_replacements(@array, old @array) }
+  // No copy is ever lost, and a stripe that's past saving is never copied and never comes back.
+  claim every method { respects_tape(self, old self) }
   // The log is only ever added to.
   claim every method { @journal.starts_with(old @journal) }
 
 spec fn keeps_replacements(after: DiskArray, before: DiskArray) -> Bool {
   every bay in 0..bay_count {
     if before.disks[bay] == :replacement { after.disks[bay] == :replacement }
+  }
+}
+
+spec fn respects_tape(after: Week, before: Week) -> Bool {
+  every at in 0..catalog.stripe_count {
+    if before.tape.backups[at] != :absent {
+      after.tape.backups[at] != :absent
+    } else if not before.array.stripes[at].is_really_readable() {
+      after.tape.backups[at] == :absent and not after.array.stripes[at].is_really_readable()
+    } else {
+      true
+    }
   }
 }
 
@@ -288,6 +302,15 @@ fn Week.undergo(edit self, happening: Happening) {
   claim gains_nothing(@array.stripes, old @array.stripes)
   claim if happening is :opened(at) | :edited(at) {
     @reports_read(at, :staff, old @array.stripes[at])
+  }
+
+  // Only an edit outdates a copy, and the staff can edit only what they can read.
+  claim if happening is :edited(at)
+      and old @array.stripes[at].is_really_readable()
+      and old @tape.backups[at] == :current {
+    @tape.backups == (old @tape.backups).with_item_at(at, :outdated)
+  } else {
+    @tape.backups == old @tape.backups
   }
 
   match happening {
