@@ -46,6 +46,10 @@ pub type Week {
   claim every method { keeps_replacements(@array, old @array) }
   // No copy is ever lost, and a stripe that's past saving is never copied and never comes back.
   claim every method { respects_tape(self, old self) }
+  // A piece is left blank only when the technician puts in a disk.
+  claim every method except [make, replace_disk] {
+    blanks_nothing(@array.stripes, old @array.stripes)
+  }
   // The log is only ever added to.
   claim every method { @journal.starts_with(old @journal) }
 
@@ -67,6 +71,14 @@ spec fn respects_tape(after: Week, before: Week) -> Bool {
   }
 }
 
+spec fn blanks_nothing(after: [Stripe], before: [Stripe]) -> Bool {
+  after.size == before.size and every at in 0..after.size {
+    every bay in 0..bay_count {
+      if after[at].pieces[bay] == :blank { before[at].pieces[bay] == :blank }
+    }
+  }
+}
+
 pub fn Week.new(chosen: Scenario, seed: Int) -> Week {
   setup = scenario.set_up(chosen, seed)
   var week = Week { array: setup.array, tape: setup.tape, script: setup.script }
@@ -82,6 +94,18 @@ pub fn Week.make(edit self, move: Move) {
   // Nothing that the technician does protects a stripe by itself. That takes a rebuild or a
   // restore.
   claim gains_nothing(@array.stripes, old @array.stripes)
+
+  // If there's a spare, it goes into just the bay that was asked for. No other move touches the
+  // array.
+  claim if move is :replace_disk(bay) and old @can_replace_disk() {
+    @array.disks[bay] == :replacement
+      and not @can_replace_disk()
+      and every at in 0..@array.stripes.size {
+        stripe.loses_only(bay, :blank, @array.stripes[at], old @array.stripes[at])
+      }
+  } else {
+    @array == old @array
+  }
 
   if @is_over() { return }
   match move {
@@ -151,6 +175,18 @@ spec fn Week.may_gain(self, at: Int) -> Bool {
   any job: Job { @shares_now(job) > 0 and @may_write(job, at) }
 }
 
+spec fn Week.can_afford(self, job: Job, shares: Shares) -> Bool {
+  @efforts[Int(job)] + shares >= job.cost
+}
+
+spec fn has_filled_next(after: Week, before: Week) -> Bool {
+  every at in 0..catalog.stripe_count {
+    if before.may_write(:rebuild, at) {
+      every bay in 0..bay_count { after.array.stripes[at].pieces[bay] != :blank }
+    }
+  }
+}
+
 spec fn Week.is_just_read(self, at: Int) -> Bool {
   @last_read[at] == @now and every bay in 0..bay_count { not @array.stripes[at].hides_spot(bay) }
 }
@@ -173,6 +209,12 @@ pub fn Week.advance(edit self) {
     if gains_piece(@array.stripes[at], old @array.stripes[at]) { old @may_gain(at) }
   }
 
+  // Time passes, and a rebuild that has been given a stripe's worth of it does fill that stripe.
+  claim if old @is_over() { identical(self, old self) } else { @now == old @now + 1 }
+  claim if not old @is_over() and old @can_afford(:rebuild, @shares_now(:rebuild)) {
+    has_filled_next(self, old self)
+  }
+
   // The closing audit leaves nothing hidden, in any stripe.
   claim if @is_over() and not old @is_over() {
     every at in 0..@array.stripes.size { @is_just_read(at) }
@@ -186,7 +228,11 @@ pub fn Week.advance(edit self) {
 
   @now += 1
   for turn, job in Job.all {
-    invariant if turn == 0 { @array == old @array }
+    invariant if turn == 0 { @array == old @array and @efforts == old @efforts }
+    invariant if turn > 0 and old @can_afford(:rebuild, @shares_now(:rebuild)) {
+      has_filled_next(self, old self)
+    }
+
     invariant if turn <= 2 { @tape == old @tape }
     invariant every at in 0..@array.stripes.size {
       is_only_read(@array.stripes[at], old @array.stripes[at]) or old @may_gain(at)
@@ -231,9 +277,15 @@ fn Week.run(edit self, job: Job, shares: Shares) {
       or (shares > 0 and old @may_write(job, at))
   }
 
+  claim if job == :rebuild and old @can_afford(job, shares) { has_filled_next(self, old self) }
+
   var effort = @efforts[Int(job)] + shares
   while effort >= job.cost {
     invariant 0 <= effort <= old @efforts[Int(job)] + shares
+    invariant if job == :rebuild and old @can_afford(job, shares) and effort < job.cost {
+      has_filled_next(self, old self)
+    }
+
     invariant if job != :backup { @tape == old @tape }
     invariant if job != :check and effort >= job.cost {
       @array == old @array and @tape == old @tape
