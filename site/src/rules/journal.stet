@@ -25,11 +25,20 @@ pub type Event =
 
 pub data Entry { key id: Int, tick: Int, event: Event }
 
+// A file is readable if all of its stripes are, and gone if one that isn't has no copy.
+pub spec fn is_fate(fate: Fate, file: catalog.OfficeFile, stripes: [Stripe], copies: Tape) -> Bool {
+  file.end <= stripes.size
+    and file.end <= copies.backups.size
+    and (fate == :readable)
+      == (every at in file.start..file.end { not stripes[at].is_unreadable() })
+    and (fate == :gone) == any at in file.start..file.end {
+      stripes[at].is_unreadable() and copies.backups[at] == :absent
+    }
+}
+
 pub fn fate_of(file: catalog.OfficeFile, stripes: [Stripe], copies: Tape) -> Fate {
   require file.end <= stripes.size and file.end <= copies.backups.size
-  claim (result == :readable)
-    == every at in file.start..file.end { not stripes[at].is_unreadable() }
-  claim (result == :gone) == any at in file.start..file.end { copies.is_gone_for_good(stripes, at) }
+  claim is_fate(result, file, stripes, copies)
 
   var fate = Fate.readable
   for at in file.start..file.end {

@@ -19,6 +19,8 @@ pub data Record {
 pub Record is Json
 
 pub fn Record.replay(self) -> Week {
+  claim result.declares_truly()
+
   var played = Week(@scenario, @number)
   for timed in @moves {
     while played.now < timed.tick { played.advance() }

@@ -29,6 +29,7 @@ pub data Setup { array: DiskArray, tape: Tape, dead_bay: Bay, script: List<Cue> 
 
 pub fn set_up(scenario: Scenario, seed: Int) -> Setup {
   claim result.array.stripes.size == result.tape.backups.size == catalog.stripe_count
+  claim every subject in result.array.stripes { not subject.is_unreadable() }
 
   var rng = random.new(seed)
   var array = lay_stripes(edit rng)
@@ -51,6 +52,7 @@ fn shuffled_bays(edit rng: Rng) -> List<Bay> {
 
 fn lay_stripes(edit rng: Rng) -> DiskArray {
   claim result.stripes.size == catalog.stripe_count and not result.disks.has(:replacement)
+  claim every subject in result.stripes { subject.lost_count() == 0 }
 
   proof catalog.files_lie_end_to_end()
   var array = DiskArray()

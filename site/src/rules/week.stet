@@ -50,6 +50,10 @@ pub type Week {
   claim every method except [make, replace_disk] {
     blanks_nothing(@array.stripes, old @array.stripes)
   }
+  // What's declared of each file keeps up with its stripes. It starts out true, in `Week.new`.
+  claim every method {
+    if old @declares_truly() { @declares_truly() }
+  }
   // The log is only ever added to.
   claim every method { @journal.starts_with(old @journal) }
 
@@ -79,7 +83,13 @@ spec fn blanks_nothing(after: [Stripe], before: [Stripe]) -> Bool {
   }
 }
 
+pub spec fn Week.declares_truly(self) -> Bool {
+  every id, file in catalog.files { journal.is_fate(@fates[id], file, @array.stripes, @tape) }
+}
+
 pub fn Week.new(chosen: Scenario, seed: Int) -> Week {
+  claim result.declares_truly()
+
   setup = scenario.set_up(chosen, seed)
   var week = Week { array: setup.array, tape: setup.tape, script: setup.script }
   week.note(:disk_failed(setup.dead_bay))
@@ -396,9 +406,19 @@ fn Week.read(edit self, at: Int, reader: Reader) {
   before = @array.stripes[at]
   @array.read(at)
   @last_read[at] = @now
+  prove if every bay in 0..bay_count { not before.hides_spot(bay) } {
+    @array.stripes[at].pieces == before.pieces
+  }
+
   for bay in 0..bay_count {
     invariant every earlier in 0..bay {
       if before.hides_spot(earlier) { @has_logged(:bad_spot_found(at, earlier, reader)) }
+    }
+
+    invariant if any earlier in 0..bay { before.hides_spot(earlier) } {
+      @declares_truly()
+    } else {
+      @fates == old @fates
     }
 
     if @array.stripes[at].pieces[bay] != before.pieces[bay] {
@@ -409,7 +429,21 @@ fn Week.read(edit self, at: Int, reader: Reader) {
 }
 
 fn Week.note_fates(edit self) {
-  for file in catalog.files {
+  claim @declares_truly()
+  claim every id in 0..@fates.size {
+    if @fates[id] != old @fates[id] { @has_logged(:file_became(id, @fates[id])) }
+  }
+
+  proof catalog.files_lie_end_to_end()
+  for done, file in catalog.files {
+    invariant every id in 0..done {
+      journal.is_fate(@fates[id], catalog.files[id], @array.stripes, @tape)
+    }
+
+    invariant every id in 0..@fates.size {
+      if @fates[id] != old @fates[id] { id < done and @has_logged(:file_became(id, @fates[id])) }
+    }
+
     fate = journal.fate_of(file, @array.stripes, @tape)
     if fate != @fates[file.id] { @note(:file_became(file.id, fate)) }
     @fates[file.id] = fate
