@@ -1,3 +1,5 @@
+import random
+import ./plain_week { PlainStripe, PlainWeek }
 import ./stripe { Stripe }
 
 fn dead_bay(week: Week) -> Bay {
@@ -260,4 +262,125 @@ test "the rules hold at every tick, whatever the technician does" (seed: u8, tur
       expect declared_unreadable(week) == short.map(it => it.id)
     }
   }
+}
+
+fn expect_agreement(week: Week, plain: PlainWeek) {
+  for at, real in week.array.stripes {
+    expect plain.stripes[at] == PlainStripe {
+      cells: plain_week.cells_of(real),
+      backup: week.tape.backups[at],
+      is_pinned: week.tape.pinned.has(at),
+      read_at: week.last_read[at],
+    }
+  }
+
+  expect (week.now, week.array.disks, week.spare_due) == (plain.now, plain.disks, plain.spare_due)
+  expect week.fates == catalog.files.map(file => plain.fate_of(file))
+  expect declared_unreadable(week)
+    == catalog.files.filter(file => plain.fate_of(file) != :readable).map(it => it.id)
+  logged = week.journal.filter(it => it.event is not :file_became(..) | :disk_rebuilt(_))
+  expect logged.map(it => (it.tick, it.event)) == plain.log
+
+  // All that the staff have done has gone toward returns, or toward changes that were lost.
+  expect week.books.work - week.books.rework
+    == week.history.sum(it => it.work) - 125 * plain.outdated_restores
+}
+
+fn advance_both(edit week: Week, edit plain: PlainWeek) {
+  planned = week.plan.during(calendar.shift_of(week.now))
+  (began, held_back) = (week.now, office.hindrance(week.array.stripes))
+  at_risk = catalog.files.count(file => plain.is_at_risk(file))
+  left_over = plain.advance(Job.all.map(job => Int(planned.shares_for(job))))
+  week.advance()
+  expect week.history.last()
+    == Sample { work: office.work_done(began, left_over, held_back), at_risk }
+}
+
+// The files that the warning names are those that have a stripe which the pull makes unreadable.
+fn pull_in_both(edit week: Week, edit plain: PlainWeek, bay: Bay) {
+  if plain.spare_due is none {
+    warned = risk.files_depending_on(bay, catalog.files, week.array.stripes)
+    short_before = catalog.files.map(file => short_stripes(week, file))
+    week.make(:replace_disk(bay))
+    expect warned == catalog.files.filter(file => short_stripes(week, file) > short_before[file.id])
+  } else {
+    week.make(:replace_disk(bay))
+  }
+
+  plain.replace_disk(bay)
+}
+
+fn short_stripes(week: Week, file: catalog.OfficeFile) -> Int {
+  week.array.stripes[file.start..file.end].count(it => sound_pieces(it) < 4)
+}
+
+// A scenario's own mishaps seldom meet. These crowd onto a few stripes, among them the first and
+// the last, and strike any bay at any time.
+fn extra_mishaps(edit rng: random.Rng) -> List<Cue> {
+  var cues = List<Cue>()
+  for tick in 1..=calendar.deadline {
+    at = [0, 1, 7, 8, 15, 94, 95][rng.below(7)]
+    bay = Bay(rng.below(bay_count))
+    happening: Happening = match rng.below(300) {
+      0 => :clicking(bay)
+      1..=9 => :failure(bay)
+      10..=69 => :bad_spot(at, bay)
+      70..=99 => :edited(at)
+      else => continue
+    }
+
+    cues.push(Cue { tick, happening })
+  }
+
+  cues
+}
+
+// Mostly it's a dead disk that's replaced, but now and then it's one that works.
+fn move_at_random(edit week: Week, edit plain: PlainWeek, edit rng: random.Rng) {
+  match rng.below(100) {
+    0 => pull_in_both(edit week, edit plain, rng.below(bay_count))
+    1..=9 => if week.array.disks.has(:dead) { pull_in_both(edit week, edit plain, dead_bay(week)) }
+    10..=19 => week.make(:give(Shift.all[rng.below(2)], Job.all[rng.below(3)], rng.below(11)))
+    20..=24 => {
+      (file, is_pinned) = (catalog.files[rng.below(catalog.files.size)], rng.below(2) == 0)
+      week.make(:pin(file.id, is_pinned))
+      plain.pin(file, is_pinned)
+    }
+    else => return
+  }
+}
+
+fn play_beside_the_model(chosen: Scenario, number: Int, seed: Int) -> (Week, PlainWeek) {
+  var rng = random.new(seed)
+  var week = Week(chosen, number), plain = PlainWeek(scenario.set_up(chosen, number))
+  week.script += extra_mishaps(edit rng)
+  plain.script = week.script
+  while not week.is_over() {
+    move_at_random(edit week, edit plain, edit rng)
+    expect_agreement(week, plain)
+    advance_both(edit week, edit plain)
+    expect_agreement(week, plain)
+  }
+
+  (week, plain)
+}
+
+test "a whole week agrees with the plain model" (
+  chosen: Scenario,
+  number: scenario.WeekNumber,
+  seed: u32,
+) {
+  set_time_limit(2m)
+  _ = play_beside_the_model(chosen, number, seed)
+}
+
+test "the model's weeks are eventful enough for their agreement to mean something" {
+  played = [1, 2, 3, 4].map(seed => play_beside_the_model(:busy, seed, seed))
+  events = played.flat_map(((week, _)) => events_since(week, 0))
+  expect Reader.all.all(
+    reader => events.any(it => it is :bad_spot_found(_, _, by_whom) and by_whom == reader)
+  )
+  expect Fate.all.all(fate => events.any(it => it is :file_became(_, became) and became == fate))
+  expect events.any(it => it is :disk_rebuilt(_))
+    and played.any(((_, plain)) => plain.outdated_restores > 0)
 }

@@ -1,0 +1,194 @@
+// A slow, plain model of the week, written from the README's rules. It shares no rule with the real
+// code, so that one slip can't change both.
+import ./array { Disk }
+import ./catalog
+import ./journal { Event, Fate, Reader }
+import ./scenario { Cue, Happening, Setup }
+import ./stripe { Bay, Stripe }
+import ./tape { Backup }
+
+pub type Cell = unused | good | hidden | bad | missing | blank
+
+pub data PlainStripe {
+  cells: List<Cell>,
+  backup: Backup,
+  is_pinned: Bool = false,
+  read_at: Int? = none,
+}
+
+pub data PlainWeek {
+  now: Int = 0,
+  disks: [Disk; 8],
+  stripes: List<PlainStripe>,
+  script: List<Cue>,
+  spare_due: Int? = none,
+  efforts: [Int; 3] = [0; 3],
+  checks_made: Int = 0,
+  outdated_restores: Int = 0,
+  // This leaves out what became of files, and the end of a disk's rebuild.
+  log: List<(Int, Event)>,
+}
+
+// The jobs are numbered in the order in which they run.
+const rebuild = 0
+const check = 1
+const backup = 2
+const costs = [14, 4, 12]
+
+// A real stripe's pieces, with the hidden spots that a read of a copy of it would find.
+pub fn cells_of(real: Stripe) -> List<Cell> {
+  var probed = real
+  probed.read()
+  List.filled_by(8, bay => match real.pieces[bay] {
+    :unused => Cell.unused
+    :sound => if probed.pieces[bay] == :sound { Cell.good } else { Cell.hidden }
+    :bad_spot => Cell.bad
+    :missing => Cell.missing
+    :blank => Cell.blank
+  })
+}
+
+pub fn PlainWeek.new(setup: Setup) -> PlainWeek {
+  PlainWeek {
+    disks: setup.array.disks,
+    stripes: List.filled_by(catalog.stripe_count, at => PlainStripe {
+      cells: cells_of(setup.array.stripes[at]),
+      backup: setup.tape.backups[at],
+    }),
+    script: setup.script,
+    log: [(0, :disk_failed(setup.dead_bay))],
+  }
+}
+
+// The pieces that the console believes in.
+fn PlainStripe.left(self) -> Int { @cells.count(cell => cell is :good | :hidden) }
+
+fn PlainStripe.can_be_restored(self) -> Bool {
+  @left() < 4 and @backup != :absent and @cells.count(cell => cell is not :unused | :missing) >= 4
+}
+
+fn PlainStripe.rewrite(edit self) {
+  for edit cell in @cells {
+    if cell is :bad | :blank { cell = :good }
+  }
+}
+
+pub fn PlainWeek.fate_of(self, file: catalog.OfficeFile) -> Fate {
+  short = @stripes[file.start..file.end].filter(it => it.left() < 4)
+  if short.is_empty() { return :readable }
+  if short.any(it => it.backup == :absent) { :gone } else { :on_tape }
+}
+
+pub fn PlainWeek.is_at_risk(self, file: catalog.OfficeFile) -> Bool {
+  @stripes[file.start..file.end].map(it => it.left()).min() == 4
+}
+
+pub fn PlainWeek.pin(edit self, file: catalog.OfficeFile, is_pinned: Bool) {
+  for at in file.start..file.end { @stripes[at].is_pinned = is_pinned }
+}
+
+pub fn PlainWeek.replace_disk(edit self, bay: Bay) {
+  if @spare_due is not none { return }
+  @spare_due = @now + 26 * 6
+  @swap_out(bay, :replacement, :blank)
+  @log.push((@now, :disk_replaced(bay)))
+}
+
+fn PlainWeek.swap_out(edit self, bay: Bay, disk: Disk, left: Cell) {
+  @disks[bay] = disk
+  for edit each_stripe in @stripes {
+    if each_stripe.cells[bay] != :unused { each_stripe.cells[bay] = left }
+  }
+}
+
+fn PlainWeek.read(edit self, at: Int, reader: Reader) {
+  @stripes[at].read_at = @now
+  for bay in 0..8 {
+    if @stripes[at].cells[bay] != :hidden { continue }
+    @stripes[at].cells[bay] = :bad
+    @log.push((@now, :bad_spot_found(at, bay, reader)))
+  }
+}
+
+fn PlainWeek.next_for(self, job: Int) -> Int? {
+  if job == check { return @checks_made % @stripes.size }
+  positions = List.filled_by(@stripes.size, at => at)
+  if job == rebuild {
+    return positions
+      .filter(
+        at => @stripes[at].left() >= 4 and @stripes[at].cells.any(cell => cell is :bad | :blank)
+      )
+      .min_by(at => (@stripes[at].left(), at))
+  }
+
+  restores = positions.filter(at => @stripes[at].can_be_restored())
+  copies = positions.filter(at => @stripes[at].left() >= 4 and @stripes[at].backup != :current)
+  waiting = if restores.is_empty() { copies } else { restores }
+  waiting.min_by(at => {
+    it = @stripes[at]
+    (not it.is_pinned, it.backup != :absent, it.backup == :current, it.left(), at)
+  })
+}
+
+fn PlainWeek.work_on(edit self, job: Int, at: Int) {
+  @read(at, [Reader.rebuild, :check, :backup][job])
+  if job == check { @checks_made += 1 }
+  if job == rebuild and @stripes[at].left() >= 4 { @stripes[at].rewrite() }
+  if job == backup and @stripes[at].can_be_restored() {
+    if @stripes[at].backup == :outdated { @outdated_restores += 1 }
+    @stripes[at].rewrite()
+  }
+
+  if job == backup and @stripes[at].left() >= 4 { @stripes[at].backup = :current }
+}
+
+fn PlainWeek.undergo(edit self, happening: Happening) {
+  match happening {
+    :bad_spot(at, bay) => if @disks[bay] != :replacement and @stripes[at].cells[bay] == :good {
+      @stripes[at].cells[bay] = :hidden
+    }
+    :clicking(bay) => if @disks[bay] == :aging {
+      @disks[bay] = :clicking
+      @log.push((@now, :disk_clicking(bay)))
+    }
+    :failure(bay) => if @disks[bay] == :clicking {
+      @swap_out(bay, :dead, :missing)
+      @log.push((@now, :disk_failed(bay)))
+    }
+    :opened(at) => @read(at, :staff)
+    :edited(at) => {
+      @read(at, :staff)
+      if @stripes[at].left() >= 4 and @stripes[at].backup == :current {
+        @stripes[at].backup = :outdated
+      }
+    }
+  }
+}
+
+// Takes the tenths that the plan has for each job, and returns those that the staff were left.
+pub fn PlainWeek.advance(edit self, planned: [Int]) -> Int {
+  given = List.filled_by(3, job => if @next_for(job) is none { 0 } else { planned[job] })
+  @now += 1
+  for job in [rebuild, check, backup] {
+    @efforts[job] += given[job]
+    while @efforts[job] >= costs[job] and @next_for(job) is some(at) {
+      @efforts[job] -= costs[job]
+      @work_on(job, at)
+    }
+
+    if @next_for(job) is none { @efforts[job] = 0 }
+  }
+
+  for cue in @script.filter(it => it.tick == @now) { @undergo(cue.happening) }
+  if @spare_due == @now {
+    @spare_due = none
+    @log.push((@now, :spare_arrived))
+  }
+
+  // Friday at five is 105 hours after Monday at eight.
+  if @now == 105 * 6 {
+    for at in 0..@stripes.size { @read(at, :audit) }
+  }
+
+  10 - given.sum()
+}
