@@ -184,13 +184,30 @@ test "a restore costs the staff a return's work only if the copy was outdated" {
   expect week.fates[0] == :readable and week.books.rework == if is_outdated { 125 } else { 0 }
 }
 
+test "a file that waits for the tape is declared lost once a stripe with no copy goes too" {
+  var week = quiet_week()
+  week.tape = Tape(List.filled(catalog.stripe_count, tape.Backup.absent))
+  week.back_up(0)
+  seen = week.journal.size
+  for at in 0..2 {
+    for bay in 0..bay_count { week.undergo(:bad_spot(at, bay)) }
+    week.undergo(:opened(at))
+  }
+
+  // Getting the first stripe back doesn't bring back the file.
+  week.back_up(0)
+  expect not week.array.stripes[0].is_unreadable()
+  expect events_since(week, seen).filter(it => it is :file_became(..))
+    == [:file_became(0, :on_tape), :file_became(0, :gone)]
+}
+
 test "nothing changes after the deadline" {
   var week = Week(:kind, 1)
   run_until(edit week, calendar.deadline)
   ended = week
   week.advance()
   week.make(:replace_disk(dead_bay(week)))
-  expect week == ended
+  expect week == ended and not week.can_replace_disk()
 }
 
 type Hours = Int where 0 <= it <= 30
@@ -264,6 +281,19 @@ test "the rules hold at every tick, whatever the technician does" (seed: u8, tur
   }
 }
 
+// The log's last word on each file is the truth, and it never repeats itself.
+fn expect_true_log(week: Week) {
+  var declared = List.filled(catalog.files.size, Fate.readable)
+  for place, entry in week.journal {
+    expect entry.id == place
+    :file_became(id, fate) = entry.event else continue
+    expect fate != declared[id]
+    declared[id] = fate
+  }
+
+  expect declared == week.fates
+}
+
 fn expect_agreement(week: Week, plain: PlainWeek) {
   for at, real in week.array.stripes {
     expect plain.stripes[at] == PlainStripe {
@@ -276,8 +306,7 @@ fn expect_agreement(week: Week, plain: PlainWeek) {
 
   expect (week.now, week.array.disks, week.spare_due) == (plain.now, plain.disks, plain.spare_due)
   expect week.fates == catalog.files.map(file => plain.fate_of(file))
-  expect declared_unreadable(week)
-    == catalog.files.filter(file => plain.fate_of(file) != :readable).map(it => it.id)
+  expect_true_log(week)
   logged = week.journal.filter(it => it.event is not :file_became(..) | :disk_rebuilt(_))
   expect logged.map(it => (it.tick, it.event)) == plain.log
 
