@@ -58,3 +58,35 @@ test "the clock stops for a delivery only if a disk needs it" {
   expect tab.texts(role(:timer)) == [if pulled == 7 { "Tuesday 10:10" } else { "Tuesday 10:00" }]
   expect tab.is_visible("Replace disk 8") == (pulled != 7)
 }
+
+test "the clock stops for a delivery if a disk is clicking, and says how many files need that disk" {
+  // Disk 4 starts to click at 16:40 on Tuesday, and nothing has been rebuilt.
+  moves: List<TimedMove> = [
+    TimedMove { tick: 0, move: :give(:day, :rebuild, 0) },
+    TimedMove { tick: 0, move: :give(:night, :rebuild, 0) },
+    TimedMove { tick: 50, move: :replace_disk(7) },
+  ]
+
+  tab = resume(Record { moves, now: 205 })
+  tab.click("Run")
+  wait(1100ms)
+  expect tab.texts(role(:timer)) == ["Tuesday 18:20"]
+  advice = tab.texts(css(".advice"))[0]
+
+  expect tab.is_visible("Unreadable (0)")
+  tab.click("Disk 4: Clicking")
+  tab.click("Pull it")
+  tab.click(css("#listing [role=tab]:nth-child(2)"))
+  taken = tab.count(css(".file-name"))
+  expect advice.starts_with("Disk 4 won't last a day, and is known to be vital to {taken} files.")
+}
+
+test "with no spare left, the banner names the dead disk and when the next is due" {
+  moves: List<TimedMove> = [
+    TimedMove { tick: 0, move: :replace_disk(3) },
+    TimedMove { tick: 0, move: :give(:day, :backup, 1) },
+  ]
+
+  expect resume(Record { moves }).texts(css(".advice"))
+    == ["Disk 8 is dead, and the next spare is due Tue 10:00. Until then, back up what's at risk."]
+}

@@ -1,6 +1,7 @@
 import test_tabs { BrowserTab, css, role, wait }
 import ../rules/catalog
-import ../playing { begin_week }
+import ../rules/record { Record, TimedMove }
+import ../playing { begin_week, resume }
 
 with test_tabs
 
@@ -66,4 +67,53 @@ test "an empty list says so" {
   expect tab.is_visible("Every file can be read, as far as anyone knows.")
   tab.click("All (24)")
   expect listed(tab).size == 24
+}
+
+// What a row should say of a file, going by the fewest sound pieces that a stripe of it has.
+fn expected_state(played: Week, file: OfficeFile) -> Str {
+  sound = played.array.stripes.map(it => it.pieces.count(piece => piece == :sound))
+  positions = List.filled_by(file.end - file.start, step => file.start + step)
+  if positions.any(at => sound[at] < 4 and played.tape.backups[at] == :absent) {
+    return "Lost for good"
+  }
+
+  if positions.any(at => sound[at] < 4) { return "Needs the tape" }
+  if positions.any(at => sound[at] == 4) { return "At risk" }
+  if positions.any(at => sound[at] < 4 + file.spare) { "Weakened" } else { "Whole" }
+}
+
+test "every row gives its file's state, whichever that is" {
+  // One week is partway through its rebuild, and the other has lost a second disk.
+  is_rebuilding = each(true, false)
+  saved = if is_rebuilding {
+    Record { moves: [TimedMove { tick: 0, move: :replace_disk(7) }], now: 100 }
+  } else {
+    Record { now: 278 }
+  }
+
+  (tab, played) = (resume(saved), saved.replay())
+  tab.click("All (24)")
+  (names, badges) = (listed(tab), tab.texts(css("td .badge")))
+  for file in catalog.files {
+    expect badges[names.find(file.name) else -1] == expected_state(played, file)
+  }
+
+  if is_rebuilding {
+    expect badges.has("Weakened") and badges.has("Whole")
+  } else {
+    expect badges.has("Lost for good") and badges.has("Needs the tape") and badges.has("At risk")
+  }
+}
+
+test "an outdated copy counts as on tape, and is pointed out" {
+  played = Week(:busy, 1)
+  stale = catalog.files.filter(file => played.tape.backups[file.start] == :outdated)
+  tab = begin_week()
+  tab.click("All (24)")
+  (names, copies) = (listed(tab), tab.texts(css(".copied")))
+  for file in stale {
+    expect copies[names.find(file.name) else -1] == "All, {file.size()} outdated"
+  }
+
+  expect stale.size > 0 and copies.count(text => text.contains("outdated")) == stale.size
 }

@@ -1,5 +1,7 @@
 import test_tabs { css, role, wait }
-import ../playing { begin_week }
+import ../playing { begin_week, resume }
+import ../rules/catalog
+import ../rules/record { Record, TimedMove }
 
 with test_tabs
 
@@ -47,4 +49,67 @@ test "pointing at a stripe counts its pieces" {
   expect tab.texts(css(".explanation"))[0].starts_with(
     "Templates, stripe 1 of 2: 4 of its 5 pieces are left, so it can't lose another. It hasn't been read"
   )
+}
+
+test "the warning names a file that waits for the tape, but not one that's past saving" {
+  tab = resume(Record { moves: [TimedMove { tick: 0, move: :replace_disk(3) }] })
+
+  // Returns 2019 and Deeds are both unreadable now, and both have a stripe that rests on disk 5.
+  tab.hover("Disk 5: Aging")
+  expect tab.texts(css(".explanation")) == [
+    "If disk 5 failed now, it would take Returns 2019, Receipt scans, Cobb Haulage, Dunmore Estate, Old mail, General ledger, Gale Marina and 5 more.",
+  ]
+}
+
+// The names of the files that pulling this disk really would make unreadable.
+fn taken_by_pulling(saved: Record, bay: Bay) -> List<Text> {
+  var played = saved.replay()
+  played.make(:replace_disk(bay))
+  catalog.files.filter(file => played.fates[file.id] != :readable).map(file => file.name)
+}
+
+test "the warning still names the last file that depends on a disk, and then goes" {
+  // The rebuild waits for the second spare to come, so that there's one to pull disk 1 for.
+  moves: List<TimedMove> = [
+    TimedMove { tick: 0, move: :replace_disk(7) },
+    TimedMove { tick: 0, move: :give(:day, :rebuild, 0) },
+    TimedMove { tick: 0, move: :give(:night, :rebuild, 0) },
+    TimedMove { tick: 156, move: :give(:day, :rebuild, 10) },
+  ]
+
+  left = each(1, 0)
+  var saved = Record { moves, now: 156 }
+  while taken_by_pulling(saved, 0).size > left { saved.now += 1 }
+  taken = taken_by_pulling(saved, 0)
+  expect taken.size == left
+
+  tab = resume(saved)
+  tab.hover("Disk 1: Aging")
+  caption = tab.texts(css(".explanation"))
+  tab.click("Disk 1: Aging")
+  if taken.first() is some(name) {
+    expect caption == ["If disk 1 failed now, it would take {name}."]
+    expect tab.texts(css("dialog .alert")) == ["This would leave {name} unreadable."]
+  } else {
+    expect caption
+      == ["If disk 1 failed now, no more files would be unreadable, as far as anyone knows."]
+    expect tab.texts(css("dialog .alert"))
+      == ["No file is known to depend on it, but a hidden bad spot could change that."]
+  }
+}
+
+test "a disk that clicks still works, so pulling it asks first" {
+  tab = resume(Record { now: 200 })
+  tab.click("Disk 4: Clicking")
+  expect tab.is_visible("Pull disk 4 while it still works?")
+  tab.click("Leave it in")
+  expect tab.is_visible("Disk 4: Clicking") and tab.is_visible("One spare on the shelf")
+}
+
+test "a new disk doesn't count as rebuilt the stripes that never can be" {
+  tab = begin_week()
+  held = tab.count(css(".column .piece-sound:nth-child(5)"))
+  tab.click("Disk 4: Aging")
+  tab.click("Pull it")
+  expect tab.count(css(".column.unreadable")) > 0 and tab.is_visible("Disk 4: New, 0 of {held}")
 }
