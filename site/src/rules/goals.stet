@@ -21,10 +21,44 @@ pub fn files_exposed(played: Week) -> List<catalog.OfficeFile> {
 }
 
 pub fn Goal.is_met(self, played: Week) -> Bool {
+  claim if self == :keep_files and played.declares_truly() {
+    result == every file in catalog.files { not has_lost_stripe(file, played) }
+  }
+
   match self {
     :keep_files => files_gone(played).is_empty()
     :file_returns => played.books.returns_filed() >= office.returns_due
     :leave_safe => files_exposed(played).is_empty()
+  }
+}
+
+spec fn has_lost_stripe(file: catalog.OfficeFile, played: Week) -> Bool {
+  any at in file.start..file.end {
+    played.array.stripes[at].is_unreadable() and played.tape.backups[at] == :absent
+  }
+}
+
+// Nobody is told that the files are kept and safe while one more failure could take any of them.
+pub proof fn safe_means_safe(played: Week) {
+  require played.declares_truly()
+  claim if Goal.keep_files.is_met(played) and Goal.leave_safe.is_met(played) {
+    every file in catalog.files {
+      every at in file.start..file.end { played.array.stripes[at].protection() > 0 }
+    }
+  }
+
+  proof catalog.files_lie_end_to_end()
+
+  if Goal.keep_files.is_met(played) and Goal.leave_safe.is_met(played) {
+    prove every file in catalog.files { played.fates[file.id] == :readable }
+    prove risk.files_at_risk(catalog.files, played.array.stripes).is_empty()
+    prove every file in catalog.files {
+      not played.array.stripes[file.start..file.end].any(it => it.is_unreadable())
+    }
+
+    prove every file in catalog.files {
+      not played.array.stripes[file.start..file.end].any(it => it.protection() == 0)
+    }
   }
 }
 

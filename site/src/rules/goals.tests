@@ -86,3 +86,11 @@ test "giving the jobs all of the array saves the files, and misses the deadline"
 test "a fast rebuild isn't enough without checks and backups" {
   expect outcome(play(:busy, 1, :rebuild_only)) == [false, true, false]
 }
+
+test "the returns' star takes the very last return" {
+  var played = Week(:kind, 1)
+  while played.books.returns_filed() < 199 { played.advance() }
+  expect played.books.returns_filed() == 199 and not Goal.file_returns.is_met(played)
+  while played.books.returns_filed() < 200 and not played.is_over() { played.advance() }
+  expect Goal.file_returns.is_met(played)
+}

@@ -40,6 +40,14 @@ pub fn files_at_risk(files: [OfficeFile], stripes: [Stripe]) -> List<OfficeFile>
     if is_one_failure_from_loss(stripes[file.start..file.end]) { result.has(file) }
   }
 
+  // No readable file that has a stripe with nothing to spare is left off.
+  claim every file in files {
+    held = stripes[file.start..file.end]
+    if held.any(it => it.protection() == 0) and not held.any(it => it.is_unreadable()) {
+      result.has(file)
+    }
+  }
+
   // The tally shows this list's size, so each file has to be in it just once.
   claim result.size == files.count(file => is_one_failure_from_loss(stripes[file.start..file.end]))
   claim if is_in_order(files) { is_in_order(result) }
