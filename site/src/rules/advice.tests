@@ -19,3 +19,12 @@ test "after the wrong disk is pulled, the tape comes first and then the wait" {
   played.make(:give(:day, :backup, 1))
   expect most_pressing(played, 200) == :wait_for_spare(7, 26 * 6)
 }
+
+test "a rebuild with no time is pointed out, and a clicking disk before that" {
+  var played = Week(:busy, 1)
+  played.make(:replace_disk(7))
+  for shift in calendar.Shift.all { played.make(:give(shift, :rebuild, 0)) }
+  expect most_pressing(played, 200) == :start_rebuild
+  while not played.array.disks.has(:clicking) { played.advance() }
+  expect most_pressing(played, 200) == :expect_failure(3)
+}

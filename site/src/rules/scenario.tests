@@ -28,3 +28,16 @@ test "every later failure is of another disk, and comes with ten hours' warning"
 
 expect set_up(:busy, 7) == set_up(:busy, 7)
 expect set_up(:busy, 7).script != set_up(:busy, 8).script
+
+test "each file has the spares that the catalog says, and only an archive's old copy is current" (
+  seed: u32,
+) {
+  setup = set_up(:busy, seed)
+  for at, subject in setup.array.stripes {
+    file = catalog.file_of(at)
+    expect subject.spare == file.spare and setup.tape.backups[at] == setup.tape.backups[file.start]
+    expect setup.tape.backups[at] != if file.use == :archive { Backup.outdated } else { :current }
+  }
+
+  expect catalog.files.count(file => setup.tape.backups[file.start] != :absent) == 6
+}

@@ -184,6 +184,15 @@ test "a restore costs the staff a return's work only if the copy was outdated" {
   expect week.fates[0] == :readable and week.books.rework == if is_outdated { 125 } else { 0 }
 }
 
+test "an unreadable archive holds nobody up" {
+  var week = quiet_week()
+  at = catalog.files[2].start
+  for bay in 0..bay_count { week.undergo(:bad_spot(at, bay)) }
+  week.undergo(:opened(at))
+  expect catalog.files[2].use == :archive and week.fates[2] != :readable
+  expect office.hindrance(week.array.stripes).blocked == 0
+}
+
 test "a file that waits for the tape is declared lost once a stripe with no copy goes too" {
   var week = quiet_week()
   week.tape = Tape(List.filled(catalog.stripe_count, tape.Backup.absent))

@@ -1,5 +1,6 @@
 import test_tabs { css }
-import ../playing { begin_week }
+import ../playing { begin_week, resume }
+import ../rules/record { Record, TimedMove }
 
 with test_tabs
 
@@ -26,4 +27,20 @@ test "a stripe on the map opens, and one that has lost too much can't be worked 
   expect tab.texts(css("dialog h2, dialog .badge")) == ["Templates", "Lost for good"]
   expect tab.is_visible("3 of its 5 pieces are left, and it needs 4, so it's unreadable.")
   expect tab.has_text(css(".working"), "there's no telling what was there")
+}
+
+test "each stripe says when it was read, and what the tape has of it" {
+  // Backing up a stripe takes two ticks at six shares, so only the first has been done.
+  moves: List<TimedMove> = [
+    TimedMove { tick: 0, move: :pin(13, true) },
+    TimedMove { tick: 0, move: :give(:day, :backup, 6) },
+  ]
+
+  tab = resume(Record { moves, now: 3 })
+  tab.click(css("[data-stripe='56']"))
+  expect tab.texts(css(".copies"))
+    == ["It was last read on Mon 08:20. The copy on tape is up to date."]
+  tab.click("Stripe 2")
+  expect tab.texts(css(".copies"))
+    == ["It hasn't been read this week, and may hide bad spots. There's no copy on tape."]
 }

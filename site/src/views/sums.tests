@@ -32,3 +32,16 @@ test "a card shows a value only if its piece is sound, and the totals add up" {
   expect cards(sketched("mxbooo.."), 0).map(card => card.value is none)
     == [true, true, true, false, false, false]
 }
+
+test "the cards and the working agree with the whole stripe's figures" (shown: Stripe, at: u8) {
+  [a, b, c, d] = figures_at(at)
+  whole = [a, b, c, d, a + b + c + d, a + 2 * b + 3 * c + 4 * d]
+  dealt = cards(shown, at)
+  expect dealt.size == 4 + shown.spare
+  for role, card in dealt {
+    expect card.piece == shown.pieces[card.bay]
+    expect card.value == if card.piece == :sound { some(whole[role]) } else { none }
+  }
+
+  if not shown.is_unreadable() { expect remains_at(shown, at).solve() == [a, b, c, d] }
+}
