@@ -386,6 +386,8 @@ fn move_at_random(edit week: Week, edit plain: PlainWeek, edit rng: random.Rng) 
     }
     else => return
   }
+
+  expect_agreement(week, plain)
 }
 
 fn play_beside_the_model(chosen: Scenario, number: Int, seed: Int) -> (Week, PlainWeek) {
@@ -393,9 +395,9 @@ fn play_beside_the_model(chosen: Scenario, number: Int, seed: Int) -> (Week, Pla
   var week = Week(chosen, number), plain = PlainWeek(scenario.set_up(chosen, number))
   week.script += extra_mishaps(edit rng)
   plain.script = week.script
+  expect_agreement(week, plain)
   while not week.is_over() {
     move_at_random(edit week, edit plain, edit rng)
-    expect_agreement(week, plain)
     advance_both(edit week, edit plain)
     expect_agreement(week, plain)
   }
