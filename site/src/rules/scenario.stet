@@ -54,7 +54,6 @@ fn lay_stripes(edit rng: Rng) -> DiskArray {
   claim result.stripes.size == catalog.stripe_count and not result.disks.has(:replacement)
   claim every subject in result.stripes { subject.lost_count() == 0 }
 
-  proof catalog.files_lie_end_to_end()
   var array = DiskArray()
   for done, file in catalog.files {
     invariant array.stripes.size == catalog.stripes_before(done)
@@ -144,7 +143,6 @@ fn staff_visits(edit rng: Rng) -> List<Cue> {
 fn last_backup(edit rng: Rng) -> Tape {
   claim result.backups.size == catalog.stripe_count
 
-  proof catalog.files_lie_end_to_end()
   covered = rng.sample(catalog.files, 6)
   var backups = List<Backup>()
   for done, file in catalog.files {

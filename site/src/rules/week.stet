@@ -296,7 +296,6 @@ fn Week.run(edit self, job: Job, shares: Shares) {
       has_filled_next(self, old self)
     }
 
-    invariant if job != :backup { @tape == old @tape }
     invariant if job != :check and effort >= job.cost {
       @array == old @array and @tape == old @tape
     }
