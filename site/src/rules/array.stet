@@ -31,6 +31,14 @@ pub spec fn gains_piece(after: Stripe, before: Stripe) -> Bool {
   any bay in 0..bay_count { after.pieces[bay] == :sound and before.pieces[bay] != :sound }
 }
 
+// If nothing was gained after the middle, whatever was gained overall had been gained by then.
+pub proof fn gains_came_earlier(after: [Stripe], middle: [Stripe], before: [Stripe]) {
+  require gains_nothing(after, middle) and middle.size == before.size
+  claim every at in 0..after.size {
+    if gains_piece(after[at], before[at]) { gains_piece(middle[at], before[at]) }
+  }
+}
+
 pub spec fn differs_only_at(changed: Int, after: [Stripe], before: [Stripe]) -> Bool {
   after.size == before.size
     and every at in 0..after.size { at == changed or after[at] == before[at] }

@@ -57,36 +57,6 @@ pub type Week {
   // The log is only ever added to.
   claim every method { @journal.starts_with(old @journal) }
 
-spec fn keeps_replacements(after: DiskArray, before: DiskArray) -> Bool {
-  every bay in 0..bay_count {
-    if before.disks[bay] == :replacement { after.disks[bay] == :replacement }
-  }
-}
-
-spec fn respects_tape(after: Week, before: Week) -> Bool {
-  every at in 0..catalog.stripe_count {
-    if before.tape.backups[at] != :absent {
-      after.tape.backups[at] != :absent
-    } else if not before.array.stripes[at].is_really_readable() {
-      after.tape.backups[at] == :absent and not after.array.stripes[at].is_really_readable()
-    } else {
-      true
-    }
-  }
-}
-
-spec fn blanks_nothing(after: [Stripe], before: [Stripe]) -> Bool {
-  after.size == before.size and every at in 0..after.size {
-    every bay in 0..bay_count {
-      if after[at].pieces[bay] == :blank { before[at].pieces[bay] == :blank }
-    }
-  }
-}
-
-pub spec fn Week.declares_truly(self) -> Bool {
-  every id, file in catalog.files { journal.is_fate(@fates[id], file, @array.stripes, @tape) }
-}
-
 pub fn Week.new(chosen: Scenario, seed: Int) -> Week {
   claim result.declares_truly()
 
@@ -166,62 +136,18 @@ pub fn Week.split_in_use(self, shift: Shift) -> Split {
   split
 }
 
-spec fn Week.shares_now(self, job: Job) -> Shares {
-  @plan.during(calendar.shift_of(@now)).shares_for(job)
-}
-
-// The rebuild may write only the stripe that's first in its order, and only if enough of it is
-// really good. The tape may write only a stripe that's past repair, and only if it has a copy.
-spec fn Week.may_write(self, job: Job, at: Int) -> Bool {
-  match job {
-    :rebuild =>
-      repair_order.is_first(at, @array.stripes) and @array.stripes[at].is_really_readable()
-    :check => false
-    :backup => not @array.stripes[at].is_really_readable() and @tape.backups[at] != :absent
-  }
-}
-
-spec fn Week.may_gain(self, at: Int) -> Bool {
-  any job: Job { @shares_now(job) > 0 and @may_write(job, at) }
-}
-
-spec fn Week.can_afford(self, job: Job, shares: Shares) -> Bool {
-  @efforts[Int(job)] + shares >= job.cost
-}
-
-spec fn has_filled_next(after: Week, before: Week) -> Bool {
-  every at in 0..catalog.stripe_count {
-    if before.may_write(:rebuild, at) {
-      every bay in 0..bay_count { after.array.stripes[at].pieces[bay] != :blank }
-    }
-  }
-}
-
-spec fn Week.is_just_read(self, at: Int) -> Bool {
-  @last_read[at] == @now and every bay in 0..bay_count { not @array.stripes[at].hides_spot(bay) }
-}
-
-// The stripe has just been read, and the log says that this reader found each spot that it hid.
-spec fn Week.reports_read(self, at: Int, reader: Reader, before: Stripe) -> Bool {
-  @is_just_read(at) and every bay in 0..bay_count {
-    if before.hides_spot(bay) { @has_logged(:bad_spot_found(at, bay, reader)) }
-  }
-}
-
-spec fn Week.has_logged(self, event: Event) -> Bool {
-  any entry in @journal { entry.event == event and entry.tick == @now }
-}
-
 // Lets ten minutes go by.
 pub fn Week.advance(edit self) {
   // A piece becomes sound only by a repair of the least protected stripe, or from a copy on tape.
   claim every at in 0..@array.stripes.size {
-    if gains_piece(@array.stripes[at], old @array.stripes[at]) { old @may_gain(at) }
+    if gains_piece(@array.stripes[at], old @array.stripes[at]) {
+      old @may_gain(at, @split_planned())
+    }
   }
 
   // Time passes, and a rebuild that has been given a stripe's worth of it does fill that stripe.
   claim if old @is_over() { identical(self, old self) } else { @now == old @now + 1 }
-  claim if not old @is_over() and old @can_afford(:rebuild, @shares_now(:rebuild)) {
+  claim if not old @is_over() and old @can_afford(:rebuild, @split_planned().rebuild) {
     has_filled_next(self, old self)
   }
 
@@ -237,46 +163,58 @@ pub fn Week.advance(edit self) {
   @history.push(Sample { work, at_risk: risk.files_at_risk(catalog.files, @array.stripes).size })
 
   @now += 1
-  for turn, job in Job.all {
-    invariant if turn == 0 { @array == old @array and @efforts == old @efforts }
-    invariant if turn > 0 and old @can_afford(:rebuild, @shares_now(:rebuild)) {
-      has_filled_next(self, old self)
-    }
+  @run_jobs(split)
 
-    invariant if turn <= 2 { @tape == old @tape }
-    invariant every at in 0..@array.stripes.size {
-      is_only_read(@array.stripes[at], old @array.stripes[at]) or old @may_gain(at)
-    }
-
-    @run(job, split.shares_for(job))
-  }
-
+  // Only the jobs write, so what's true of their gains is true of the whole tick's.
   spec worked = @array.stripes
-  for cue in @script.filter(cue => cue.tick == @now) {
-    invariant gains_nothing(@array.stripes, worked)
-
-    @undergo(cue.happening)
-  }
-
+  @follow_script()
   if @spare_due == @now {
     @spare_due = none
     @note(:spare_arrived)
   }
 
-  // Nothing stays hidden at the end, so it never pays to avoid looking.
-  if @is_over() {
-    for at in 0..@array.stripes.size {
-      invariant gains_nothing(@array.stripes, worked)
-      invariant every earlier in 0..at { @is_just_read(earlier) }
+  if @is_over() { @audit() }
+  proof array.gains_came_earlier(@array.stripes, worked, old @array.stripes)
+}
 
-      @read(at, :audit)
+fn Week.run_jobs(edit self, split: Split) {
+  claim every at in 0..@array.stripes.size {
+    if gains_piece(@array.stripes[at], old @array.stripes[at]) { old @may_gain(at, split) }
+  }
+
+  claim if old @can_afford(:rebuild, split.rebuild) { has_filled_next(self, old self) }
+
+  for turn, job in Job.all {
+    invariant if turn == 0 { @array == old @array and @efforts == old @efforts }
+    invariant if turn > 0 and old @can_afford(:rebuild, split.rebuild) {
+      has_filled_next(self, old self)
     }
+
+    invariant if turn <= 2 { @tape == old @tape }
+    invariant every at in 0..@array.stripes.size {
+      is_only_read(@array.stripes[at], old @array.stripes[at]) or old @may_gain(at, split)
+    }
+
+    @run(job, split.shares_for(job))
   }
 }
 
-// At most, hidden spots have come to light.
-spec fn is_only_read(after: Stripe, before: Stripe) -> Bool {
-  not gains_piece(after, before) and after.is_really_readable() == before.is_really_readable()
+fn Week.follow_script(edit self) {
+  claim gains_nothing(@array.stripes, old @array.stripes)
+
+  for cue in @script.filter(cue => cue.tick == @now) { @undergo(cue.happening) }
+}
+
+// Nothing stays hidden at the end, so it never pays to avoid looking.
+fn Week.audit(edit self) {
+  claim gains_nothing(@array.stripes, old @array.stripes)
+  claim every at in 0..@array.stripes.size { @is_just_read(at) }
+
+  for at in 0..@array.stripes.size {
+    invariant every earlier in 0..at { @is_just_read(earlier) }
+
+    @read(at, :audit)
+  }
 }
 
 // A job picks its stripe only once the effort is there, so it always acts on the latest news.
@@ -451,4 +389,86 @@ fn Week.note_fates(edit self) {
 
 fn Week.note(edit self, event: Event) {
   @journal.push(Entry { id: @journal.size, tick: @now, event })
+}
+
+// The rest of this file is the claims' vocabulary. None of it runs.
+
+spec fn keeps_replacements(after: DiskArray, before: DiskArray) -> Bool {
+  every bay in 0..bay_count {
+    if before.disks[bay] == :replacement { after.disks[bay] == :replacement }
+  }
+}
+
+spec fn respects_tape(after: Week, before: Week) -> Bool {
+  every at in 0..catalog.stripe_count {
+    if before.tape.backups[at] != :absent {
+      after.tape.backups[at] != :absent
+    } else if not before.array.stripes[at].is_really_readable() {
+      after.tape.backups[at] == :absent and not after.array.stripes[at].is_really_readable()
+    }
+  }
+}
+
+spec fn blanks_nothing(after: [Stripe], before: [Stripe]) -> Bool {
+  after.size == before.size and every at in 0..after.size {
+    every bay in 0..bay_count {
+      if after[at].pieces[bay] == :blank { before[at].pieces[bay] == :blank }
+    }
+  }
+}
+
+// Each file is declared readable, on tape or gone exactly as its stripes and the tape have it.
+pub spec fn Week.declares_truly(self) -> Bool {
+  every id, file in catalog.files { journal.is_fate(@fates[id], file, @array.stripes, @tape) }
+}
+
+spec fn Week.split_planned(self) -> Split { @plan.during(calendar.shift_of(@now)) }
+
+// The rebuild may write only the stripe that's first in its order, and only if enough of it is
+// really good. The tape may write only a stripe that's past repair, and only if it has a copy.
+spec fn Week.may_write(self, job: Job, at: Int) -> Bool {
+  match job {
+    :rebuild =>
+      repair_order.is_first(at, @array.stripes) and @array.stripes[at].is_really_readable()
+    :check => false
+    :backup => not @array.stripes[at].is_really_readable() and @tape.backups[at] != :absent
+  }
+}
+
+// Some job has time in this split, and may write this stripe.
+spec fn Week.may_gain(self, at: Int, split: Split) -> Bool {
+  any job: Job { split.shares_for(job) > 0 and @may_write(job, at) }
+}
+
+spec fn Week.can_afford(self, job: Job, shares: Shares) -> Bool {
+  @efforts[Int(job)] + shares >= job.cost
+}
+
+// The stripe that was next for repair has no blank piece left, unless it was past repair.
+spec fn has_filled_next(after: Week, before: Week) -> Bool {
+  every at in 0..catalog.stripe_count {
+    if before.may_write(:rebuild, at) {
+      every bay in 0..bay_count { after.array.stripes[at].pieces[bay] != :blank }
+    }
+  }
+}
+
+spec fn Week.is_just_read(self, at: Int) -> Bool {
+  @last_read[at] == @now and every bay in 0..bay_count { not @array.stripes[at].hides_spot(bay) }
+}
+
+// The stripe has just been read, and the log says that this reader found each spot that it hid.
+spec fn Week.reports_read(self, at: Int, reader: Reader, before: Stripe) -> Bool {
+  @is_just_read(at) and every bay in 0..bay_count {
+    if before.hides_spot(bay) { @has_logged(:bad_spot_found(at, bay, reader)) }
+  }
+}
+
+spec fn Week.has_logged(self, event: Event) -> Bool {
+  any entry in @journal { entry.event == event and entry.tick == @now }
+}
+
+// At most, hidden spots have come to light.
+spec fn is_only_read(after: Stripe, before: Stripe) -> Bool {
+  not gains_piece(after, before) and after.is_really_readable() == before.is_really_readable()
 }
