@@ -151,6 +151,9 @@ pub fn Week.advance(edit self) {
     has_filled_next(self, old self)
   }
 
+  // Every read goes through a function that's proved to log what it finds.
+  claim never uses Stripe.read except [Week.read, Week.rebuild, Week.back_up]
+
   // The closing audit leaves nothing hidden, in any stripe.
   claim if @is_over() and not old @is_over() {
     every at in 0..@array.stripes.size { @is_just_read(at) }
