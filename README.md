@@ -20,22 +20,31 @@ A scenario and a week number always bring the same mishaps, so you can try a wee
 
 ## The rules, and what's proved
 
-The rules are in site/src/rules, and `stet prove` proves these for every array.
+The rules are in site/src/rules, and `stet prove` proves these for every array and every week, whatever the technician does.
 
-1. **A stripe is declared unreadable exactly when it has lost more pieces than its spares cover,** which is exactly when fewer than four are left. A piece is lost if its disk is dead, it hasn't been rebuilt yet, or a read has found it bad. The sums that the page shows give back the right figures from any four pieces and give up with fewer, for figures too small to overflow.
-2. **Automatic repair takes the least known protection first.** Each repair changes one stripe, and no stripe that could have been repaired was less protected. It does nothing only when nothing can be repaired.
-3. **A replacement disk protects only the stripes already rebuilt onto it.** A disk that has just gone in has no sound piece. No read, failure or move of the technician's makes a piece sound, and a repair or a restore changes just one stripe.
-4. **A hidden bad spot changes no piece until it's read,** and a read finds all that the stripe has. A repair succeeds exactly when enough pieces are really good, and otherwise makes none up.
-5. **The files at risk are exactly those** that can be read now, and that some one disk's failure would make unreadable, going by what's known.
-6. **The tape** never copies a stripe that can't be read, and never brings back one that it has no copy of.
-7. **The jobs never get more than all of the array's time.**
+1. **A stripe is declared unreadable exactly when it has lost more pieces than its spares cover,** which is exactly when fewer than four are left. A piece is lost if its disk is dead, it hasn't been rebuilt yet, or a read has found it bad. At the start and after every tick and move, a file is declared unreadable exactly when one of its stripes is, and lost for good exactly when such a stripe has no copy. The parity sums give back the right figures from any four pieces and give up with fewer, for figures too small to overflow.
+2. **Automatic repair takes the least known protection first,** and ties from left to right. Each repair changes one stripe, which is the one that the rebuild has just read, and it does nothing only when nothing can be repaired. In a tick that brings the rebuild a stripe's worth of time, that stripe's blank pieces are filled if enough of the rest are really good.
+3. **A replacement disk protects only the stripes already rebuilt onto it.** A disk that has just gone in has no sound piece, and no read, failure or move of the technician's makes one sound. A restore changes just one stripe. A tick makes a piece sound only in the stripe that was next for repair, or in one that was past repair and had a copy on tape, and only if that job had been given time.
+4. **A hidden bad spot changes no piece until it's read.** A read by a job or by the staff finds all that the stripe has, logs each, and notes the time. The closing audit leaves none hidden in any stripe. A repair succeeds exactly when enough pieces are really good, and otherwise makes none up.
+5. **The files at risk are exactly those** that can be read now, and that some one disk's failure would make unreadable, going by what's known. Each is listed once. The files that depend on a disk are exactly those in which losing it would make another stripe unreadable.
+6. **The tape** never copies a stripe that can't be read, never brings back one that it has no copy of, and never loses a copy. Of the week's happenings, only the staff's edit of a readable stripe outdates one.
+7. **A plan never gives the jobs more than all of the array's time,** and a job with nothing to do gets none.
+8. **A disk that fails or is pulled takes all of its own pieces, and no others.** A replacement never clicks, fails or gets a bad spot.
+9. **The star for keeping the files** is given exactly when no unreadable stripe lacks a copy. If the star for leaving them safe is given too, every stripe is known to have a piece to spare.
+
+The proofs stop at the edge of site/src/rules, and say nothing of a call that panics. Where an index, a sum or a `require` isn't proved safe, it's checked at run time. The proofs about a tick rely on a rebuild or a backup costing at least a whole tick of the array's time, and would need more work if either were made cheaper.
 
 ## What's only tested
 
-- The week's loop: that it calls those rules at the right times, and that the log declares files unreadable when it should. Generated weeks check rules 1 and 2 at every tick.
-- The order of backups, the staff's pace, the forecast, the finishing times, the advice and the stars.
+Whole generated weeks are compared, after every tick and move, with a plain model in plain_week.tests that takes only the scenario's setup and the plan from the real code. Other generated weeks check rules 1 to 3 directly.
+
+- By the model: that each job gets its own share and goes at its own speed, and the staff get the rest. That the check goes round in turn, and that backups and restores are made, in the right order. That mishaps and the spare come when they're due, and what an outdated copy costs.
+- That the log has nothing but what happened. It's proved that the log is only added to, and that it gets the bad spots and the changes of fate as they're noted. Its wording, and its line for a finished rebuild, are tested by example.
+- That the warning before a pull is made from rule 5's list, less the files that are already lost for good.
+- That the inspector hands the sums the right pieces.
+- What a scenario sets up, the staff's pace, the forecast, the finishing times, the advice, the returns' star, and that a safe array does get its star.
 - That a saved week comes back as it was.
-- Everything that's drawn. Page tests read back the map, the list, the chart, the figures and the report.
+- Everything that's drawn. Page tests read back the map, the list, the warnings, the log, the chart, the figures and the report.
 - The balance. A scripted careful technician wins some weeks of each scenario outright, and neglect loses files in tax week.
 
 ## What the brief left open
@@ -44,7 +53,7 @@ The rules are in site/src/rules, and `stet prove` proves these for every array.
 - Any read of a stripe reads all of its pieces, whether it's by a job or by the staff. Only the rebuild and a restore write lost pieces.
 - Repair skips a stripe whose only lost pieces are on a dead disk, since there's nowhere to write them. Ties go from left to right.
 - A file is at risk even if it's on tape. An unreadable file is listed apart, and is lost for good if one of its unreadable stripes has no copy.
-- Restoring an outdated copy costs the staff one return's work.
+- The staff can't change a stripe that's unreadable. Restoring an outdated copy costs them one return's work.
 - There's one spare disk, and using it orders another, which takes 26 hours. Replacements never fail or get bad spots.
 
 ## The code
