@@ -213,11 +213,7 @@ fn Week.audit(edit self) {
   claim gains_nothing(@array.stripes, old @array.stripes)
   claim every at in 0..@array.stripes.size { @is_just_read(at) }
 
-  for at in 0..@array.stripes.size {
-    invariant every earlier in 0..at { @is_just_read(earlier) }
-
-    @read(at, :audit)
-  }
+  for at in 0..@array.stripes.size { @read(at, :audit) }
 }
 
 // A job picks its stripe only once the effort is there, so it always acts on the latest news.
