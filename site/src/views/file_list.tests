@@ -117,3 +117,20 @@ test "an outdated copy counts as on tape, and is pointed out" {
 
   expect stale.size > 0 and copies.count(text => text.contains("outdated")) == stale.size
 }
+
+test "a file that waits for the tape is at risk while one failure would lose it for good" {
+  // The first two stripes of Payroll get to tape, and pulling disk 1 makes the second unreadable.
+  // Its third and fifth have no copy and nothing to spare. Returns 2019 is all on tape.
+  moves: List<TimedMove> = [
+    TimedMove { tick: 0, move: :give(:day, :backup, 10) },
+    TimedMove { tick: 3, move: :replace_disk(0) },
+  ]
+
+  tab = resume(Record { moves, now: 3 })
+  expect listed(tab).has("Payroll") and not listed(tab).has("Returns 2019")
+  expect tab.texts(css(".tally dd"))[0] == "21" and listed(tab).size == 21
+
+  tab.click("Unreadable (4)")
+  expect listed(tab) == ["Deeds", "Old mail", "Payroll", "Returns 2019"]
+  expect tab.texts(css(".fatal")) == ["", "", "2 3 4 5 6 7", ""]
+}
