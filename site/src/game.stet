@@ -38,7 +38,7 @@ pub var overlay = if @record.now == 0 and @record.moves.is_empty() {
 pub var alarms: List<Event> = []
 
 pub live stripes = @current.array.stripes
-pub live files_at_risk = risk.files_at_risk(catalog.files, @stripes)
+pub live files_at_risk = @current.files_at_risk()
 pub live work_ahead = forecast.work_ahead(@current)
 pub live returns_expected = forecast.returns_after(@current, @work_ahead)
 

@@ -73,14 +73,26 @@ fn PlainStripe.rewrite(edit self) {
   }
 }
 
-pub fn PlainWeek.fate_of(self, file: catalog.OfficeFile) -> Fate {
-  short = @stripes[file.start..file.end].filter(it => it.left() < 4)
+fn fate_among(stripes: [PlainStripe]) -> Fate {
+  short = stripes.filter(it => it.left() < 4)
   if short.is_empty() { return :readable }
   if short.any(it => it.backup == :absent) { :gone } else { :on_tape }
 }
 
+pub fn PlainWeek.fate_of(self, file: catalog.OfficeFile) -> Fate {
+  fate_among(@stripes[file.start..file.end])
+}
+
+// This kills each disk in turn, to see whether the file would be any the worse.
 pub fn PlainWeek.is_at_risk(self, file: catalog.OfficeFile) -> Bool {
-  @stripes[file.start..file.end].map(it => it.left()).min() == 4
+  fate = @fate_of(file)
+  for bay in 0..8 {
+    var stripes: List<PlainStripe> = copy @stripes[file.start..file.end]
+    for edit each_stripe in stripes { each_stripe.cells[bay] = :missing }
+    if fate_among(stripes) != fate { return true }
+  }
+
+  false
 }
 
 pub fn PlainWeek.pin(edit self, file: catalog.OfficeFile, is_pinned: Bool) {

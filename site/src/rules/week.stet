@@ -70,6 +70,10 @@ pub fn Week.is_over(self) -> Bool { @now >= calendar.deadline }
 
 pub fn Week.can_replace_disk(self) -> Bool { @spare_due is none and not @is_over() }
 
+pub fn Week.files_at_risk(self) -> List<catalog.OfficeFile> {
+  risk.files_at_risk(catalog.files, @array.stripes)
+}
+
 pub fn Week.make(edit self, move: Move) {
   // Nothing that the technician does protects a stripe by itself. That takes a rebuild or a
   // restore.
@@ -86,6 +90,8 @@ pub fn Week.make(edit self, move: Move) {
   } else {
     @array == old @array
   }
+
+  claim if old @declares_truly() { was_foretold(self, old self) }
 
   if @is_over() { return }
   match move {
@@ -163,7 +169,7 @@ pub fn Week.advance(edit self) {
   split = @split_in_use(calendar.shift_of(@now))
   work = office.work_done(@now, split.left_over(), office.hindrance(@array.stripes))
   @books.add(work)
-  @history.push(Sample { work, at_risk: risk.files_at_risk(catalog.files, @array.stripes).size })
+  @history.push(Sample { work, at_risk: @files_at_risk().size })
 
   @now += 1
   @run_jobs(split)
@@ -317,17 +323,22 @@ fn Week.undergo(edit self, happening: Happening) {
       @array.start_clicking(bay)
       @note(:disk_clicking(bay))
     }
-    :failure(bay) => if @array.disks[bay] == :clicking {
-      @array.lose_disk(bay)
-      @note(:disk_failed(bay))
-      @note_fates()
-    }
+    :failure(bay) => if @array.disks[bay] == :clicking { @lose_disk(bay) }
     :opened(at) => @read(at, :staff)
     :edited(at) => {
       @read(at, :staff)
       if not @array.stripes[at].is_unreadable() { @tape.outdate(at) }
     }
   }
+}
+
+fn Week.lose_disk(edit self, bay: Bay) {
+  proved require @array.disks[bay] != :replacement
+  claim if old @declares_truly() { was_foretold(self, old self) }
+
+  @array.lose_disk(bay)
+  @note(:disk_failed(bay))
+  @note_fates()
 }
 
 fn Week.read(edit self, at: Int, reader: Reader) {
@@ -419,6 +430,13 @@ spec fn blanks_nothing(after: [Stripe], before: [Stripe]) -> Bool {
 // Each file is declared readable, on tape or gone exactly as its stripes and the tape have it.
 pub spec fn Week.declares_truly(self) -> Bool {
   every id, file in catalog.files { journal.is_fate(@fates[id], file, @array.stripes, @tape) }
+}
+
+// No file's fate has changed unless the console had it listed as at risk.
+spec fn was_foretold(after: Week, before: Week) -> Bool {
+  every id, file in catalog.files {
+    if after.fates[id] != before.fates[id] { before.files_at_risk().has(file) }
+  }
 }
 
 spec fn Week.split_planned(self) -> Split { @plan.during(calendar.shift_of(@now)) }

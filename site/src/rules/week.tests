@@ -327,11 +327,12 @@ fn expect_agreement(week: Week, plain: PlainWeek) {
 fn advance_both(edit week: Week, edit plain: PlainWeek) {
   planned = week.plan.during(calendar.shift_of(week.now))
   (began, held_back) = (week.now, office.hindrance(week.array.stripes))
-  at_risk = catalog.files.count(file => plain.is_at_risk(file))
+  at_risk = catalog.files.filter(file => plain.is_at_risk(file))
+  expect week.files_at_risk() == at_risk
   left_over = plain.advance(Job.all.map(job => Int(planned.shares_for(job))))
   week.advance()
   expect week.history.last()
-    == Sample { work: office.work_done(began, left_over, held_back), at_risk }
+    == Sample { work: office.work_done(began, left_over, held_back), at_risk: at_risk.size }
 }
 
 // The files that the warning names are those that have a stripe which the pull makes unreadable.
