@@ -26,7 +26,7 @@ The rules are in site/src/rules, and `stet prove` proves these for every array a
 2. **Automatic repair takes the least known protection first,** and ties from left to right. Each repair changes one stripe, which is the one that the rebuild has just read, and it does nothing only when nothing can be repaired. In a tick that brings the rebuild a stripe's worth of time, that stripe's blank pieces are filled if enough of the rest are really good.
 3. **A replacement disk protects only the stripes already rebuilt onto it.** A disk that has just gone in has no sound piece, and no read, failure or move of the technician's makes one sound. A restore changes just one stripe. A tick makes a piece sound only in the stripe that was next for repair, or in one that was past repair and had a copy on tape, and only if that job had been given time.
 4. **A hidden bad spot changes no piece until it's read.** A read by a job or by the staff finds all that the stripe has, logs each, and notes the time. The closing audit leaves none hidden in any stripe. A repair succeeds exactly when enough pieces are really good, and otherwise makes none up.
-5. **The files at risk are exactly those** that can be read now, and that some one disk's failure would make unreadable, going by what's known. Each is listed once. The files that depend on a disk are exactly those in which losing it would make another stripe unreadable.
+5. **The files at risk are exactly those** that some one disk's failure would make unreadable, or would lose for good while they wait for the tape, going by what's known. Each is listed once, with just the disks that would do it. No failure or pull changes the fate of a file that wasn't on that list. The files that depend on a disk are exactly those in which losing it would make another stripe unreadable.
 6. **The tape** never copies a stripe that can't be read, never brings back one that it has no copy of, and never loses a copy. Of the week's happenings, only the staff's edit of a readable stripe outdates one.
 7. **A plan never gives the jobs more than all of the array's time,** and a job with nothing to do gets none.
 8. **A disk that fails or is pulled takes all of its own pieces, and no others.** A replacement never clicks, fails or gets a bad spot.
@@ -52,7 +52,7 @@ Whole generated weeks are compared, after every tick and move, with a plain mode
 - A hidden bad spot counts as lost only once it's read, since the console can't know sooner. So a stripe may be past saving before it's declared so. A closing audit reads everything on Friday, so that it never pays not to look.
 - Any read of a stripe reads all of its pieces, whether it's by a job or by the staff. Only the rebuild and a restore write lost pieces.
 - Repair skips a stripe whose only lost pieces are on a dead disk, since there's nowhere to write them. Ties go from left to right.
-- A file is at risk even if it's on tape. An unreadable file is listed apart, and is lost for good if one of its unreadable stripes has no copy.
+- A file is at risk even if it's on tape. An unreadable file is lost for good if one of its unreadable stripes has no copy. Otherwise it waits for the tape, and is at risk as well while a stripe of it has no copy and nothing to spare.
 - The staff can't change a stripe that's unreadable. Restoring an outdated copy costs them one return's work.
 - There's one spare disk, and using it orders another, which takes 26 hours. Replacements never fail or get bad spots.
 

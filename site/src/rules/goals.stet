@@ -1,7 +1,6 @@
 // The three things that the week is judged by.
 import ./catalog
 import ./office
-import ./risk
 import ./week { Week }
 
 pub table Goal | label: Str {
@@ -16,8 +15,8 @@ pub fn files_gone(played: Week) -> List<catalog.OfficeFile> {
 
 // These can still be saved, but they're one failure from loss or waiting for the tape.
 pub fn files_exposed(played: Week) -> List<catalog.OfficeFile> {
-  risk.files_at_risk(catalog.files, played.array.stripes)
-    + catalog.files.filter(file => played.fates[file.id] == :on_tape)
+  at_risk = played.files_at_risk()
+  catalog.files.filter(file => at_risk.has(file) or played.fates[file.id] == :on_tape)
 }
 
 pub fn Goal.is_met(self, played: Week) -> Bool {
@@ -51,7 +50,6 @@ pub proof fn safe_means_safe(played: Week) {
 
   if Goal.keep_files.is_met(played) and Goal.leave_safe.is_met(played) {
     prove every file in catalog.files { played.fates[file.id] == :readable }
-    prove risk.files_at_risk(catalog.files, played.array.stripes).is_empty()
     prove every file in catalog.files {
       not played.array.stripes[file.start..file.end].any(it => it.is_unreadable())
     }

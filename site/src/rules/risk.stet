@@ -1,6 +1,8 @@
-// Which files are in danger, going by what's known of their stripes.
+// Which files are in danger, going by what's known of their stripes and what the tape holds.
 import ./catalog { OfficeFile }
+import ./journal { Fate }
 import ./stripe { Bay, Stripe, bay_count }
+import ./tape { Tape }
 
 // The worst comes first.
 pub type Standing = unreadable | at_risk | weakened | whole
@@ -30,14 +32,27 @@ spec fn is_in_order(files: [OfficeFile]) -> Bool {
   }
 }
 
-pub fn files_at_risk(files: [OfficeFile], stripes: [Stripe]) -> List<OfficeFile> {
-  require every file in files { file.end <= stripes.size }
-  claim every file in result {
-    files.has(file) and is_one_failure_from_loss(stripes[file.start..file.end])
+// Losing this bay's disk would make the file unreadable, or would lose it for good if it's waiting
+// for the tape.
+pub spec fn is_fatal(bay: Bay, file: OfficeFile, stripes: [Stripe], copies: Tape) -> Bool {
+  is_readable = journal.is_fate(:readable, file, stripes, copies)
+  is_on_tape = journal.is_fate(:on_tape, file, stripes, copies)
+  (is_readable or is_on_tape) and any at in file.start..file.end {
+    stripes[at].depends_on(bay) and (is_readable or copies.backups[at] == :absent)
   }
+}
 
+spec fn is_at_risk(file: OfficeFile, stripes: [Stripe], copies: Tape) -> Bool {
+  any bay in 0..bay_count { is_fatal(bay, file, stripes, copies) }
+}
+
+pub fn files_at_risk(files: [OfficeFile], stripes: [Stripe], copies: Tape) -> List<OfficeFile> {
+  require every file in files { file.end <= stripes.size and file.end <= copies.backups.size }
+  claim every file in result { files.has(file) and is_at_risk(file, stripes, copies) }
   claim every file in files {
-    if is_one_failure_from_loss(stripes[file.start..file.end]) { result.has(file) }
+    every bay in 0..bay_count {
+      if is_fatal(bay, file, stripes, copies) { result.has(file) }
+    }
   }
 
   // No readable file that has a stripe with nothing to spare is left off.
@@ -49,27 +64,63 @@ pub fn files_at_risk(files: [OfficeFile], stripes: [Stripe]) -> List<OfficeFile>
   }
 
   // The tally shows this list's size, so each file has to be in it just once.
-  claim result.size == files.count(file => is_one_failure_from_loss(stripes[file.start..file.end]))
+  claim result.size == files.count(file => is_at_risk(file, stripes, copies))
   claim if is_in_order(files) { is_in_order(result) }
 
   var found = List<OfficeFile>()
   for file in files {
-    if standing(file.stripes_in(stripes)) == :at_risk { found.push(file) }
+    if not fatal_bays(file, stripes, copies).is_empty() { found.push(file) }
   }
 
   found
 }
 
-// The bays whose disk is all that keeps one of these stripes readable.
-pub fn fatal_bays(stripes: [Stripe]) -> List<Bay> {
-  claim every bay in 0..bay_count { result.has(bay) == stripes.any(it => it.depends_on(bay)) }
+// The bays whose disk is all that keeps the file readable, or keeps it from being lost for good.
+pub fn fatal_bays(file: OfficeFile, stripes: [Stripe], copies: Tape) -> List<Bay> {
+  require file.end <= stripes.size and file.end <= copies.backups.size
+  claim every bay in 0..bay_count { result.has(bay) == is_fatal(bay, file, stripes, copies) }
 
+  fate = journal.fate_of(file, stripes, copies)
+  if fate == :gone { return [] }
   var bays = List<Bay>()
   for bay in 0..bay_count {
-    if stripes.any(it => it.depends_on(bay)) { bays.push(bay) }
+    invariant every other in 0..bay_count {
+      bays.has(other) == (other < bay and is_fatal(other, file, stripes, copies))
+    }
+
+    for at in file.start..file.end {
+      invariant every earlier in file.start..at {
+        not (stripes[earlier].depends_on(bay)
+          and (fate == :readable or copies.backups[earlier] == :absent))
+      }
+
+      // Once a file is waiting for the tape, only a stripe with no copy can make matters worse.
+      if stripes[at].depends_on(bay) and (fate == :readable or copies.backups[at] == :absent) {
+        bays.push(bay)
+        break
+      }
+    }
   }
 
   bays
+}
+
+// A disk can't change the fate of a file for which it isn't fatal, and does change the others'.
+pub proof fn fatal_means_fatal(
+  bay: Bay,
+  file: OfficeFile,
+  after: [Stripe],
+  before: [Stripe],
+  copies: Tape,
+  was: Fate,
+  fate: Fate,
+) {
+  require journal.is_fate(was, file, before, copies) and journal.is_fate(fate, file, after, copies)
+  require every at in file.start..file.end {
+    after[at].is_unreadable() == (before[at].is_unreadable() or before[at].depends_on(bay))
+  }
+
+  claim (fate != was) == is_fatal(bay, file, before, copies)
 }
 
 // The files that would have one more unreadable stripe if this bay's disk went. A file that's

@@ -12,7 +12,15 @@ test "a file is as safe as its weakest stripe" {
 expect standing_of(["b?oooo.."]) == :weakened
 
 test "only the bays under an exposed stripe are fatal" {
-  expect fatal_bays(["m.oo.oo.", "mo..oooo"].map(sketched)) == [2, 3, 5, 6]
+  stripes = ["m.oo.oo.", "mo..oooo"].map(sketched)
+  expect fatal_bays(file_over(0, 2), stripes, Tape([:current, :absent])) == [2, 3, 5, 6]
+}
+
+test "once a file waits for the tape, only the bays under a stripe with no copy are fatal" {
+  stripes = ["mxooo...", "moooo...", "m...oooo"].map(sketched)
+  file = file_over(0, 3)
+  expect fatal_bays(file, stripes, Tape([:current, :outdated, :absent])) == [4, 5, 6, 7]
+  expect fatal_bays(file, stripes, Tape([:current, :outdated, :current])).is_empty()
 }
 
 fn file_over(start: Size, end: Size) -> OfficeFile {
@@ -22,7 +30,8 @@ fn file_over(start: Size, end: Size) -> OfficeFile {
 test "the files that a disk would take are those that go when it does" (bay: Bay) {
   var stripes = ["moooo...", ".ooooo..", "m...oooo", "mooooo..", "mxooo..."].map(sketched)
   files = [file_over(0, 2), file_over(2, 3), file_over(3, 4)]
-  expect files_at_risk(files, stripes).map(it => it.id) == [0, 2]
+  expect files_at_risk(files, stripes, Tape(List.filled(5, tape.Backup.absent))).map(it => it.id)
+    == [0, 2]
 
   foretold = files_depending_on(bay, files, stripes)
   for edit each_stripe in stripes { each_stripe.lose_disk(bay) }
@@ -31,7 +40,7 @@ test "the files that a disk would take are those that go when it does" (bay: Bay
 
 test "a file that's already unreadable still depends on the disks under its other stripes" {
   stripes = ["mxooo...", "m...oooo"].map(sketched)
-  expect files_at_risk([file_over(0, 2)], stripes).is_empty()
+  expect files_at_risk([file_over(0, 2)], stripes, Tape([:absent, :absent])).is_empty()
   expect files_depending_on(7, [file_over(0, 2)], stripes).size == 1
   expect files_depending_on(2, [file_over(0, 2)], stripes).is_empty()
 }

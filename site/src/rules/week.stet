@@ -71,7 +71,7 @@ pub fn Week.is_over(self) -> Bool { @now >= calendar.deadline }
 pub fn Week.can_replace_disk(self) -> Bool { @spare_due is none and not @is_over() }
 
 pub fn Week.files_at_risk(self) -> List<catalog.OfficeFile> {
-  risk.files_at_risk(catalog.files, @array.stripes)
+  risk.files_at_risk(catalog.files, @array.stripes, @tape)
 }
 
 pub fn Week.make(edit self, move: Move) {
@@ -105,11 +105,14 @@ pub fn Week.make(edit self, move: Move) {
 }
 
 fn Week.replace_disk(edit self, bay: Bay) {
+  claim if old @declares_truly() { was_foretold(self, old self) }
+
   if not @can_replace_disk() { return }
   @array.replace_disk(bay)
   @spare_due = @now + courier_hours * calendar.ticks_per_hour
   @note(:disk_replaced(bay))
   @note_fates()
+  proof losses_were_foretold(bay, self, old self)
 }
 
 // The stripes that a job has yet to do, in order. The check goes round and round.
@@ -339,6 +342,7 @@ fn Week.lose_disk(edit self, bay: Bay) {
   @array.lose_disk(bay)
   @note(:disk_failed(bay))
   @note_fates()
+  proof losses_were_foretold(bay, self, old self)
 }
 
 fn Week.read(edit self, at: Int, reader: Reader) {
@@ -436,6 +440,32 @@ pub spec fn Week.declares_truly(self) -> Bool {
 spec fn was_foretold(after: Week, before: Week) -> Bool {
   every id, file in catalog.files {
     if after.fates[id] != before.fates[id] { before.files_at_risk().has(file) }
+  }
+}
+
+proof fn losses_were_foretold(bay: Bay, after: Week, before: Week) {
+  require after.declares_truly() and after.tape == before.tape
+  require every at, was in before.array.stripes {
+    after.array.stripes[at].is_unreadable() == (was.is_unreadable() or was.depends_on(bay))
+  }
+
+  claim if before.declares_truly() { was_foretold(after, before) }
+
+  if not before.declares_truly() { return }
+  catalog.files_lie_end_to_end()
+  prove every id, file in catalog.files {
+    (after.fates[id] != before.fates[id])
+      == risk.is_fatal(bay, file, before.array.stripes, before.tape)
+  } by {
+    risk.fatal_means_fatal(
+      bay,
+      file,
+      after.array.stripes,
+      before.array.stripes,
+      before.tape,
+      before.fates[id],
+      after.fates[id],
+    )
   }
 }
 

@@ -53,18 +53,13 @@ pub fn condition_of(played: Week, file: OfficeFile) -> Condition {
 }
 
 fn line_for(played: Week, file: OfficeFile) -> Line {
-  condition = condition_of(played, file)
-  fatal_bays = risk.fatal_bays(file.stripes_in(played.array.stripes))
+  fatal_bays = risk.fatal_bays(file, played.array.stripes, played.tape)
   backups = played.tape.backups[file.start..file.end]
   Line {
     id: file.id,
     name: file.name,
-    condition,
-    fatal_disks: if condition == :at_risk {
-      fatal_bays.map(bay => "{bay + 1}").join(" ")
-    } else {
-      ""
-    },
+    condition: condition_of(played, file),
+    fatal_disks: fatal_bays.map(bay => "{bay + 1}").join(" "),
     stripes: file.size(),
     copied: backups.count(backup => backup != :absent),
     outdated: backups.count(backup => backup == :outdated),
