@@ -28,3 +28,16 @@ test "a rebuild with no time is pointed out, and a clicking disk before that" {
   while not played.array.disks.has(:clicking) { played.advance() }
   expect most_pressing(played, 200) == :expect_failure(3)
 }
+
+test "on Friday, a job that runs only overnight has no time left" {
+  var played = Week(:kind, 1)
+  played.make(:give(:day, :rebuild, 0))
+  played.make(:give(:night, :check, 3))
+  played.make(:give(:night, :backup, 4))
+  while played.now < calendar.tick_at(:friday, 7) - 1 { played.advance() }
+  played.make(:replace_disk(bay_with(played, :dead) else panic("a disk is dead")))
+  expect most_pressing(played, 200) != :start_rebuild
+
+  played.advance()
+  expect not played.queue(:rebuild).is_empty() and most_pressing(played, 200) == :start_rebuild
+}
