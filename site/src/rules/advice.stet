@@ -20,6 +20,12 @@ pub type Advice =
   | carry_on
 
 pub fn most_pressing(played: Week, returns_expected: Int) -> Advice {
+  // Nobody is told that all is well while a job with work to do will never get to run.
+  claim if result == :carry_on {
+    returns_expected >= office.returns_due
+      and every job: Job { played.queue(job).is_empty() or will_run(job, played) }
+  }
+
   if played.is_over() { return :week_is_over }
   dead = bay_with(played, :dead)
   if dead is some(bay) and played.can_replace_disk() { return :replace(bay) }
@@ -41,4 +47,10 @@ fn bay_with(played: Week, disk: Disk) -> Bay? { Bay.of(try played.array.disks.fi
 // The job has work to do, and no time in which to do it.
 fn is_neglected(played: Week, job: Job) -> Bool {
   not played.queue(job).is_empty() and not played.plan.has_time_for(job)
+}
+
+spec fn will_run(job: Job, played: Week) -> Bool {
+  any tick in played.now..calendar.deadline {
+    played.plan.during(calendar.shift_of(tick)).shares_for(job) > 0
+  }
 }
