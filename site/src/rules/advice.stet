@@ -44,9 +44,9 @@ pub fn most_pressing(played: Week, returns_expected: Int) -> Advice {
 
 fn bay_with(played: Week, disk: Disk) -> Bay? { Bay.of(try played.array.disks.find(disk)) }
 
-// The job has work to do, and no time in which to do it.
+// The job has work to do, and no time left in which to do it.
 fn is_neglected(played: Week, job: Job) -> Bool {
-  not played.queue(job).is_empty() and not played.plan.has_time_for(job)
+  not played.queue(job).is_empty() and not played.plan.has_time_for(job, played.now)
 }
 
 spec fn will_run(job: Job, played: Week) -> Bool {

@@ -71,8 +71,13 @@ pub fn Plan.during(self, shift: Shift) -> Split {
   if shift == :day { @day } else { @night }
 }
 
-pub fn Plan.has_time_for(self, job: Job) -> Bool {
-  @day.shares_for(job) + @night.shares_for(job) > 0
+// Whether the job gets any time between now and the deadline. On Friday, no night is left.
+pub fn Plan.has_time_for(self, job: Job, now: Int) -> Bool {
+  for tick in now..calendar.deadline {
+    if @during(calendar.shift_of(tick)).shares_for(job) > 0 { return true }
+  }
+
+  false
 }
 
 pub fn Plan.set(edit self, shift: Shift, job: Job, shares: Shares) {

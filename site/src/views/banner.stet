@@ -56,12 +56,13 @@ fn advice_text(pressing: Advice) -> Text {
       count = game.victims_of(bay).size
       "Disk {bay + 1} won't last a day, and is known to be vital to {count.with_noun("file", "files")}. Rebuild, check and back up while it still works."
     }
-    :start_rebuild => "Stripes are waiting to be rebuilt, and Rebuild has been given no time."
+    :start_rebuild =>
+      "Stripes are waiting to be rebuilt, and Rebuild gets no time before the deadline."
     :use_the_night(percent) => "Overnight, {percent}% of the array goes unused, and there's nobody to slow down. Raise the overnight sliders."
     :ease_off => "At this pace the staff will miss Friday's deadline. Leave them more of the office hours, once you dare."
     :start_check => "Bad spots stay hidden until they're read. Give Check some time, before a failure finds them for you."
     :start_backup =>
       "Only the tape can bring back a stripe that has lost too much. Give Back up some time."
-    :carry_on => "Every job that has work has time for it, and the staff are on course."
+    :carry_on => "Every job that has work gets some time, and the staff are on course."
   }
 }

@@ -76,7 +76,7 @@ fn outlook(played: Week, job: Job) -> Text {
   waiting = played.queue(job).size
   if waiting == 0 { return "nothing to do for now" }
   work = if job == :check { "a full pass" } else { waiting.with_noun("stripe", "stripes") }
-  if not played.plan.has_time_for(job) { return "{work}, not running" }
+  if not played.plan.has_time_for(job, played.now) { return "{work}, not running" }
 
   finish = played.finish_time(job) else return "{work}, not done by the deadline"
   "{work}, done by {calendar.stamp(finish)}"

@@ -1,5 +1,6 @@
 import test_tabs { css, wait }
-import ../playing { begin_week }
+import ../playing { begin_week, resume }
+import ../rules/record { Record, TimedMove }
 
 with test_tabs
 
@@ -29,4 +30,12 @@ test "each job says when it will be done" {
   expect tab.texts(css(".outlook"))[1] == "a full pass, done by Mon 16:00"
   tab.type("Back up, overnight", "1")
   expect tab.texts(css(".outlook"))[2].ends_with("stripes, not done by the deadline")
+}
+
+test "a job that runs only overnight stops running once the last night is over" {
+  // Tick 570 is 07:00 on Friday.
+  now = each(569, 570)
+  tab = resume(Record { moves: [TimedMove { tick: 0, move: :give(:night, :check, 1) }], now })
+  expect tab.texts(css(".outlook"))[1]
+    == if now == 569 { "a full pass, not done by the deadline" } else { "a full pass, not running" }
 }
