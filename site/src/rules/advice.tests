@@ -41,3 +41,17 @@ test "on Friday, a job that runs only overnight has no time left" {
   played.advance()
   expect not played.queue(:rebuild).is_empty() and most_pressing(played, 200) == :start_rebuild
 }
+
+test "a restore isn't advised while there are too few disks to restore onto" {
+  // The spare goes into bay 1, so disks 4 and 8 are dead together. The tape does all that it can.
+  var played = Week(:busy, 1)
+  while played.now < 200 { played.advance() }
+  played.make(:replace_disk(0))
+  played.make(:give(:day, :backup, 10))
+  while played.now < 330 { played.advance() }
+  expect played.fates.has(:on_tape)
+  expect not played.queue(:backup).any(at => played.array.stripes[at].is_unreadable())
+
+  played.make(:give(:day, :backup, 0))
+  expect most_pressing(played, 200) == :wait_for_spare(3, 200 + 26 * 6)
+}

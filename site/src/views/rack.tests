@@ -113,3 +113,9 @@ test "a new disk doesn't count as rebuilt the stripes that never can be" {
   tab.click("Pull it")
   expect tab.count(css(".column.unreadable")) > 0 and tab.is_visible("Disk 4: New, 0 of {held}")
 }
+
+test "a dead disk's caption doesn't offer to replace it once the week is over" {
+  tab = resume(Record { now: 630 })
+  tab.hover("Disk 8: Dead")
+  expect tab.texts(css(".explanation")) == ["Disk 8 is dead."]
+}
