@@ -1,9 +1,11 @@
 // The one thing that most needs the technician's attention, going only by what the console knows.
 import ./calendar
+import ./catalog { OfficeFile }
 import ./office
 import ./plan { Job }
 import ./stripe { Bay }
 import ./array { Disk }
+import ./tape
 import ./week { Week }
 
 pub type Advice =
@@ -24,6 +26,17 @@ pub fn most_pressing(played: Week, returns_expected: Int) -> Advice {
   claim if result == :carry_on {
     returns_expected >= office.returns_due
       and every job: Job { played.queue(job).is_empty() or will_run(job, played) }
+  }
+
+  // What's advised can be done, and a file that the tape could bring back is never left waiting.
+  claim if result is :replace(bay) {
+    played.array.disks[bay] == :dead and played.can_replace_disk()
+  }
+
+  claim if result is not :week_is_over | :replace(_) {
+    (result == :start_restore)
+      == (not will_run(:backup, played)
+        and any file in catalog.files { could_come_back(file, played) })
   }
 
   if played.is_over() { return :week_is_over }
@@ -52,5 +65,13 @@ fn is_neglected(played: Week, job: Job) -> Bool {
 spec fn will_run(job: Job, played: Week) -> Bool {
   any tick in played.now..calendar.deadline {
     played.plan.during(calendar.shift_of(tick)).shares_for(job) > 0
+  }
+}
+
+// It's waiting for the tape, and enough disks work to hold each stripe that it needs.
+spec fn could_come_back(file: OfficeFile, played: Week) -> Bool {
+  played.fates[file.id] == :on_tape and every at in file.start..file.end {
+    subject = played.array.stripes[at]
+    not subject.is_unreadable() or tape.is_restorable(subject, played.tape.backups[at])
   }
 }

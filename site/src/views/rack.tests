@@ -119,3 +119,13 @@ test "a dead disk's caption doesn't offer to replace it once the week is over" {
   tab.hover("Disk 8: Dead")
   expect tab.texts(css(".explanation")) == ["Disk 8 is dead."]
 }
+
+test "the caption offers to replace a dead disk exactly when a press does" {
+  // The spare is on the shelf, or has gone into another bay, or has come again since.
+  moves: List<TimedMove> = each([], [TimedMove { tick: 0, move: :replace_disk(0) }])
+  tab = resume(Record { moves, now: each(1, 156, 630) })
+  tab.hover("Disk 8: Dead")
+  is_offered = tab.has_text(css(".explanation"), "Press it to replace it.")
+  tab.click("Disk 8: Dead")
+  expect is_offered == (tab.count(css(".caddy.disk-replacement[aria-label^='Disk 8']")) == 1)
+}
