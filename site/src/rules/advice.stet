@@ -33,7 +33,7 @@ pub fn most_pressing(played: Week, returns_expected: Int) -> Advice {
     played.array.disks[bay] == :dead and played.can_replace_disk()
   }
 
-  claim if result is not :week_is_over | :replace(_) {
+  claim if played.declares_truly() and result is not :week_is_over | :replace(_) {
     (result == :start_restore)
       == (not will_run(:backup, played)
         and any file in catalog.files { could_come_back(file, played) })
@@ -42,7 +42,8 @@ pub fn most_pressing(played: Week, returns_expected: Int) -> Advice {
   if played.is_over() { return :week_is_over }
   dead = bay_with(played, :dead)
   if dead is some(bay) and played.can_replace_disk() { return :replace(bay) }
-  if played.fates.has(:on_tape) and is_neglected(played, :backup) { return :start_restore }
+  needs_restore = catalog.files.any(file => is_ready_to_restore(played, file))
+  if needs_restore and not played.plan.has_time_for(:backup, played.now) { return :start_restore }
   if (dead, played.spare_due) is (some(bay), some(due)) { return :wait_for_spare(bay, due) }
   if bay_with(played, :clicking) is some(bay) { return :expect_failure(bay) }
   if is_neglected(played, :rebuild) { return :start_rebuild }
@@ -56,6 +57,13 @@ pub fn most_pressing(played: Week, returns_expected: Int) -> Advice {
 }
 
 fn bay_with(played: Week, disk: Disk) -> Bay? { Bay.of(try played.array.disks.find(disk)) }
+
+// With two disks dead, a stripe may have nowhere to be restored to.
+fn is_ready_to_restore(played: Week, file: OfficeFile) -> Bool {
+  played.fates[file.id] == :on_tape
+    and file.stripes_in(played.array.stripes)
+      .all(it => not it.is_unreadable() or it.can_be_restored())
+}
 
 // The job has work to do, and no time left in which to do it.
 fn is_neglected(played: Week, job: Job) -> Bool {

@@ -73,6 +73,9 @@ pub fn Plan.during(self, shift: Shift) -> Split {
 
 // Whether the job gets any time between now and the deadline. On Friday, no night is left.
 pub fn Plan.has_time_for(self, job: Job, now: Int) -> Bool {
+  claim result
+    == any tick in now..calendar.deadline { @during(calendar.shift_of(tick)).shares_for(job) > 0 }
+
   for tick in now..calendar.deadline {
     if @during(calendar.shift_of(tick)).shares_for(job) > 0 { return true }
   }

@@ -18,7 +18,8 @@ pub view Caption() {
 
 fn what_if(bay: Bay) -> Text {
   if game.current.array.disks[bay] == :dead {
-    return "Disk {bay + 1} is dead. Press it to replace it."
+    offer = if game.current.can_replace_disk() { " Press it to replace it." } else { "" }
+    return "Disk {bay + 1} is dead.{offer}"
   }
 
   victims = game.victims_of(bay)
