@@ -81,6 +81,20 @@ test "a rebuild that meets one bad spot too many declares the file lost, and rep
   expect pieces_in(week, :blank) == blank
 }
 
+test "the log says that a disk's rebuild is over even if its last stripe is lost instead" {
+  var week = quiet_week()
+  bay = dead_bay(week)
+  week.make(:replace_disk(bay))
+  week.make(:give(:day, :rebuild, 7))
+  while week.queue(:rebuild).size > 1 { week.advance() }
+  last = week.queue(:rebuild)[0]
+  for spoiled in 0..bay_count { week.undergo(:bad_spot(last, spoiled)) }
+
+  while not week.queue(:rebuild).is_empty() { week.advance() }
+  expect week.array.stripes[last].pieces[bay] == :blank
+  expect week.journal.count(it => it.event == :disk_rebuilt(bay)) == 1
+}
+
 test "the closing audit reads every stripe, and logs what it finds in each" {
   var week = quiet_week(), hidden = List<Event>()
   run_until(edit week, calendar.deadline - 1)
