@@ -317,6 +317,22 @@ fn expect_true_log(week: Week) {
   expect declared == week.fates
 }
 
+// Each new disk gets one line, just when no stripe that can be read is still blank on it.
+fn expect_rebuilds_logged(week: Week) {
+  var is_filling = [false; bay_count]
+  for entry in week.journal {
+    if entry.event is :disk_replaced(bay) { is_filling[bay] = true }
+    :disk_rebuilt(bay) = entry.event else continue
+    expect is_filling[bay]
+    is_filling[bay] = false
+  }
+
+  for bay in 0..bay_count {
+    expect is_filling[bay]
+      == week.array.stripes.any(it => it.pieces[bay] == :blank and sound_pieces(it) >= 4)
+  }
+}
+
 fn expect_agreement(week: Week, plain: PlainWeek) {
   for at, real in week.array.stripes {
     expect plain.stripes[at] == PlainStripe {
@@ -330,6 +346,7 @@ fn expect_agreement(week: Week, plain: PlainWeek) {
   expect (week.now, week.array.disks, week.spare_due) == (plain.now, plain.disks, plain.spare_due)
   expect week.fates == catalog.files.map(file => plain.fate_of(file))
   expect_true_log(week)
+  expect_rebuilds_logged(week)
   logged = week.journal.filter(it => it.event is not :file_became(..) | :disk_rebuilt(_))
   expect logged.map(it => (it.tick, it.event)) == plain.log
 
