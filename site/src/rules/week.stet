@@ -36,6 +36,8 @@ pub type Week {
   // For each job, the effort that has gone toward its next stripe.
   efforts: [Int; 3] = [0; 3],
   next_to_check: Int = 0,
+  // For each bay, whether it has a new disk whose rebuild the log hasn't yet called over.
+  is_filling: [Bool; bay_count] = [false; bay_count],
   script: List<Cue>,
 }
   claim @array.stripes.size == @tape.backups.size == @last_read.size == catalog.stripe_count
@@ -110,8 +112,10 @@ fn Week.replace_disk(edit self, bay: Bay) {
   if not @can_replace_disk() { return }
   @array.replace_disk(bay)
   @spare_due = @now + courier_hours * calendar.ticks_per_hour
+  @is_filling[bay] = true
   @note(:disk_replaced(bay))
   @note_fates()
+  @note_rebuilt_disks()
   proof losses_were_foretold(bay, self, old self)
 }
 
@@ -186,6 +190,7 @@ pub fn Week.advance(edit self) {
   }
 
   if @is_over() { @audit() }
+  @note_rebuilt_disks()
   proof array.gains_came_earlier(@array.stripes, worked, old @array.stripes)
 }
 
@@ -273,13 +278,7 @@ fn Week.rebuild(edit self, at: Int) {
   claim @reports_read(at, :rebuild, old @array.stripes[at])
 
   @read(at, :rebuild)
-  if not @array.stripes[at].is_repairable() { return }
-  before = @array.stripes[at]
-  _ = @array.repair_next()
-  for bay in 0..bay_count {
-    is_waiting = @array.stripes.any(it => it.pieces[bay] == :blank and it.is_repairable())
-    if before.pieces[bay] == :blank and not is_waiting { @note(:disk_rebuilt(bay)) }
-  }
+  if @array.stripes[at].is_repairable() { _ = @array.repair_next() }
 }
 
 fn Week.check(edit self, at: Int) {
@@ -398,6 +397,17 @@ fn Week.note_fates(edit self) {
     fate = journal.fate_of(file, @array.stripes, @tape)
     if fate != @fates[file.id] { @note(:file_became(file.id, fate)) }
     @fates[file.id] = fate
+  }
+}
+
+// A rebuild is over when nothing waits for it, whether the last stripe was rebuilt or lost.
+fn Week.note_rebuilt_disks(edit self) {
+  for bay in 0..bay_count {
+    is_waiting = @array.stripes.any(it => it.pieces[bay] == :blank and it.is_repairable())
+    if @is_filling[bay] and not is_waiting {
+      @is_filling[bay] = false
+      @note(:disk_rebuilt(bay))
+    }
   }
 }
 
