@@ -35,3 +35,20 @@ test "looking at the other weeks doesn't end this one, and starting over does" {
   wait(2s)
   expect tab.texts(role(:timer)) == ["Monday 08:00"] and tab.is_visible("Disk 8: Dead")
 }
+
+test "a plan that was made before the clock ran isn't thrown away unannounced" {
+  tab = begin_week()
+  tab.type("Check, overnight", "4")
+  tab.click("New week")
+  expect tab.texts(css("dialog button")) == ["Shuffle", "Keep playing", "Give up and start over"]
+}
+
+test "pressing Enter twice on New week doesn't end this one" {
+  tab = begin_week()
+  tab.click("Run")
+  wait(1100ms)
+  tab.click("Pause")
+  tab.press_in("New week", "enter")
+  tab.press("enter")
+  expect tab.texts(role(:timer)) == ["Monday 08:20"]
+}
