@@ -1,5 +1,7 @@
 import test_tabs { css, open_tab, role, wait }
-import ../playing { begin_week }
+import ../playing { begin_week, resume }
+import ../rules/record { Record, TimedMove }
+import ../rules/week { Move }
 
 with test_tabs
 
@@ -51,4 +53,22 @@ test "pressing Enter twice on New week doesn't end this one" {
   tab.press_in("New week", "enter")
   tab.press("enter")
   expect tab.texts(role(:timer)) == ["Monday 08:20"]
+}
+
+test "whatever has been done in an unfinished week, ending it takes a choice that says so" (
+  move: Move?,
+) {
+  set_time_limit(2m)
+  now = each(0, 1, 629, 630)
+  moves: List<TimedMove> = if move is some(made) { [TimedMove { tick: 0, move: made }] } else { [] }
+  has_work_to_lose = now < 630 and (now > 0 or move is not none)
+  tab = resume(Record { moves, now })
+  if tab.count(css("dialog")) == 0 { tab.click("New week") }
+  expect tab.is_visible("Give up and start over") == has_work_to_lose
+  expect tab.is_visible("Start the week") != has_work_to_lose
+
+  before = tab.stored(:local, "week")
+  tab.press("enter")
+  expect tab.count(css("dialog")) == 0
+  if has_work_to_lose { expect tab.stored(:local, "week") == before }
 }
