@@ -28,11 +28,7 @@ pub var current = @record.replay()
 pub var speed = Speed.slow
 pub var is_running = false
 
-pub var overlay = if @record.now == 0 and @record.moves.is_empty() {
-  Overlay.briefing
-} else {
-  Overlay.nothing
-}
+pub var overlay = if @record.has_begun() { Overlay.nothing } else { Overlay.briefing }
 
 // What stopped the clock, until it's run again.
 pub var alarms: List<Event> = []

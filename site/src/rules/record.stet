@@ -18,6 +18,8 @@ pub data Record {
 
 pub Record is Json
 
+pub fn Record.has_begun(self) -> Bool { @now > 0 or not @moves.is_empty() }
+
 pub fn Record.replay(self) -> Week {
   claim result.declares_truly()
 

@@ -10,7 +10,7 @@ import ./primer { Primer }
 pub view Briefing() {
   var chosen = game.record.scenario
   var number: WeekNumber? = game.record.number
-  live is_midweek = game.current.now > 0 and not game.current.is_over()
+  live is_midweek = game.record.has_begun() and not game.current.is_over()
 
   <dialog.Dialog class="broad" aria-labelledby="briefing-title" on.close={game.close()}>
     <form on.submit={if @number is some(seed) { game.start(@chosen, seed) }}>
@@ -46,9 +46,9 @@ pub view Briefing() {
           <Icon name={icons.dices}/>"Shuffle"
         </button>
         if @is_midweek {
-          <button type="button" on.click={game.close()}>"Keep playing"</button>
+          <button type="button" autofocus on.click={game.close()}>"Keep playing"</button>
         }
-        <button class="primary" autofocus disabled={@number is none}>
+        <button class="primary" autofocus={not @is_midweek} disabled={@number is none}>
           if @is_midweek { "Give up and start over" } else { "Start the week" }
         </button>
       </footer>

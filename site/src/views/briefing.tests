@@ -55,10 +55,9 @@ test "pressing Enter twice on New week doesn't end this one" {
   expect tab.texts(role(:timer)) == ["Monday 08:20"]
 }
 
-test "whatever has been done in an unfinished week, ending it takes a choice that says so" (
-  move: Move?,
-) {
+test "whatever has been done in an unfinished week, ending it takes a choice that says so" {
   set_time_limit(2m)
+  move: Move? = each(none, :replace_disk(7), :give(:night, :check, 4), :pin(4, true))
   now = each(0, 1, 629, 630)
   moves: List<TimedMove> = if move is some(made) { [TimedMove { tick: 0, move: made }] } else { [] }
   has_work_to_lose = now < 630 and (now > 0 or move is not none)
