@@ -1,4 +1,4 @@
-import test_tabs { css, role, wait }
+import test_tabs { css, open_tab, role, wait }
 import ./playing { begin_week }
 
 with test_tabs
@@ -76,6 +76,22 @@ test "two tabs play their own weeks at once, and the later save is the one that'
   expect second.is_visible("Disk 8: Dead") and first.value("Check, overnight") == "0"
   first.reload()
   expect first.is_visible("Disk 8: Dead") and first.value("Check, overnight") == "4"
+}
+
+test "a tab that was left open doesn't undo what has been played in another" {
+  forgotten = begin_week()
+  played = open_tab("/")
+  played.click("Start the week")
+  played.click("Replace disk 8")
+  played.click("10×")
+  wait(620ms)
+  played.close()
+
+  forgotten.click("Back up Deeds first")
+  forgotten.reload()
+  expect forgotten.texts(role(:timer)) == ["Monday 10:00"]
+  expect forgotten.is_visible("Next spare: Tue 10:00")
+  expect forgotten.is_checked("Back up Deeds first")
 }
 
 test "pressing things at random breaks nothing" {
