@@ -1,5 +1,8 @@
-import test_tabs { css, open_tab, role, wait }
-import ./playing { begin_week }
+import json
+import random
+import test_tabs { BrowserTab, css, open_blank_tab, open_tab, role, wait }
+import ./playing { begin_week, resume }
+import ./rules/record { Record }
 
 with test_tabs
 
@@ -92,6 +95,41 @@ test "a tab that was left open doesn't undo what has been played in another" {
   expect forgotten.texts(role(:timer)) == ["Monday 10:00"]
   expect forgotten.is_visible("Next spare: Tue 10:00")
   expect forgotten.is_checked("Back up Deeds first")
+}
+
+type Deed = run | replace | tick_file | slide | reload
+
+fn carry_out(tab: BrowserTab, deed: Deed) {
+  match deed {
+    :run => {
+      tab.click("Run")
+      wait(1100ms)
+      tab.click("Pause")
+    }
+    :replace => if tab.is_visible("Replace disk 8") { tab.click("Replace disk 8") }
+    :tick_file => tab.click("Back up Deeds first")
+    :slide =>
+      tab.type("Check, overnight", if tab.value("Check, overnight") == "4" { "2" } else { "4" })
+    :reload => tab.reload()
+  }
+}
+
+test "a week that's played from two tabs comes out as it would have from one" {
+  set_time_limit(2m)
+  var rng = random.new(each(1..=8))
+  tabs = [resume(Record { now: 1 }), open_tab("/")]
+  alone = open_blank_tab(browser: "another")
+  alone.store(:local, "week", json.encode(Record { now: 1 }))
+  alone.visit("/")
+  for _ in 0..8 {
+    deed = Deed.all[rng.below(Deed.all.size)]
+    carry_out(tabs[rng.below(2)], deed)
+    carry_out(alone, deed)
+    for tab in tabs {
+      expect tab.stored(:local, "week") == alone.stored(:local, "week")
+      expect tab.texts(css(".time, .bays, .desk")) == alone.texts(css(".time, .bays, .desk"))
+    }
+  }
 }
 
 test "pressing things at random breaks nothing" {
