@@ -16,7 +16,7 @@ It's a web page with no server, written in Stet. Stet's pages are experimental, 
 - **The list** has the files that are one failure from loss. Tick one to have it backed up first.
 - **Run** starts the clock, which stops by itself when there's something to decide. P pauses, 1, 2 and 3 set the speed, and ? opens the help.
 
-A scenario and a week number always bring the same mishaps, so you can try a week again or give it to a friend. Not every number is known to be winnable. The week is saved in the browser as you go. If two tabs play at once, the later save is kept.
+A scenario and a week number always bring the same mishaps, so you can try a week again or give it to a friend. Not every number is known to be winnable. The week is saved in the browser as you go. Every tab has the same week: play in one, and the others pause and follow it.
 
 ## The rules, and what's proved
 

@@ -71,14 +71,32 @@ test "a save that's damaged gives a new week" {
   expect tab.is_visible("Start the week")
 }
 
-test "two tabs play their own weeks at once, and the later save is the one that's kept" {
-  first = begin_week()
-  second = begin_week()
-  first.click("Replace disk 8")
-  second.type("Check, overnight", "4")
-  expect second.is_visible("Disk 8: Dead") and first.value("Check, overnight") == "0"
-  first.reload()
-  expect first.is_visible("Disk 8: Dead") and first.value("Check, overnight") == "4"
+test "when two tabs are both run, one clock stops, and the other tab follows" {
+  first = resume(Record { now: 1 })
+  second = open_tab("/")
+  first.click("Run")
+  wait(200ms)
+  second.click("Run")
+  wait(2s)
+  expect first.is_visible("Pause") and second.is_visible("Run")
+  expect first.texts(role(:timer)) == ["Monday 08:50"]
+    and second.texts(role(:timer)) == ["Monday 08:50"]
+}
+
+test "a tab doesn't go on reporting a week that another has started over" {
+  first = resume(Record { now: 630 })
+  second = open_tab("/")
+  for tab in [first, second] { tab.click("See the report") }
+  second.click("Same week again")
+  expect first.count(css("dialog")) == 0 and first.texts(role(:timer)) == ["Monday 08:00"]
+}
+
+test "a save that's damaged from outside doesn't end the week that's on the screen" {
+  tab = resume(Record { now: 6 })
+  tab.store(:local, "week", "not JSON")
+  tab.click("Replace disk 8")
+  tab.reload()
+  expect tab.texts(role(:timer)) == ["Monday 09:00"] and tab.is_visible("Next spare: Tue 11:00")
 }
 
 test "a tab that was left open doesn't undo what has been played in another" {

@@ -20,9 +20,9 @@ pub table Speed | label: Str | tick_time: Duration {
 // A dialog that covers the console. The clock waits while one is open.
 pub type Overlay = nothing | briefing | help | pulling(Bay) | inspecting(at: Int) | report
 
-live saved = storage.slot("week", Record {})
+live saved = storage.slot("week", Record {}, on.outside_change: follow_other_tab())
 
-// Each tab plays its own week from what was saved when it opened, and the latest save wins.
+// The week is kept here as well as in the slot, so that it goes on if the browser won't save it.
 pub var record = @saved.value
 pub var current = @record.replay()
 pub var speed = Speed.slow
@@ -45,12 +45,22 @@ pub fn victims_of(bay: Bay) -> List<catalog.OfficeFile> {
 }
 
 pub fn start(wanted: Scenario, seed: WeekNumber) {
-  @record = Record { scenario: wanted, number: seed }
+  take_up(Record { scenario: wanted, number: seed })
   @saved.set(@record)
-  @current = @record.replay()
+  @overlay = :nothing
+}
+
+// Every tab has the same week, so that one which was left open can't save an older one over it.
+fn follow_other_tab() {
+  take_up(@saved.found else return)
+  if @overlay is :pulling(_) | :report { @overlay = :nothing }
+}
+
+fn take_up(wanted: Record) {
+  @record = wanted
+  @current = wanted.replay()
   @is_running = false
   @alarms = []
-  @overlay = :nothing
 }
 
 pub fn make(move: Move) {
