@@ -134,3 +134,11 @@ test "a file that waits for the tape is at risk while one failure would lose it 
   expect listed(tab) == ["Deeds", "Old mail", "Payroll", "Returns 2019"]
   expect tab.texts(css(".fatal")) == ["", "", "2 3 4 5 6 7", ""]
 }
+
+test "sorting by what's on tape puts a half-copied file before one that's all there" {
+  tab = resume(Record { moves: [TimedMove { tick: 0, move: :give(:day, :backup, 10) }], now: 40 })
+  tab.click("All (24)")
+  tab.click("On tape")
+  copies = tab.texts(css(".copied"))
+  expect (copies.find("4 of 6") else 99) < (copies.find("All") else -1)
+}
