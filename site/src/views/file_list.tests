@@ -142,3 +142,31 @@ test "sorting by what's on tape puts a half-copied file before one that's all th
   copies = tab.texts(css(".copied"))
   expect (copies.find("4 of 6") else 99) < (copies.find("All") else -1)
 }
+
+// How much of a file a cell says is on tape, in percent.
+fn share_shown(cell: Str) -> Int {
+  match cell.cut(',').0.words().list() {
+    ["None"] => 0
+    [copied, "of", all] => 100 * (copied.to_int() else -1) / (all.to_int() else -1)
+    else => 100
+  }
+}
+
+test "each column that sorts does so by what its cells say" {
+  set_time_limit(2m)
+
+  // The tape is partway through its work, and then a second disk has failed.
+  moves: List<TimedMove> = [TimedMove { tick: 0, move: :give(:day, :backup, 2) }]
+  tab = resume(Record { number: each(1, 2), moves, now: each(60, 200, 340) })
+  tab.click("All (24)")
+  tab.click("On tape")
+  shares = tab.texts(css(".copied")).map(share_shown)
+  expect shares == shares.sorted()
+
+  tab.click("State")
+  states = tab.texts(css("td .badge"))
+  expect states == Condition.all.flat_map(it => states.filter(state => state == it.label))
+
+  tab.click("File")
+  expect listed(tab) == listed(tab).sorted()
+}
