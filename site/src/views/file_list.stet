@@ -29,6 +29,7 @@ data Line {
   fatal_disks: Text,
   stripes: Int,
   copied: Int,
+  percent_copied: Int,
   outdated: Int,
   is_pinned: Bool,
 }
@@ -39,7 +40,7 @@ const columns: List<data_table.Column> = [
   data_table.column("name", "File"),
   data_table.column("condition", "State"),
   data_table.column("fatal_disks", "Lost with disk", sortable: false),
-  data_table.column("copied", "On tape"),
+  data_table.column("percent_copied", "On tape"),
   data_table.column("is_pinned", "Back up first", sortable: false),
 ]
 
@@ -55,13 +56,15 @@ pub fn condition_of(played: Week, file: OfficeFile) -> Condition {
 fn line_for(played: Week, file: OfficeFile) -> Line {
   fatal_bays = risk.fatal_bays(file, played.array.stripes, played.tape)
   backups = played.tape.backups[file.start..file.end]
+  copied = backups.count(backup => backup != :absent)
   Line {
     id: file.id,
     name: file.name,
     condition: condition_of(played, file),
     fatal_disks: fatal_bays.map(bay => "{bay + 1}").join(" "),
     stripes: file.size(),
-    copied: backups.count(backup => backup != :absent),
+    copied,
+    percent_copied: 100 * copied / file.size(),
     outdated: backups.count(backup => backup == :outdated),
     is_pinned: played.tape.pinned.has(file.start),
   }
@@ -119,7 +122,7 @@ view Cell(line: Line, field: Str) {
     </button>
     "condition" => <ConditionBadge condition={line.condition}/>
     "fatal_disks" => <span class="fatal">{line.fatal_disks}</span>
-    "copied" => <span class="copied" class.muted={line.copied == 0}>{tape_text(line)}</span>
+    "percent_copied" => <span class="copied" class.muted={line.copied == 0}>{tape_text(line)}</span>
     else => <input
       type="checkbox"
       aria-label="Back up {line.name} first"
