@@ -57,8 +57,14 @@ fn follow_other_tab() {
 }
 
 fn take_up(wanted: Record) {
+  // Another tab's clock saves up to twenty times a second, which is too often to start from Monday.
+  if wanted.now > @record.now and wanted == Record { ..@record, now: wanted.now } {
+    while @current.now < wanted.now { @current.advance() }
+  } else {
+    @current = wanted.replay()
+  }
+
   @record = wanted
-  @current = wanted.replay()
   @is_running = false
   @alarms = []
 }
