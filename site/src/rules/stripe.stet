@@ -30,8 +30,8 @@ pub table can_be_rewritten(piece: Piece) -> Bool {
 pub type Stripe {
   pub readonly spare: Spare,
   pub readonly pieces: [Piece; bay_count],
-  // These are the bad spots that no read has met. They're private, so that neither the console nor
-  // the order of repairs can depend on them.
+  // These are the bad spots that no read has met. They're private, so the only way to learn of
+  // them is to read the stripe.
   hidden_spots: [Bool; bay_count],
 }
   claim @pieces.count(piece => piece != :unused) == data_pieces + @spare

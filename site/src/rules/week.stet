@@ -93,6 +93,8 @@ pub fn Week.make(edit self, move: Move) {
     @array == old @array
   }
 
+  // No move makes or outdates a copy, and a pull takes only files that were listed as at risk.
+  claim @tape.backups == old @tape.backups
   claim if old @declares_truly() { was_foretold(self, old self) }
 
   if @is_over() { return }
@@ -162,6 +164,13 @@ pub fn Week.advance(edit self) {
   claim if old @is_over() { identical(self, old self) } else { @now == old @now + 1 }
   claim if not old @is_over() and old @can_afford(:rebuild, @split_planned().rebuild) {
     has_filled_next(self, old self)
+  }
+
+  // The staff get what's left by the jobs that have work to do, no more and no less.
+  claim if not old @is_over() {
+    left_over = old @split_in_use(calendar.shift_of(@now)).left_over()
+    @history.last() is some(sample)
+      and sample.work == office.work_done(old @now, left_over, old office.hindrance(@array.stripes))
   }
 
   // Every read goes through a function that's proved to log what it finds.
@@ -319,6 +328,13 @@ fn Week.undergo(edit self, happening: Happening) {
     @tape.backups == old @tape.backups
   }
 
+  // A disk dies only at its own failure, after it has clicked.
+  claim every bay in 0..bay_count {
+    was = old @array.disks[bay]
+    (@array.disks[bay] == :dead)
+      == (was == :dead or (was == :clicking and happening == :failure(bay)))
+  }
+
   match happening {
     :bad_spot(at, bay) => if @array.disks[bay] != :replacement { @array.hide_bad_spot(at, bay) }
     :clicking(bay) => if @array.disks[bay] == :aging {
@@ -336,6 +352,10 @@ fn Week.undergo(edit self, happening: Happening) {
 
 fn Week.lose_disk(edit self, bay: Bay) {
   proved require @array.disks[bay] != :replacement
+  claim every at in 0..@array.stripes.size {
+    stripe.loses_only(bay, :missing, @array.stripes[at], old @array.stripes[at])
+  }
+
   claim if old @declares_truly() { was_foretold(self, old self) }
 
   @array.lose_disk(bay)
