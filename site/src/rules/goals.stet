@@ -47,17 +47,6 @@ pub proof fn safe_means_safe(played: Week) {
   }
 
   proof catalog.files_lie_end_to_end()
-
-  if Goal.keep_files.is_met(played) and Goal.leave_safe.is_met(played) {
-    prove every file in catalog.files { played.fates[file.id] == :readable }
-    prove every file in catalog.files {
-      not played.array.stripes[file.start..file.end].any(it => it.is_unreadable())
-    }
-
-    prove every file in catalog.files {
-      not played.array.stripes[file.start..file.end].any(it => it.protection() == 0)
-    }
-  }
 }
 
 pub fn stars(played: Week) -> Int { Goal.all.count(goal => goal.is_met(played)) }

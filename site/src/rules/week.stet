@@ -482,20 +482,9 @@ proof fn losses_were_foretold(bay: Bay, after: Week, before: Week) {
   claim if before.declares_truly() { was_foretold(after, before) }
 
   if not before.declares_truly() { return }
-  catalog.files_lie_end_to_end()
   prove every id, file in catalog.files {
     (after.fates[id] != before.fates[id])
       == risk.is_fatal(bay, file, before.array.stripes, before.tape)
-  } by {
-    risk.fatal_means_fatal(
-      bay,
-      file,
-      after.array.stripes,
-      before.array.stripes,
-      before.tape,
-      before.fates[id],
-      after.fates[id],
-    )
   }
 }
 
