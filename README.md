@@ -9,6 +9,16 @@ It's a web page with no server, written in Stet. Stet's pages are experimental, 
     stet prove
     stet release        # writes the site to site/dist
 
+## Open questions for the owner
+
+The brief doesn't settle these, so each stays as it was built.
+
+1. **Should every week number be winnable?** Nothing checks that one is. Of numbers 1 to 100, the scripted careful technician gets three stars in 80 kind weeks, 53 tax weeks and 19 weeks from hell. The alternative is to offer only numbers that are known to be winnable.
+2. **Should the forecast allow for routine work?** It assumes that a backup stays done and that lost pieces go on slowing the staff. But their edits keep outdating copies, so with Back up at 60% of office hours, a week that's "on course for all 200" on Monday can end at 191. At 100% it was up to 29 returns too hopeful, and during a rebuild about 10 too gloomy.
+3. **Should the jobs skip a file that's lost for good?** Its other stripes are still rebuilt, copied and restored in their turn, ahead of files that can be saved. For the rebuild, skipping them would be an exception to "least known protection first". Either change would alter saved weeks.
+4. **Should the clock stop when a bad spot leaves a file waiting for the tape?** It stops only for one that's lost for good, and otherwise the log and the list report it.
+5. **Should the warning before a pull say which files would be lost for good?** It calls them all "unreadable", whether or not the tape could bring them back.
+
 ## How to play
 
 - **The map** has a row for each disk and a column for each stripe. The number over a stripe is how many more pieces it can lose. Point at a disk to see what it would take with it, and press it to replace it. Press a stripe or a file's name to see the sums that bring lost pieces back.
@@ -27,23 +37,24 @@ The rules are in site/src/rules, and `stet prove` proves these for every array a
 3. **A replacement disk protects only the stripes already rebuilt onto it.** A disk that has just gone in has no sound piece, and no read, failure or move of the technician's makes one sound. A restore changes just one stripe. A tick makes a piece sound only in the stripe that was next for repair, or in one that was past repair and had a copy on tape, and only if that job had been given time.
 4. **A hidden bad spot changes no piece until it's read.** A read by a job or by the staff finds all that the stripe has, logs each, and notes the time. The closing audit leaves none hidden in any stripe. A repair succeeds exactly when enough pieces are really good, and otherwise makes none up.
 5. **The files at risk are exactly those** that some one disk's failure would make unreadable, or would lose for good while they wait for the tape, going by what's known. Each is listed once, with just the disks that would do it. No failure or pull changes the fate of a file that wasn't on that list. The files that depend on a disk are exactly those in which losing it would make another stripe unreadable.
-6. **The tape** never copies a stripe that can't be read, never brings back one that it has no copy of, and never loses a copy. Of the week's happenings, only the staff's edit of a readable stripe outdates one.
-7. **A plan never gives the jobs more than all of the array's time,** and a job with nothing to do gets none.
-8. **A disk that fails or is pulled takes all of its own pieces, and no others.** A replacement never clicks, fails or gets a bad spot.
+6. **The tape** never copies a stripe that can't be read, never brings back one that it has no copy of, and never loses a copy. Of the week's happenings, only the staff's edit of a readable stripe outdates one. No move makes or outdates one.
+7. **A plan never gives the jobs more than all of the array's time.** A job with nothing to do gets none, and each tick's work is worked out from just what the other jobs leave.
+8. **A disk that fails or is pulled takes all of its own pieces, and no others.** Of the week's happenings, only a clicking disk's own failure kills it. A replacement never clicks, fails or gets a bad spot.
 9. **The star for keeping the files** is given exactly when no unreadable stripe lacks a copy. If the star for leaving them safe is given too, every stripe is known to have a piece to spare.
+10. **The advice can be followed.** It asks for a replacement only of a dead disk, with a spare on the shelf. Unless it does that or the week is over, it asks for a restore exactly when the tape could bring a file back and Back up gets no more time. It gives the all-clear only if the forecast is for every return, and each job that has work gets some time before the deadline. Finding the check's and the backup's work is only tested.
 
-The proofs stop at the edge of site/src/rules, and say nothing of a call that panics. Where an index, a sum or a `require` isn't proved safe, it's checked at run time. The proofs about a tick rely on a rebuild or a backup costing at least a whole tick of the array's time, and would need more work if either were made cheaper.
+The proofs stop at the edge of site/src/rules, and say nothing of a call that panics, or of one on which a function that its claim names would panic. Where an index, a sum or a `require` isn't proved safe, it's checked at run time. The proofs about a tick rely on a rebuild or a backup costing at least a whole tick of the array's time, and would need more work if either were made cheaper.
 
 ## What's only tested
 
 Whole generated weeks are compared, after every tick and move, with a plain model in plain_week.tests that takes only the scenario's setup and the plan from the real code. Other generated weeks check rules 1 to 3 directly.
 
 - By the model: that each job gets its own share and goes at its own speed, and the staff get the rest. That the check goes round in turn, and that backups and restores are made, in the right order. That mishaps and the spare come when they're due, and what an outdated copy costs.
-- That the log has nothing but what happened. It's proved that the log is only added to, and that it gets the bad spots and the changes of fate as they're noted. Its wording, and its line for a finished rebuild, are tested by example.
+- That the log has nothing but what happened. It's proved that the log is only added to, and that it gets the bad spots and the changes of fate as they're noted. The generated weeks check that a new disk gets one line when its rebuild is over, whether the last stripe was rebuilt or lost. The wording is tested by example.
 - That the warning before a pull is made from rule 5's list, less the files that are already lost for good.
 - That the inspector hands the sums the right pieces.
-- What a scenario sets up, the staff's pace, the forecast, the finishing times, the advice, the returns' star, and that a safe array does get its star.
-- That a saved week comes back as it was.
+- What a scenario sets up, the staff's pace, the forecast, the finishing times, the rest of the advice, the returns' star, and that a safe array does get its star.
+- That a saved week comes back as it was, and that tabs keep to one week. If two tabs save within a few milliseconds, one move may be lost.
 - Everything that's drawn. Page tests read back the map, the list, the warnings, the log, the chart, the figures and the report.
 - The balance. A scripted careful technician wins some weeks of each scenario outright, and neglect loses files in tax week.
 
@@ -54,11 +65,14 @@ Whole generated weeks are compared, after every tick and move, with a plain mode
 - Repair skips a stripe whose only lost pieces are on a dead disk, since there's nowhere to write them. Ties go from left to right.
 - A file is at risk even if it's on tape. An unreadable file is lost for good if one of its unreadable stripes has no copy. Otherwise it waits for the tape, and is at risk as well while a stripe of it has no copy and nothing to spare.
 - The staff can't change a stripe that's unreadable. Restoring an outdated copy costs them one return's work.
+- A week is under way from its first move or tick, and giving it up then takes a button that says so.
 - There's one spare disk, and using it orders another, which takes 26 hours. Replacements never fail or get bad spots.
 
 ## The code
 
 site/src/rules has no vars or views. Read stripe.stet, array.stet and then week.stet. site/src/game.stet has the page's state and its clock, and site/src/views has a file for each part of the screen.
+
+A week is saved as its moves, and played again on loading. So a change to the dice or to a rule changes the weeks that people have saved, which a sample in record.tests watches for.
 
 The page uses Stet's look, icons, data table, dialogs, tabs and shortcuts. It leaves these parts:
 
