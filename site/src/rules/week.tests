@@ -249,10 +249,14 @@ fn declared_unreadable(week: Week) -> List<Int> {
   catalog.files.map(it => it.id).filter(id => declared.has(id))
 }
 
-// No readable stripe may gain a piece while a less protected one waits for a rewrite.
+// No stripe may be repaired while a less protected one waits for a rewrite. One that has too few
+// good pieces can only have been restored, even if the tape's own read is what showed that.
 fn check_repairs(before: [Stripe], after: [Stripe]) {
   for at, was in before {
-    if sound_pieces(was) < 4 or sound_pieces(after[at]) <= sound_pieces(was) { continue }
+    if sound_pieces(after[at]) <= sound_pieces(was) { continue }
+    var really = was
+    really.read()
+    if sound_pieces(really) < 4 { continue }
     for other, waiting in before {
       is_passed_over = after[other] == waiting and waiting.is_repairable()
       if is_passed_over { expect sound_pieces(waiting) >= sound_pieces(was) }
@@ -280,8 +284,7 @@ fn check_gains(before: [Stripe], copies: [tape.Backup], after: Week) {
   expect written <= 2
 }
 
-test "the rules hold at every tick, whatever the technician does" (seed: u8, turns: [Turn; 4]) {
-  set_time_limit(2m)
+fn check_turns(seed: Int, turns: [Turn]) -> Week {
   var week = Week(:cursed, seed)
   for turn in turns {
     if turn.pull is some(bay) and week.can_replace_disk() {
@@ -302,6 +305,23 @@ test "the rules hold at every tick, whatever the technician does" (seed: u8, tur
       expect declared_unreadable(week) == short.map(it => it.id)
     }
   }
+
+  week
+}
+
+test "the rules hold at every tick, whatever the technician does" (seed: u8, turns: [Turn; 4]) {
+  set_time_limit(2m)
+  _ = check_turns(seed, turns)
+}
+
+test "a backup that finds a stripe unreadable restores it at once, ahead of the rebuild's order" {
+  week = check_turns(227, [
+    Turn { pull: 6, shift: :day, job: :backup, shares: 5, hours: 0 },
+    Turn { pull: none, shift: :night, job: :backup, shares: 7, hours: 28 },
+  ])
+
+  fates = week.journal.filter(it => it.tick == 166 and it.event is :file_became(..))
+  expect fates.map(it => it.event) == [:file_became(19, :on_tape), :file_became(19, :readable)]
 }
 
 // The log's last word on each file is the truth, and it never repeats itself.
