@@ -41,7 +41,7 @@ The rules are in site/src/rules, and `stet prove` proves these for every array a
 7. **A plan never gives the jobs more than all of the array's time.** A job with nothing to do gets none, and each tick's work is worked out from just what the other jobs leave.
 8. **A disk that fails or is pulled takes all of its own pieces, and no others.** Of the week's happenings, only a clicking disk's own failure kills it. A replacement never clicks, fails or gets a bad spot.
 9. **The star for keeping the files** is given exactly when no unreadable stripe lacks a copy. If the star for leaving them safe is given too, every stripe is known to have a piece to spare.
-10. **The advice can be followed.** It asks for a replacement only of a dead disk, with a spare on the shelf. Unless it does that or the week is over, it asks for a restore exactly when the tape could bring a file back and Back up gets no more time. It gives the all-clear only if the forecast is for every return, and each job that has work gets some time before the deadline. Finding the check's and the backup's work is only tested.
+10. **The advice asks for a replacement only of a dead disk, with a spare on the shelf.** Unless it does that or the week is over, it asks for a restore exactly when the tape could bring a file back and Back up gets no more time. It gives the all-clear only if the forecast is for every return, and each job that has work gets some time before the deadline. Finding the check's and the backup's work is only tested.
 
 The proofs stop at the edge of site/src/rules, and say nothing of a call that panics, or of one on which a function that its claim names would panic. Where an index, a sum or a `require` isn't proved safe, it's checked at run time. The proofs about a tick rely on a rebuild or a backup costing at least a whole tick of the array's time, and would need more work if either were made cheaper.
 
