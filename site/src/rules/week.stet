@@ -314,6 +314,7 @@ fn Week.back_up(edit self, at: Int) {
 
 // The script is about the old disks, so a replacement is spared whatever was coming to its bay.
 fn Week.undergo(edit self, happening: Happening) {
+  require if happening is :opened(at) | :edited(at) { 0 <= at < catalog.stripe_count }
   claim gains_nothing(@array.stripes, old @array.stripes)
   claim if happening is :opened(at) | :edited(at) {
     @reports_read(at, :staff, old @array.stripes[at])
