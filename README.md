@@ -13,11 +13,9 @@ It's a web page with no server, written in Stet. Stet's pages are experimental, 
 
 The brief doesn't settle these, so each stays as it was built.
 
-1. **Should every week number be winnable?** Nothing checks that one is. Of numbers 1 to 100, the scripted careful technician gets three stars in 80 kind weeks, 53 tax weeks and 19 weeks from hell. The alternative is to offer only numbers that are known to be winnable.
-2. **Should the forecast allow for routine work?** It assumes that a backup stays done and that lost pieces go on slowing the staff. But their edits keep outdating copies, so with Back up at 60% of office hours, a week that's "on course for all 200" on Monday can end at 191. At 100% it was up to 29 returns too hopeful, and during a rebuild about 10 too gloomy.
-3. **Should the jobs skip a file that's lost for good?** Its other stripes are still rebuilt, copied and restored in their turn, ahead of files that can be saved. For the rebuild, skipping them would be an exception to "least known protection first". Either change would alter saved weeks.
-4. **Should the clock stop when a bad spot leaves a file waiting for the tape?** It stops only for one that's lost for good, and otherwise the log and the list report it.
-5. **Should the warning before a pull say which files would be lost for good?** It calls them all "unreadable", whether or not the tape could bring them back.
+- **Should the forecast allow for routine work?** It assumes that a backup stays done and that lost pieces go on slowing the staff. But their edits keep outdating copies, so with Back up at 60% of office hours, a week that's "on course for all 200" on Monday can end at 191. At 100% it was up to 29 returns too hopeful, and during a rebuild about 10 too gloomy.
+- **Should the clock stop when a bad spot leaves a file waiting for the tape?** It stops only for one that's lost for good, and otherwise the log and the list report it.
+- **Should the warning before a pull say which files would be lost for good?** It calls them all "unreadable", whether or not the tape could bring them back.
 
 ## How to play
 
@@ -26,7 +24,7 @@ The brief doesn't settle these, so each stays as it was built.
 - **The list** has the files that are one failure from loss. Tick one to have it backed up first.
 - **Run** starts the clock, which stops by itself when there's something to decide. P pauses, 1, 2 and 3 set the speed, and ? opens the help.
 
-A scenario and a week number always bring the same mishaps, so you can try a week again or give it to a friend. Not every number is known to be winnable. The week is saved in the browser as you go. Every tab has the same week: play in one, and the others pause and follow it.
+A scenario and a week number always bring the same mishaps, so you can try a week again or give it to a friend. The week is saved in the browser as you go. Every tab has the same week: play in one, and the others pause and follow it.
 
 ## The rules, and what's proved
 
@@ -57,6 +55,11 @@ Whole generated weeks are compared, after every tick and move, with a plain mode
 - That a saved week comes back as it was, and that tabs keep to one week. If two tabs save within a few milliseconds, one move may be lost.
 - Everything that's drawn. Page tests read back the map, the list, the warnings, the log, the chart, the figures and the report.
 - The balance. A scripted careful technician wins some weeks of each scenario outright, and neglect loses files in tax week.
+
+## The owner's decisions
+
+- **Not every week number need be winnable,** and the page says so where a number is picked. Of numbers 1 to 100, the scripted careful technician gets three stars in 80 kind weeks, 53 tax weeks and 19 weeks from hell.
+- **The jobs don't skip a file that's lost for good.** Its other stripes are rebuilt, copied and restored in their turn, even ahead of files that can be saved.
 
 ## What the brief left open
 

@@ -19,6 +19,7 @@ fieldset { display: grid; grid-template-columns: repeat(auto-fit, minmax(190px, 
 .choice small { display: block }
 
 footer { display: flex; flex-wrap: wrap; align-items: center; gap: 8px; margin: 0 }
+footer p { flex-basis: 100% }
 .number-field { display: flex; flex: none; align-items: center; gap: 8px; white-space: nowrap }
 .number-field input { flex: none; width: 5em }
 .shuffle { margin-inline-end: auto }

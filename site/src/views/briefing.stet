@@ -39,6 +39,9 @@ pub view Briefing() {
         }
       </fieldset>
       <footer>
+        <p class="muted">
+          "Each week number brings its own mishaps, and some may not be winnable."
+        </p>
         <label class="number-field">
           "Week number" <input inputmode="numeric" value={edit @number}/>
         </label>

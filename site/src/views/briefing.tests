@@ -13,6 +13,11 @@ test "the week that starts is the one that was chosen" {
   expect tab.texts(css("hgroup p"))[0].ends_with("A kind week, no. 42")
 }
 
+test "where a number is picked, the page says that it may not be winnable" {
+  tab = open_tab("/")
+  expect tab.is_visible("Each week number brings its own mishaps, and some may not be winnable.")
+}
+
 test "a week number that's out of range starts nothing, and Shuffle mends it" {
   tab = open_tab("/")
   tab.type("Week number", each("", "0", "10000", "soon"))
