@@ -1,7 +1,9 @@
 // Steps that the page tests share.
 import json
 import test_tabs { BrowserTab, open_blank_tab, open_tab, wait }
-import ./rules/record { Record }
+import ./rules/calendar { Shift }
+import ./rules/plan { Job, Shares }
+import ./rules/record { Record, TimedMove }
 
 // This is tax week number 1, in which disk 8 is the dead one.
 pub fn begin_week() -> BrowserTab {
@@ -28,4 +30,9 @@ pub fn play_to_the_end(tab: BrowserTab) {
     tab.click("10×")
     wait(5s)
   }
+}
+
+// The moves that set a shift's three sliders on Monday at 08:00. They're in tenths.
+pub fn sliders(shift: Shift, shares: [Shares; 3]) -> List<TimedMove> {
+  Job.all.map(job => TimedMove { tick: 0, move: :give(shift, job, shares[Int(job)]) })
 }

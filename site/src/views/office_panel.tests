@@ -1,5 +1,8 @@
 import test_tabs { css, wait }
-import ../playing { begin_week }
+import ../playing { begin_week, resume, sliders }
+import ../rules/calendar
+import ../rules/plan { Shares }
+import ../rules/record { Record, TimedMove }
 
 with test_tabs
 
@@ -13,6 +16,39 @@ test "the forecast and the staff's mood follow the sliders" {
   tab.type("Check, office hours", "9")
   expect tab.is_visible("On course for 26 of 200 returns")
   expect tab.is_visible("Nobody can work. Explain.")
+}
+
+// Kind week 1, with disk 8 replaced, the nights at 40 / 20 / 40, and these office hours.
+fn kind_week(by_day: [Shares; 3], now: Int) -> Record {
+  replacing: List<TimedMove> = [TimedMove { tick: 0, move: :replace_disk(7) }]
+  moves = replacing + sliders(:night, [4, 2, 4]) + sliders(:day, by_day)
+  Record { scenario: :kind, moves, now }
+}
+
+fn filed_by_friday(saved: Record) -> Int {
+  Record { ..saved, now: calendar.deadline }.replay().books.returns_filed()
+}
+
+test "a backup that will have edits to copy again is forecast to cost the last few returns" {
+  saved = kind_week([1, 0, 4], calendar.tick_at(:tuesday, 12))
+  tab = resume(saved)
+  expect tab.texts(css(".forecast")) == ["On course for 196 of 200 returns"]
+  expect tab.texts(css(".advice"))[0].starts_with("At this pace the staff will miss")
+  expect filed_by_friday(saved) == 197
+}
+
+test "a backup that has all of the office hours is forecast to stop the staff for each edit" {
+  saved = kind_week([0, 0, 10], 0)
+  expect resume(saved).texts(css(".forecast")) == ["On course for 167 of 200 returns"]
+  expect filed_by_friday(saved) == 166
+}
+
+test "the staff are forecast to speed up as the rebuild goes on" {
+  saved = kind_week([1, 1, 1], 0)
+  tab = resume(saved)
+  expect tab.texts(css(".forecast")) == ["On course for all 200 returns"]
+  expect tab.texts(css(".advice"))[0].ends_with("the staff are on course.")
+  expect filed_by_friday(saved) == 200
 }
 
 test "the chart draws the work that was done, what's expected, and the files at risk" {
