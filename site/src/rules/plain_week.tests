@@ -204,3 +204,45 @@ pub fn PlainWeek.advance(edit self, planned: [Int]) -> Int {
 
   10 - given.sum()
 }
+
+// What the forecast's rule has for one tick: the tenths that the staff are left, and the number of
+// stripes that slow them.
+pub data PlainOutlook { left_over: Int, slow_stripes: Int }
+
+// Takes the tenths that the plan has for each job by day and by night, and looks at each tick that's
+// left. The backup's stripes are only counted, since no copy or restore is to change anything.
+pub fn PlainWeek.forecast(self, by_day: [Int], by_night: [Int]) -> List<PlainOutlook> {
+  var stripes = @stripes, efforts = @efforts, outlooks = List<PlainOutlook>()
+  var to_rebuild = List
+    .filled_by(stripes.size, at => at)
+    .filter(at => stripes[at].left() >= 4 and stripes[at].cells.any(cell => cell is :bad | :blank))
+    .sorted_by(at => (stripes[at].left(), at))
+
+  var to_copy = stripes.count(it => it.can_be_restored() or (it.left() >= 4 and it.backup != :current))
+  for tick in @now..105 * 6 {
+    clock = (8 * 60 + tick * 10) % (24 * 60)
+    if tick > @now and [8, 10, 12, 14, 16, 18, 20].any(hour => hour * 60 == clock) { to_copy += 1 }
+    planned = if 7 * 60 <= clock < 22 * 60 { by_day } else { by_night }
+    has_work = [not to_rebuild.is_empty(), true, to_copy > 0]
+    given = List.filled_by(3, job => if has_work[job] { planned[job] } else { 0 })
+    outlooks.push(PlainOutlook {
+      left_over: 10 - given.sum(),
+      slow_stripes: stripes.count(it => it.cells.any(cell => cell is :bad | :missing | :blank)),
+    })
+
+    for job in [rebuild, backup] { efforts[job] += given[job] }
+    while efforts[rebuild] >= costs[rebuild] and not to_rebuild.is_empty() {
+      efforts[rebuild] -= costs[rebuild]
+      stripes[to_rebuild.remove(0)].rewrite()
+    }
+
+    while efforts[backup] >= costs[backup] and to_copy > 0 {
+      efforts[backup] -= costs[backup]
+      to_copy -= 1
+    }
+
+    if to_copy == 0 { efforts[backup] = 0 }
+  }
+
+  outlooks
+}

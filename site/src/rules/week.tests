@@ -1,4 +1,5 @@
 import random
+import ./forecast
 import ./plain_week { PlainStripe, PlainWeek }
 import ./stripe { Stripe }
 
@@ -375,6 +376,16 @@ fn expect_agreement(week: Week, plain: PlainWeek) {
     == week.history.sum(it => it.work) - 125 * plain.outdated_restores
 }
 
+fn expect_same_forecast(week: Week, plain: PlainWeek) {
+  tenths = Shift.all.map(shift => Job.all.map(job => Int(week.plan.during(shift).shares_for(job))))
+  outlooks = plain.forecast(tenths[Int(Shift.day)], tenths[Int(Shift.night)])
+  blocked = office.hindrance(week.array.stripes).blocked
+  expect forecast.work_ahead(week) == List.filled_by(outlooks.size, step => {
+    held_back = office.Hindrance { drag: 15 * outlooks[step].slow_stripes / 96, blocked }
+    office.work_done(week.now + step, outlooks[step].left_over, held_back)
+  })
+}
+
 fn advance_both(edit week: Week, edit plain: PlainWeek) {
   planned = week.plan.during(calendar.shift_of(week.now))
   (began, held_back) = (week.now, office.hindrance(week.array.stripes))
@@ -452,6 +463,9 @@ fn play_beside_the_model(chosen: Scenario, number: Int, seed: Int) -> (Week, Pla
     move_at_random(edit week, edit plain, edit rng)
     advance_both(edit week, edit plain)
     expect_agreement(week, plain)
+
+    // Each forecast is a walk to Friday, so this tries one every few hours, at all times of day.
+    if (week.now + seed) % 35 == 0 { expect_same_forecast(week, plain) }
   }
 
   (week, plain)
@@ -475,4 +489,48 @@ test "the model's weeks are eventful enough for their agreement to mean somethin
   expect Fate.all.all(fate => events.any(it => it is :file_became(_, became) and became == fate))
   expect events.any(it => it is :disk_rebuilt(_))
     and played.any(((_, plain)) => plain.outdated_restores > 0)
+}
+
+// A week that goes just as the forecast supposes. No bad spot is hidden, and every two hours the
+// staff edit a stripe whose copy is up to date.
+fn routine_week(uncopied: Int) -> Week {
+  var week = quiet_week()
+  week.tape = Tape(List.filled_by(catalog.stripe_count, at => {
+    if at < catalog.stripe_count - uncopied { tape.Backup.current } else { :absent }
+  }))
+
+  for day in calendar.Day.all {
+    for hour in 8..=20 by 2 {
+      edit_at = calendar.tick_at(day, hour)
+      week.script.push(Cue { tick: edit_at, happening: :edited(week.script.size) })
+    }
+  }
+
+  week
+}
+
+test "the forecast comes true to the tick in a week that goes as it supposes" (seed: u32) {
+  set_time_limit(2m)
+  var rng = random.new(seed)
+  var week = routine_week(rng.below(60))
+
+  // Bad spots give the rebuild work even if the dead disk stays in.
+  for at, subject in copy week.array.stripes {
+    if subject.protection() == 0 or rng.below(4) > 0 { continue }
+    week.undergo(:bad_spot(at, sound_bay(week, at)))
+    week.undergo(:opened(at))
+  }
+
+  if rng.below(3) > 0 { week.make(:replace_disk(dead_bay(week))) }
+  for _ in 0..8 {
+    week.make(:give(Shift.all[rng.below(2)], Job.all[rng.below(3)], rng.below(11)))
+  }
+
+  run_until(edit week, rng.below(calendar.deadline))
+  (from, expected) = (week.now, forecast.work_ahead(week))
+  returns = forecast.returns_after(week, expected)
+
+  run_until(edit week, calendar.deadline)
+  expect week.history[from..].map(it => it.work) == expected
+  expect week.books.returns_filed() == returns
 }
