@@ -13,7 +13,6 @@ It's a web page with no server, written in Stet. Stet's pages are experimental, 
 
 The brief doesn't settle these, so each stays as it was built.
 
-- **Should the forecast allow for routine work?** It assumes that a backup stays done and that lost pieces go on slowing the staff. But their edits keep outdating copies, so with Back up at 60% of office hours, a week that's "on course for all 200" on Monday can end at 191. At 100% it was up to 29 returns too hopeful, and during a rebuild about 10 too gloomy.
 - **Should the clock stop when a bad spot leaves a file waiting for the tape?** It stops only for one that's lost for good, and otherwise the log and the list report it.
 - **Should the warning before a pull say which files would be lost for good?** It calls them all "unreadable", whether or not the tape could bring them back.
 
@@ -25,6 +24,17 @@ The brief doesn't settle these, so each stays as it was built.
 - **Run** starts the clock, which stops by itself when there's something to decide. P pauses, 1, 2 and 3 set the speed, and ? opens the help.
 
 A scenario and a week number always bring the same mishaps, so you can try a week again or give it to a friend. The week is saved in the browser as you go. Every tab has the same week: play in one, and the others pause and follow it.
+
+## The forecast
+
+The office's badge, the chart and the advice share one forecast. The console can't know what the staff will edit, so it goes by a simple rule:
+
+- The plan stays as it is. Each job goes at its own speed, and leaves its share to the staff while it has nothing to do.
+- Back up gets one more stripe to copy at each 08:00, 10:00, 12:00, 14:00, 16:00, 18:00 and 20:00 that's later than now.
+- A stripe stops slowing the staff once the rebuild is due to have done it, unless it has a piece on a dead disk.
+- Nothing else changes. No disk fails or is replaced, no bad spot is found, and unreadable files go on holding up the staff.
+
+So it has limits. The real edits come at other times, may be more or fewer, and add nothing to a stripe that's already waiting to be copied. It can be too hopeful if a disk fails, or if bad spots turn up and have to be repaired. It can be too gloomy about a file that the tape is about to bring back, and leaves out the retyping after an outdated copy is restored. The "done by" times over the sliders count only the stripes that are waiting now.
 
 ## The rules, and what's proved
 

@@ -8,14 +8,42 @@ test "the forecast comes true while nothing new happens" {
   expect expected[..6] == [53; 6] and played.history.map(it => it.work) == expected[..6]
 }
 
-test "a job stops slowing the staff once it's expected to be done, but the check never does" {
+test "a backup that has caught up slows the staff only for each edit, but the check never ends" {
   var played = Week(:kind, 1)
   unhindered = work_ahead(played)
   played.make(:give(:day, :backup, 10))
   finish = played.finish_time(:backup) else panic("the backup has time to finish")
   expect work_ahead(played)[..finish].sum() == 0
-  expect work_ahead(played)[finish..] == unhindered[finish..]
+
+  // By Tuesday noon it has also copied the edits so far. Each later one takes it two whole ticks.
+  noon = calendar.tick_at(:tuesday, 12)
+  for tick, work in work_ahead(played) {
+    is_copying = tick % 12 < 2 and 8 <= calendar.hour_of(tick) <= 20
+    if tick >= noon {
+      expect work == if is_copying { 0 } else { unhindered[tick] }
+    }
+  }
 
   played.make(:give(:day, :check, 10))
   expect returns_after(played, work_ahead(played)) == 0
+}
+
+test "an edit that's due just now isn't counted again" {
+  var played = Week(:kind, 1)
+  played.make(:give(:day, :backup, 10))
+  ten = calendar.tick_at(:wednesday, 10)
+  while played.now < ten - 1 { played.advance() }
+  expect played.queue(:backup).is_empty() and work_ahead(played)[1] == 0
+
+  played.advance()
+  expect played.queue(:backup).is_empty() and work_ahead(played)[..12].all(work => work > 0)
+}
+
+test "a rebuilt stripe goes on slowing the staff if it has a piece on a dead disk" {
+  // The spare goes into bay 1, so the 72 stripes that use disk 8 stay 11% slow.
+  var played = Week(:busy, 1)
+  played.make(:replace_disk(0))
+  ahead = hindrances_ahead(played)
+  expect ahead.last()?.drag == 14 and ahead[0].drag == 11
+  expect ahead[0].blocked > 0 and ahead.all(it => it.blocked == ahead[0].blocked)
 }

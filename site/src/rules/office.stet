@@ -17,11 +17,15 @@ const worst_drag = 15
 // What the state of the array costs the staff, in percent.
 pub data Hindrance { drag: Int, blocked: Int }
 
+pub fn is_slow(subject: Stripe) -> Bool { subject.lost_count() > 0 }
+
+pub fn drag_of(slow_stripes: Int, all_stripes: Int) -> Int { worst_drag * slow_stripes / all_stripes }
+
 pub fn hindrance(stripes: [Stripe]) -> Hindrance {
   working = catalog.files.filter(file => file.use == :working)
   unreadable = working.count(file => risk.standing(file.stripes_in(stripes)) == :unreadable)
   Hindrance {
-    drag: worst_drag * stripes.count(it => it.lost_count() > 0) / stripes.size,
+    drag: drag_of(stripes.count(is_slow), stripes.size),
     blocked: 100 * unreadable / working.size,
   }
 }

@@ -131,10 +131,14 @@ pub fn Week.queue(self, job: Job) -> List<Int> {
   }
 }
 
-// When the job will have got through its queue, if nothing changes.
-pub fn Week.finish_time(self, job: Job) -> Int? {
-  @plan.finish_time(job, @now, @queue(job).size * job.cost - @efforts[Int(job)])
+// The effort that it will take for the job to get through its queue.
+pub fn Week.effort_left(self, job: Job) -> Int {
+  waiting = @queue(job).size
+  if waiting == 0 { 0 } else { waiting * job.cost - @efforts[Int(job)] }
 }
+
+// When the job will have got through its queue, if nothing changes.
+pub fn Week.finish_time(self, job: Job) -> Int? { @plan.finish_time(job, @now, @effort_left(job)) }
 
 // A job that has nothing to do leaves its share to the staff.
 pub fn Week.split_in_use(self, shift: Shift) -> Split {

@@ -534,3 +534,23 @@ test "the forecast comes true to the tick in a week that goes as it supposes" (s
   expect week.history[from..].map(it => it.work) == expected
   expect week.books.returns_filed() == returns
 }
+
+// A week that has gone some way, and a twin that differs from it only in what nobody can know.
+fn twins_from(seed: Int) -> (Week, Week) {
+  var rng = random.new(seed)
+  var week = Week(Scenario.all[rng.below(3)], seed)
+  for _ in 0..8 { week.make(:give(Shift.all[rng.below(2)], Job.all[rng.below(3)], rng.below(11))) }
+  week.make(:replace_disk(if rng.below(2) == 0 { dead_bay(week) } else { rng.below(bay_count) }))
+  run_until(edit week, rng.below(calendar.deadline))
+
+  var twin = week
+  twin.script = extra_mishaps(edit rng)
+  for _ in 0..200 { twin.undergo(:bad_spot(rng.below(catalog.stripe_count), rng.below(bay_count))) }
+  (week, twin)
+}
+
+test "no forecast gives away a hidden bad spot, or what's still to come" (seed: u32) {
+  set_time_limit(2m)
+  (week, twin) = twins_from(seed)
+  expect forecast.work_ahead(week) == forecast.work_ahead(twin)
+}
