@@ -129,3 +129,31 @@ test "the caption offers to replace a dead disk exactly when a press does" {
   tab.click("Disk 8: Dead")
   expect is_offered == (tab.count(css(".caddy.disk-replacement[aria-label^='Disk 8']")) == 1)
 }
+
+test "the warning tells the files that would be lost for good from those that are on tape" {
+  tab = begin_week()
+  tab.click("Disk 3: Aging")
+  expect tab.texts(css("dialog .alert")) == [
+    "Payroll, Old mail, Templates, Party photos and Deeds would be lost for good.",
+    "Returns 2019 would become unreadable, but is on tape.",
+  ]
+
+  expect tab.is_visible("Disk 8 is dead, and is waiting for that spare.")
+}
+
+test "a file that already waits for the tape is named only if it would be lost for good" {
+  tab = resume(Record { moves: [TimedMove { tick: 0, move: :give(:day, :backup, 10) }], now: 3 })
+  tab.click("Disk 1: Aging")
+  expect tab.texts(css("dialog .alert")) == [
+    "Old mail and Deeds would be lost for good.",
+    "Returns 2019 and Payroll would become unreadable, but are on tape.",
+  ]
+
+  // Payroll is among the fourteen. Returns 2019, Old mail and Deeds could be no worse off.
+  tab.click("Pull it")
+  tab.hover("Disk 2: Aging")
+  expect tab.texts(css(".explanation")) == [
+    "If disk 2 failed now, Client list, Payroll, Cobb Haulage, Dunmore Estate, General ledger and 9 more would be lost for good. "
+      + "Alder Dental, Birch Bakery, Receipt scans, Audit papers and Gale Marina would become unreadable, but are on tape.",
+  ]
+}
