@@ -1,7 +1,10 @@
 import test_tabs { css, role, wait }
 import ../playing { begin_week, resume }
-import ../rules/catalog
+import ../rules/catalog { OfficeFile }
+import ../rules/journal { Fate }
 import ../rules/record { Record, TimedMove }
+import ../rules/week { Week }
+import ./wording
 
 with test_tabs
 
@@ -156,4 +159,67 @@ test "a file that already waits for the tape is named only if it would be lost f
     "If disk 2 failed now, Client list, Payroll, Cobb Haulage, Dunmore Estate, General ledger and 9 more would be lost for good. "
       + "Alder Dental, Birch Bakery, Receipt scans, Audit papers and Gale Marina would become unreadable, but are on tape.",
   ]
+}
+
+// The files that really would come to this fate if the disk went.
+fn files_becoming(fate: Fate, played: Week, bay: Bay) -> List<OfficeFile> {
+  var array = played.array
+  array.lose_disk(bay)
+  catalog.files.filter(file => {
+    played.fates[file.id] != fate and journal.fate_of(file, array.stripes, played.tape) == fate
+  })
+}
+
+// What a warning says of each group, up to the word "would".
+fn group_in(warning: Str, words: Str) -> Text? {
+  sentence = try warning.split('.').list().first_where(it => it.contains(words))
+  sentence.cut_text(" would ").0.trim()
+}
+
+fn expect_groups(warning: Str, played: Week, bay: Bay, most: Int) {
+  for (fate, words) in [(Fate.gone, "lost for good"), (Fate.on_tape, "on tape")] {
+    files = files_becoming(fate, played, bay)
+    expect group_in(warning, words)
+      == if files.is_empty() { none } else { some(wording.names_of(files, most: most)) }
+  }
+}
+
+// The tape works for a while, and then the wrong disk is pulled. Nothing is restored.
+fn troubled_moves(pulled: Bay, copying_until: Int) -> List<TimedMove> {
+  [
+    TimedMove { tick: 0, move: :give(:day, :backup, 10) },
+    TimedMove { tick: copying_until, move: :give(:day, :backup, 0) },
+    TimedMove { tick: copying_until, move: :replace_disk(pulled) },
+  ]
+}
+
+test "each disk's warning and caption name just the files that it would take, by their fate" {
+  set_time_limit(2m)
+
+  // The next spare has just come. In the last of these weeks, a second disk has failed by then.
+  (number, pulled, copying_until) = each((1, 0, 3), (2, 4, 20), (3, 2, 60), (1, 1, 130))
+  saved = Record { number, moves: troubled_moves(pulled, copying_until), now: copying_until + 156 }
+  (tab, played) = (resume(saved), saved.replay())
+  expect played.fates.has(:on_tape)
+  for bay, disk in played.array.disks {
+    if disk == :dead { continue }
+    caddy = css(".caddy[aria-label^='Disk {bay + 1}']")
+    tab.hover(caddy)
+    caption = tab.texts(css(".explanation"))[0].strip_prefix("If disk {bay + 1} failed now, ")
+    expect_groups(caption else "", played, bay, 5)
+    tab.click(caddy)
+    expect_groups(tab.texts(css("dialog .alert")).join(" "), played, bay, catalog.files.size)
+    tab.click("Leave it in")
+  }
+}
+
+test "the banner counts just the files whose fate a clicking disk would change" {
+  // Disk 4 clicks, and no disk is dead. Back up gets some time, so that a restore isn't advised.
+  copying_until = each(3, 20, 40)
+  var moves = troubled_moves(0, copying_until)
+  moves.push(TimedMove { tick: 200, move: :replace_disk(7) })
+  moves.push(TimedMove { tick: 200, move: :give(:day, :backup, 1) })
+  saved = Record { moves, now: 200 }
+  count = [Fate.gone, :on_tape].sum(fate => files_becoming(fate, saved.replay(), 3).size)
+  expect resume(saved).has_text(css(".advice"), "is known to be vital to {count} files.")
 }
