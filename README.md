@@ -14,11 +14,10 @@ It's a web page with no server, written in Stet. Stet's pages are experimental, 
 The brief doesn't settle these, so each stays as it was built.
 
 - **Should the clock stop when a bad spot leaves a file waiting for the tape?** It stops only for one that's lost for good, and otherwise the log and the list report it.
-- **Should the warning before a pull say which files would be lost for good?** It calls them all "unreadable", whether or not the tape could bring them back.
 
 ## How to play
 
-- **The map** has a row for each disk and a column for each stripe. The number over a stripe is how many more pieces it can lose. Point at a disk to see what it would take with it, and press it to replace it. Press a stripe or a file's name to see the sums that bring lost pieces back.
+- **The map** has a row for each disk and a column for each stripe. The number over a stripe is how many more pieces it can lose. Point at a disk to see which files would be lost for good without it, and which would have to come back from tape. Press it to replace it. Press a stripe or a file's name to see the sums that bring lost pieces back.
 - **The sliders** share the array's time among rebuilding, checking and backing up, by day and by night. The staff get the rest.
 - **The list** has the files that are one failure from loss. Tick one to have it backed up first.
 - **Run** starts the clock, which stops by itself when there's something to decide. P pauses, 1, 2 and 3 set the speed, and ? opens the help.
@@ -44,7 +43,7 @@ The rules are in site/src/rules, and `stet prove` proves these for every array a
 2. **Automatic repair takes the least known protection first,** and ties from left to right. Each repair changes one stripe, which is the one that the rebuild has just read, and it does nothing only when nothing can be repaired. In a tick that brings the rebuild a stripe's worth of time, that stripe's blank pieces are filled if enough of the rest are really good.
 3. **A replacement disk protects only the stripes already rebuilt onto it.** A disk that has just gone in has no sound piece, and no read, failure or move of the technician's makes one sound. A restore changes just one stripe. A tick makes a piece sound only in the stripe that was next for repair, or in one that was past repair and had a copy on tape, and only if that job had been given time.
 4. **A hidden bad spot changes no piece until it's read.** A read by a job or by the staff finds all that the stripe has, logs each, and notes the time. The closing audit leaves none hidden in any stripe. A repair succeeds exactly when enough pieces are really good, and otherwise makes none up.
-5. **The files at risk are exactly those** that some one disk's failure would make unreadable, or would lose for good while they wait for the tape, going by what's known. Each is listed once, with just the disks that would do it. No failure or pull changes the fate of a file that wasn't on that list. The files that depend on a disk are exactly those in which losing it would make another stripe unreadable.
+5. **The files at risk are exactly those** that some one disk's failure would make unreadable, or would lose for good while they wait for the tape, going by what's known. Each is listed once, with just the disks that would do it. No failure or pull changes the fate of a file that wasn't on that list. The warning before a pull has exactly the files whose fate the pull then changes, each under the fate that it gets.
 6. **The tape** never copies a stripe that can't be read, never brings back one that it has no copy of, and never loses a copy. Of the week's happenings, only the staff's edit of a readable stripe outdates one. No move makes or outdates one.
 7. **A plan never gives the jobs more than all of the array's time.** A job with nothing to do gets none, and each tick's work is worked out from just what the other jobs leave.
 8. **A disk that fails or is pulled takes all of its own pieces, and no others.** Of the week's happenings, only a clicking disk's own failure kills it. A replacement never clicks, fails or gets a bad spot.
@@ -59,7 +58,7 @@ Whole generated weeks are compared, after every tick and move, with a plain mode
 
 - By the model: that each job gets its own share and goes at its own speed, and the staff get the rest. That the check goes round in turn, and that backups and restores are made, in the right order. That mishaps and the spare come when they're due, and what an outdated copy costs.
 - That the log has nothing but what happened. It's proved that the log is only added to, and that it gets the bad spots and the changes of fate as they're noted. The generated weeks check that a new disk gets one line when its rebuild is over, whether the last stripe was rebuilt or lost. The wording is tested by example.
-- That the warning before a pull is made from rule 5's list, less the files that are already lost for good.
+- That the dialog, the caption and the banner's count for a clicking disk all show rule 5's warning.
 - That the inspector hands the sums the right pieces.
 - What a scenario sets up, the staff's pace, the forecast, the finishing times, the rest of the advice, the returns' star, and that a safe array does get its star.
 - That a saved week comes back as it was, and that tabs keep to one week. If two tabs save within a few milliseconds, one move may be lost.

@@ -1,12 +1,10 @@
 // The week that's being played, and its clock.
 import storage
 import ./best
-import ./rules/catalog
 import ./rules/forecast
 import ./rules/goals
 import ./rules/journal { Event }
 import ./rules/record { Record, TimedMove }
-import ./rules/risk
 import ./rules/scenario { Scenario, WeekNumber }
 import ./rules/stripe { Bay }
 import ./rules/week { Move }
@@ -37,12 +35,6 @@ pub live stripes = @current.array.stripes
 pub live files_at_risk = @current.files_at_risk()
 pub live work_ahead = forecast.work_ahead(@current)
 pub live returns_expected = forecast.returns_after(@current, @work_ahead)
-
-// The files that a disk would take with it, leaving out those that are past saving.
-pub fn victims_of(bay: Bay) -> List<catalog.OfficeFile> {
-  risk.files_depending_on(bay, catalog.files, @stripes)
-    .filter(file => @current.fates[file.id] != :gone)
-}
 
 pub fn start(wanted: Scenario, seed: WeekNumber) {
   take_up(Record { scenario: wanted, number: seed })

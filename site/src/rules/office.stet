@@ -19,7 +19,9 @@ pub data Hindrance { drag: Int, blocked: Int }
 
 pub fn is_slow(subject: Stripe) -> Bool { subject.lost_count() > 0 }
 
-pub fn drag_of(slow_stripes: Int, all_stripes: Int) -> Int { worst_drag * slow_stripes / all_stripes }
+pub fn drag_of(slow_stripes: Int, all_stripes: Int) -> Int {
+  worst_drag * slow_stripes / all_stripes
+}
 
 pub fn hindrance(stripes: [Stripe]) -> Hindrance {
   working = catalog.files.filter(file => file.use == :working)

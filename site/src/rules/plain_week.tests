@@ -209,8 +209,9 @@ pub fn PlainWeek.advance(edit self, planned: [Int]) -> Int {
 // stripes that slow them.
 pub data PlainOutlook { left_over: Int, slow_stripes: Int }
 
-// Takes the tenths that the plan has for each job by day and by night, and looks at each tick that's
-// left. The backup's stripes are only counted, since no copy or restore is to change anything.
+// Takes the tenths that the plan has for each job by day and by night, and looks at each tick
+// that's left. The backup's stripes are only counted, since no copy or restore is to change
+// anything.
 pub fn PlainWeek.forecast(self, by_day: [Int], by_night: [Int]) -> List<PlainOutlook> {
   var stripes = @stripes, efforts = @efforts, outlooks = List<PlainOutlook>()
   var to_rebuild = List
@@ -218,7 +219,8 @@ pub fn PlainWeek.forecast(self, by_day: [Int], by_night: [Int]) -> List<PlainOut
     .filter(at => stripes[at].left() >= 4 and stripes[at].cells.any(cell => cell is :bad | :blank))
     .sorted_by(at => (stripes[at].left(), at))
 
-  var to_copy = stripes.count(it => it.can_be_restored() or (it.left() >= 4 and it.backup != :current))
+  var to_copy =
+    stripes.count(it => it.can_be_restored() or (it.left() >= 4 and it.backup != :current))
   for tick in @now..105 * 6 {
     clock = (8 * 60 + tick * 10) % (24 * 60)
     if tick > @now and [8, 10, 12, 14, 16, 18, 20].any(hour => hour * 60 == clock) { to_copy += 1 }

@@ -122,23 +122,3 @@ pub proof fn fatal_means_fatal(
 
   claim (fate != was) == is_fatal(bay, file, before, copies)
 }
-
-// The files that would have one more unreadable stripe if this bay's disk went. A file that's
-// already unreadable counts too, since the next stripe to go may be one that isn't on tape.
-pub fn files_depending_on(bay: Bay, files: [OfficeFile], stripes: [Stripe]) -> List<OfficeFile> {
-  require every file in files { file.end <= stripes.size }
-  claim every file in result { files.has(file) and rests_on(bay, file, stripes) }
-  claim every file in files {
-    if rests_on(bay, file, stripes) { result.has(file) }
-  }
-
-  claim if is_in_order(files) { is_in_order(result) }
-
-  files.filter(file => file.stripes_in(stripes).any(it => it.depends_on(bay)))
-}
-
-// One of the file's stripes would become unreadable without this bay's disk. The claims of
-// `DiskArray.lose_disk` and `replace_disk` say that this is what `depends_on` foretells.
-spec fn rests_on(bay: Bay, file: OfficeFile, stripes: [Stripe]) -> Bool {
-  any subject in stripes[file.start..file.end] { subject.depends_on(bay) }
-}

@@ -30,17 +30,15 @@ fn file_over(start: Size, end: Size) -> OfficeFile {
 test "the files that a disk would take are those that go when it does" (bay: Bay) {
   var stripes = ["moooo...", ".ooooo..", "m...oooo", "mooooo..", "mxooo..."].map(sketched)
   files = [file_over(0, 2), file_over(2, 3), file_over(3, 4)]
-  expect files_at_risk(files, stripes, Tape(List.filled(5, tape.Backup.absent))).map(it => it.id)
-    == [0, 2]
+  copies = Tape(List.filled(5, tape.Backup.absent))
+  expect files_at_risk(files, stripes, copies).map(it => it.id) == [0, 2]
 
-  foretold = files_depending_on(bay, files, stripes)
+  foretold = files.filter(file => fatal_bays(file, stripes, copies).has(bay))
   for edit each_stripe in stripes { each_stripe.lose_disk(bay) }
   expect foretold == files.filter(file => standing(file.stripes_in(stripes)) == :unreadable)
 }
 
-test "a file that's already unreadable still depends on the disks under its other stripes" {
+test "a file that's lost for good isn't at risk, whatever its other stripes rest on" {
   stripes = ["mxooo...", "m...oooo"].map(sketched)
   expect files_at_risk([file_over(0, 2)], stripes, Tape([:absent, :absent])).is_empty()
-  expect files_depending_on(7, [file_over(0, 2)], stripes).size == 1
-  expect files_depending_on(2, [file_over(0, 2)], stripes).is_empty()
 }

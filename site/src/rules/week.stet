@@ -3,6 +3,7 @@ import ./array { DiskArray, differs_only_at, gains_nothing, gains_piece }
 import ./calendar { Shift }
 import ./catalog
 import ./journal { Entry, Event, Fate, Reader }
+import ./losses { Losses }
 import ./office
 import ./plan { Job, Plan, Shares, Split }
 import ./repair_order
@@ -76,6 +77,16 @@ pub fn Week.files_at_risk(self) -> List<catalog.OfficeFile> {
   risk.files_at_risk(catalog.files, @array.stripes, @tape)
 }
 
+// What would be lost if this bay's disk failed or were pulled now, going by what's known.
+pub fn Week.losses_without(self, bay: Bay) -> Losses {
+  claim @is_warning_for(bay, result)
+  claim never uses Stripe.read
+
+  var supposed = @array
+  supposed.lose_disk(bay)
+  losses.between(@fates, catalog.files.map(file => journal.fate_of(file, supposed.stripes, @tape)))
+}
+
 pub fn Week.make(edit self, move: Move) {
   // Nothing that the technician does protects a stripe by itself. That takes a rebuild or a
   // restore.
@@ -97,6 +108,11 @@ pub fn Week.make(edit self, move: Move) {
   claim @tape.backups == old @tape.backups
   claim if old @declares_truly() { was_foretold(self, old self) }
 
+  // The warning before a pull names just the files whose fate it changes, under their new fates.
+  claim if move is :replace_disk(bay) and old @can_replace_disk() {
+    (old @losses_without(bay)).names_changes(old @fates, @fates)
+  }
+
   if @is_over() { return }
   match move {
     :replace_disk(bay) => @replace_disk(bay)
@@ -110,6 +126,7 @@ pub fn Week.make(edit self, move: Move) {
 
 fn Week.replace_disk(edit self, bay: Bay) {
   claim if old @declares_truly() { was_foretold(self, old self) }
+  claim if old @can_replace_disk() { (old @losses_without(bay)).names_changes(old @fates, @fates) }
 
   if not @can_replace_disk() { return }
   @array.replace_disk(bay)
@@ -119,6 +136,7 @@ fn Week.replace_disk(edit self, bay: Bay) {
   @note_fates()
   @note_rebuilt_disks()
   proof losses_were_foretold(bay, self, old self)
+  proof warning_came_true(bay, old @losses_without(bay), self, old self)
 }
 
 // The stripes that a job has yet to do, in order. The check goes round and round.
@@ -491,6 +509,33 @@ proof fn losses_were_foretold(bay: Bay, after: Week, before: Week) {
     (after.fates[id] != before.fates[id])
       == risk.is_fatal(bay, file, before.array.stripes, before.tape)
   }
+}
+
+proof fn warning_came_true(bay: Bay, warning: Losses, after: Week, before: Week) {
+  require before.is_warning_for(bay, warning)
+  require after.declares_truly() and after.tape == before.tape
+  require every at in 0..catalog.stripe_count {
+    after.array.stripes[at].is_unreadable() == before.is_short_without(bay, at)
+  }
+
+  claim warning.names_changes(before.fates, after.fates)
+}
+
+// A file is named under the fate that it would have without this disk, unless it has that already.
+spec fn Week.is_warning_for(self, bay: Bay, warning: Losses) -> Bool {
+  every id, file in catalog.files {
+    is_unreadable = any at in file.start..file.end { @is_short_without(bay, at) }
+    is_gone = any at in file.start..file.end {
+      @is_short_without(bay, at) and @tape.backups[at] == :absent
+    }
+
+    warning.gone.has(file) == (is_gone and @fates[id] != :gone)
+      and warning.on_tape.has(file) == (is_unreadable and not is_gone and @fates[id] != :on_tape)
+  }
+}
+
+spec fn Week.is_short_without(self, bay: Bay, at: Int) -> Bool {
+  @array.stripes[at].is_unreadable() or @array.stripes[at].depends_on(bay)
 }
 
 spec fn Week.split_planned(self) -> Split { @plan.during(calendar.shift_of(@now)) }

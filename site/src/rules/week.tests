@@ -397,22 +397,21 @@ fn advance_both(edit week: Week, edit plain: PlainWeek) {
     == Sample { work: office.work_done(began, left_over, held_back), at_risk: at_risk.size }
 }
 
-// The files that the warning names are those that have a stripe which the pull makes unreadable.
-fn pull_in_both(edit week: Week, edit plain: PlainWeek, bay: Bay) {
-  if plain.spare_due is none {
-    warned = risk.files_depending_on(bay, catalog.files, week.array.stripes)
-    short_before = catalog.files.map(file => short_stripes(week, file))
-    week.make(:replace_disk(bay))
-    expect warned == catalog.files.filter(file => short_stripes(week, file) > short_before[file.id])
-  } else {
-    week.make(:replace_disk(bay))
+// The files that have come to each of the two fates, by the model.
+fn losses_since(before: [Fate], plain: PlainWeek) -> Losses {
+  changed = catalog.files.filter(file => plain.fate_of(file) != before[file.id])
+  Losses {
+    gone: changed.filter(file => plain.fate_of(file) == :gone),
+    on_tape: changed.filter(file => plain.fate_of(file) == :on_tape),
   }
-
-  plain.replace_disk(bay)
 }
 
-fn short_stripes(week: Week, file: catalog.OfficeFile) -> Int {
-  week.array.stripes[file.start..file.end].count(it => sound_pieces(it) < 4)
+// The files that the warning names are those whose fate the pull changes.
+fn pull_in_both(edit week: Week, edit plain: PlainWeek, bay: Bay) {
+  (warned, before, has_spare) = (week.losses_without(bay), week.fates, plain.spare_due is none)
+  week.make(:replace_disk(bay))
+  plain.replace_disk(bay)
+  if has_spare { expect warned == losses_since(before, plain) }
 }
 
 // A scenario's own mishaps seldom meet. These crowd onto a few stripes, among them the first and
@@ -539,18 +538,25 @@ test "the forecast comes true to the tick in a week that goes as it supposes" (s
 fn twins_from(seed: Int) -> (Week, Week) {
   var rng = random.new(seed)
   var week = Week(Scenario.all[rng.below(3)], seed)
-  for _ in 0..8 { week.make(:give(Shift.all[rng.below(2)], Job.all[rng.below(3)], rng.below(11))) }
+  for _ in 0..8 {
+    week.make(:give(Shift.all[rng.below(2)], Job.all[rng.below(3)], rng.below(11)))
+  }
+
   week.make(:replace_disk(if rng.below(2) == 0 { dead_bay(week) } else { rng.below(bay_count) }))
   run_until(edit week, rng.below(calendar.deadline))
 
   var twin = week
   twin.script = extra_mishaps(edit rng)
-  for _ in 0..200 { twin.undergo(:bad_spot(rng.below(catalog.stripe_count), rng.below(bay_count))) }
+  for _ in 0..200 {
+    twin.undergo(:bad_spot(rng.below(catalog.stripe_count), rng.below(bay_count)))
+  }
+
   (week, twin)
 }
 
-test "no forecast gives away a hidden bad spot, or what's still to come" (seed: u32) {
+test "no forecast or warning gives away a hidden bad spot, or what's still to come" (seed: u32) {
   set_time_limit(2m)
   (week, twin) = twins_from(seed)
   expect forecast.work_ahead(week) == forecast.work_ahead(twin)
+  for bay in 0..bay_count { expect week.losses_without(bay) == twin.losses_without(bay) }
 }

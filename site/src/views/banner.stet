@@ -53,7 +53,7 @@ fn advice_text(pressing: Advice) -> Text {
       "The tape can bring an unreadable file back. Give Back up some time, and it restores first."
     :wait_for_spare(bay, due) => "Disk {bay + 1} is dead, and the next spare is due {wording.arrival_text(due)}. Until then, back up what's at risk."
     :expect_failure(bay) => {
-      count = game.victims_of(bay).size
+      count = game.current.losses_without(bay).size()
       "Disk {bay + 1} won't last a day, and is known to be vital to {count.with_noun("file", "files")}. Rebuild, check and back up while it still works."
     }
     :start_rebuild =>

@@ -1,6 +1,8 @@
-.caption { position: relative; padding-inline: 4px; font-size: 0.85rem }
+/* There's room for both of a disk's groups of files, so that pointing at one moves nothing. */
+.caption { display: grid; align-items: center; min-height: 2lh; padding-inline: 4px; font-size: 0.85rem }
+.key, .explanation { grid-area: 1 / 1 }
 .caption:has(.explanation) .key { visibility: hidden }
-.explanation { position: absolute; inset: 0 4px; margin: 0; color: #fff }
+.explanation { margin: 0; color: #fff }
 
 .key { display: flex; flex-wrap: wrap; gap: 2px 18px; margin: 0; padding: 0; list-style: none; color: #aab3b9 }
 .key li { display: flex; align-items: center; gap: 6px; margin: 0 }
@@ -9,6 +11,18 @@
 .stale { --sound: #3d5a56 }
 .exposed { --sound: #e0a434 }
 
+@media (max-width: 1120px) {
+  .caption { min-height: 3lh }
+}
+
+@media (max-width: 860px) {
+  .caption { min-height: 4lh }
+}
+
 @media (max-width: 700px) {
   .caption { grid-column: 1 / -1; margin-top: 6px }
+}
+
+@media (max-width: 500px) {
+  .caption { min-height: 6lh }
 }

@@ -22,12 +22,12 @@ fn what_if(bay: Bay) -> Text {
     return "Disk {bay + 1} is dead.{offer}"
   }
 
-  victims = game.victims_of(bay)
-  if victims.is_empty() {
+  warnings = wording.warnings_of(game.current.losses_without(bay), most: 5)
+  if warnings.is_empty() {
     return "If disk {bay + 1} failed now, no more files would be unreadable, as far as anyone knows."
   }
 
-  "If disk {bay + 1} failed now, it would take {wording.names_of(victims, most: 7)}."
+  "If disk {bay + 1} failed now, {warnings.join(" ")}"
 }
 
 fn about_stripe(at: Int) -> Text {

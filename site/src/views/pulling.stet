@@ -28,7 +28,7 @@ pub view PullDialog(bay: Bay) {
 
 view Warning(bay: Bay) {
   live pieces = game.stripes.count(it => it.pieces[bay] == :sound)
-  live victims = game.victims_of(bay)
+  live warnings = wording.warnings_of(game.current.losses_without(bay))
 
   fn pull() {
     game.make(:replace_disk(bay))
@@ -40,15 +40,29 @@ view Warning(bay: Bay) {
     "The {@pieces.with_noun("piece", "pieces")} on it will have to be rebuilt. This uses your only spare, "
     "and the next takes {week.courier_hours} hours to come."
   </p>
-  if @victims.is_empty() {
+  if waiting_text() is some(text) { <p>{text}</p> }
+  if @warnings.is_empty() {
     <p class="alert">
       "No file is known to depend on it, but a hidden bad spot could change that."
     </p>
-  } else {
-    <p class="alert danger">"This would leave {wording.names_of(@victims)} unreadable."</p>
   }
+  for warning in @warnings { <p class="alert danger">{warning}</p> }
   <footer>
     <button autofocus on.click={game.close()}>"Leave it in"</button>
     <button class="danger" on.click={pull()}>"Pull it"</button>
   </footer>
+}
+
+// Says which dead disks could have had the spare, if any.
+fn waiting_text() -> Text? {
+  var dead = List<Text>()
+  for bay, disk in game.current.array.disks {
+    if disk == :dead { dead.push("{bay + 1}") }
+  }
+
+  match dead.size {
+    0 => none
+    1 => "Disk {dead[0]} is dead, and is waiting for that spare."
+    else => "Disks {wording.list_of(dead)} are dead, and are waiting for that spare."
+  }
 }

@@ -11,14 +11,18 @@ with test_tabs
 test "pointing at a disk names the files that it would take, and pulling it takes just those" {
   tab = begin_week()
   tab.hover("Disk 4: Aging")
-  foretold = "Returns 2019, Payroll, Templates and Deeds"
-  expect tab.texts(css(".explanation")) == ["If disk 4 failed now, it would take {foretold}."]
+  foretold: List<Text> = [
+    "Payroll, Templates and Deeds would be lost for good.",
+    "Returns 2019 would become unreadable, but is on tape.",
+  ]
+
+  expect tab.texts(css(".explanation")) == ["If disk 4 failed now, {foretold.join(" ")}"]
   doomed = tab.count(css(".doomed"))
 
   held = tab.count(css(".column .piece-sound:nth-child(5)"))
   tab.click("Disk 4: Aging")
   expect tab.has_text(css("dialog"), "The {held} pieces on it")
-  expect tab.is_visible("This would leave {foretold} unreadable.")
+  expect tab.texts(css("dialog .alert")) == foretold
   tab.click("Pull it")
   expect doomed >= 4 and tab.count(css(".column.unreadable")) == doomed
   tab.click("Unreadable (4)")
@@ -54,13 +58,14 @@ test "pointing at a stripe counts its pieces" {
   )
 }
 
-test "the warning names a file that waits for the tape, but not one that's past saving" {
+test "the caption leaves out a file that's all on tape and waiting, and one that's past saving" {
   tab = resume(Record { moves: [TimedMove { tick: 0, move: :replace_disk(3) }] })
 
   // Returns 2019 and Deeds are both unreadable now, and both have a stripe that rests on disk 5.
   tab.hover("Disk 5: Aging")
   expect tab.texts(css(".explanation")) == [
-    "If disk 5 failed now, it would take Returns 2019, Receipt scans, Cobb Haulage, Dunmore Estate, Old mail, General ledger, Gale Marina and 5 more.",
+    "If disk 5 failed now, Cobb Haulage, Dunmore Estate, Old mail, General ledger, Party photos and 4 more would be lost for good. "
+      + "Receipt scans and Gale Marina would become unreadable, but are on tape.",
   ]
 }
 
@@ -91,8 +96,8 @@ test "the warning still names the last file that depends on a disk, and then goe
   caption = tab.texts(css(".explanation"))
   tab.click("Disk 1: Aging")
   if taken.first() is some(name) {
-    expect caption == ["If disk 1 failed now, it would take {name}."]
-    expect tab.texts(css("dialog .alert")) == ["This would leave {name} unreadable."]
+    expect caption == ["If disk 1 failed now, {name} would be lost for good."]
+    expect tab.texts(css("dialog .alert")) == ["{name} would be lost for good."]
   } else {
     expect caption
       == ["If disk 1 failed now, no more files would be unreadable, as far as anyone knows."]
@@ -197,7 +202,7 @@ test "each disk's warning and caption name just the files that it would take, by
   set_time_limit(2m)
 
   // The next spare has just come. In the last of these weeks, a second disk has failed by then.
-  (number, pulled, copying_until) = each((1, 0, 3), (2, 4, 20), (3, 2, 60), (1, 1, 130))
+  (number, pulled, copying_until) = each((1, 0, 3), (2, 4, 20), (1, 2, 60), (1, 1, 130))
   saved = Record { number, moves: troubled_moves(pulled, copying_until), now: copying_until + 156 }
   (tab, played) = (resume(saved), saved.replay())
   expect played.fates.has(:on_tape)
@@ -222,4 +227,31 @@ test "the banner counts just the files whose fate a clicking disk would change" 
   saved = Record { moves, now: 200 }
   count = [Fate.gone, :on_tape].sum(fate => files_becoming(fate, saved.replay(), 3).size)
   expect resume(saved).has_text(css(".advice"), "is known to be vital to {count} files.")
+}
+
+test "the warning says which dead disks are waiting for the spare, whatever else it says" {
+  // Disk 4 dies on Wednesday morning, and the spare that went into bay 8 is made good on Tuesday.
+  replacing: List<TimedMove> = [TimedMove { tick: 0, move: :replace_disk(7) }]
+  (saved, wanted) = each<(Record, Text?)>(
+    (Record { now: 300 }, some("Disks 4 and 8 are dead, and are waiting for that spare.")),
+    (Record { moves: replacing, now: 300 }, some("Disk 4 is dead, and is waiting for that spare.")),
+    (Record { moves: replacing, now: 200 }, none),
+  )
+
+  tab = resume(saved)
+  tab.click("Disk 1: Aging")
+  expect tab.texts(css("dialog p")).first_where(it => it.contains("dead")) == wanted
+}
+
+test "a caption with both groups stays inside the rack, and doesn't make it grow" {
+  set_time_limit(2m)
+  tab = resume(Record { moves: troubled_moves(0, 3), now: 3 })
+  for width in [1280, 1121, 861, 701, 501, 360] {
+    tab.resize(width, 900)
+    tab.hover(css("h1"))
+    height = tab.bounding_box(css(".rack")).height
+    tab.hover("Disk 2: Aging")
+    (rack, caption) = (tab.bounding_box(css(".rack")), tab.bounding_box(css(".explanation")))
+    expect rack.height == height and caption.y + caption.height <= rack.y + rack.height
+  }
 }

@@ -1,14 +1,35 @@
 // Phrases that several views share.
 import ../rules/calendar
 import ../rules/catalog { OfficeFile }
+import ../rules/losses { Losses }
 import ../rules/stripe { Stripe, data_pieces }
 
 // Such as "Payroll, Deeds and Old mail". Past `most` names, the rest are only counted.
 pub fn names_of(files: [OfficeFile], most: Int = Int.max_value()) -> Text {
   var names = files[..min(most, files.size)].map(file => file.name)
   if files.size > most { names.push("{files.size - most} more") }
-  last = names.pop() else return "nothing"
-  if names.is_empty() { last } else { "{names.join(", ")} and {last}" }
+  list_of(names)
+}
+
+pub fn list_of(take items: List<Text>) -> Text {
+  last = items.pop() else return "nothing"
+  if items.is_empty() { last } else { "{items.join(", ")} and {last}" }
+}
+
+// A sentence for each group that has a file in it.
+pub fn warnings_of(foreseen: Losses, most: Int = Int.max_value()) -> List<Text> {
+  var sentences = List<Text>()
+  if not foreseen.gone.is_empty() {
+    sentences.push("{names_of(foreseen.gone, most: most)} would be lost for good.")
+  }
+
+  if not foreseen.on_tape.is_empty() {
+    names = names_of(foreseen.on_tape, most: most)
+    verb = if foreseen.on_tape.size == 1 { "is" } else { "are" }
+    sentences.push("{names} would become unreadable, but {verb} on tape.")
+  }
+
+  sentences
 }
 
 pub fn stripe_name(at: Int) -> Text {
