@@ -1,5 +1,6 @@
 import test_tabs { css, role, wait }
-import ../playing { begin_week, resume }
+import ../playing { begin_week, resume, sliders }
+import ../rules/calendar
 import ../rules/record { Record, TimedMove }
 
 with test_tabs
@@ -89,4 +90,47 @@ test "with no spare left, the banner names the dead disk and when the next is du
 
   expect resume(Record { moves }).texts(css(".advice"))
     == ["Disk 8 is dead, and the next spare is due Tue 10:00. Until then, back up what's at risk."]
+}
+
+test "a pull that takes files stops the clock, and the banner tells of both groups" {
+  tab = begin_week()
+  if each(true, false) { tab.click("Run") }
+  tab.click("Disk 3: Aging")
+  tab.click("Pull it")
+  wait(2s)
+  expect tab.texts(role(:timer)) == ["Monday 08:00"] and tab.is_visible("Run")
+  expect tab.texts(css(".banner b")) == [
+    "Lost for good: Payroll, Old mail, Templates, Party photos and Deeds. "
+      + "Unreadable, but on tape: Returns 2019. The clock has stopped.",
+  ]
+}
+
+test "the clock stops once for a file that a bad spot leaves waiting for the tape" {
+  set_time_limit(2m)
+  tab = resume(Record { number: 2, moves: [TimedMove { tick: 0, move: :replace_disk(1) }] })
+  tab.click("10×")
+  wait(7s)
+  expect tab.texts(role(:timer)) == ["Tuesday 04:20"]
+  expect tab.texts(css(".banner b"))
+    == ["Unreadable, but on tape: Party photos. The clock has stopped."]
+  expect tab.has_text(css(".advice"), "Give Back up some time")
+
+  tab.click("1×")
+  expect tab.count(css(".banner b")) == 0
+  wait(1100ms)
+  expect tab.texts(role(:timer)) == ["Tuesday 04:40"] and tab.is_visible("Pause")
+}
+
+test "the clock runs on past a file that's restored in the tick in which it became unreadable" {
+  replacing: List<TimedMove> = [TimedMove { tick: 0, move: :replace_disk(4) }]
+  moves = replacing + sliders(:night, [4, 2, 4])
+  tab = resume(Record { scenario: :kind, number: 20, moves, now: calendar.tick_at(:thursday, 0) })
+  tab.click("Run")
+  wait(1600ms)
+  expect tab.texts(role(:timer)) == ["Thursday 00:30"] and tab.is_visible("Pause")
+  expect tab.count(css(".banner b")) == 0
+  expect tab.texts(css(".log .what")).filter(it => it.starts_with("Signed forms")) == [
+    "Signed forms is back from tape.",
+    "Signed forms is unreadable, but the tape can restore it.",
+  ]
 }
