@@ -1,7 +1,11 @@
-import test_tabs { css, role, wait }
+import test_tabs { BrowserTab, css, role, wait }
 import ../playing { begin_week, resume, sliders }
 import ../rules/calendar
+import ../rules/catalog
+import ../rules/journal { Fate }
 import ../rules/record { Record, TimedMove }
+import ../rules/scenario { Scenario }
+import ./wording
 
 with test_tabs
 
@@ -133,4 +137,90 @@ test "the clock runs on past a file that's restored in the tick in which it beca
     "Signed forms is back from tape.",
     "Signed forms is unreadable, but the tape can restore it.",
   ]
+}
+
+// The names that the banner has under a heading.
+fn named_as(tab: BrowserTab, heading: Str) -> Text? {
+  alarm = try tab.texts(css(".banner b")).first()
+  (try alarm.cut_text("{heading}: ").1).cut('.').0
+}
+
+// Returns whether any file is worse off than it was.
+fn expect_losses_named(tab: BrowserTab, before: [Fate], after: [Fate]) -> Bool {
+  var has_losses = false
+  for (fate, heading) in [(Fate.gone, "Lost for good"), (Fate.on_tape, "but on tape")] {
+    files = catalog.files.filter(file => after[file.id] == fate and before[file.id] != fate)
+    expect named_as(tab, heading)
+      == if files.is_empty() { none } else { some(wording.names_of(files, most: 5)) }
+    if not files.is_empty() { has_losses = true }
+  }
+
+  has_losses
+}
+
+test "each tick that changes a file's fate stops the clock and names it, if it's left worse off" {
+  set_time_limit(2m)
+  (scenario, number) = each((Scenario.cursed, 1), (Scenario.cursed, 2), (Scenario.busy, 2))
+  saved = Record { scenario, number, moves: sliders(:night, [3, 3, 4]) }
+  var played = saved.replay(), tried = 0
+  while not played.is_over() and tried < 6 {
+    (before, seen) = (played.fates, played.journal.size)
+    played.advance()
+    events = played.journal[seen..].map(entry => entry.event)
+    if not events.any(event => event is :file_became(..)) { continue }
+
+    tab = resume(Record { ..saved, now: played.now - 1 })
+    tab.click("Run")
+    wait(600ms)
+    has_losses = expect_losses_named(tab, before, played.fates)
+    has_trouble = events.any(event => event is :disk_clicking(_) | :disk_failed(_))
+    expect tab.is_visible("Pause") == not (has_losses or has_trouble or played.is_over())
+    tab.close()
+    tried += 1
+  }
+
+  expect tried > 1
+}
+
+test "each pull stops the clock exactly if it leaves a file worse off, and the banner names it" {
+  set_time_limit(2m)
+
+  // Disk 8's replacement is partly rebuilt, or wholly, and the next spare has just come.
+  replacing: List<TimedMove> = [TimedMove { tick: 0, move: :replace_disk(7) }]
+  (rebuild, bay) = each((0, 0), (0, 7), (1, 3), (6, 2))
+  plan = sliders(:night, [rebuild, 0, 4]) + sliders(:day, [rebuild, 0, 0])
+  saved = Record { moves: replacing + plan, now: 156 }
+  var played = saved.replay()
+  before = played.fates
+  played.make(:replace_disk(bay))
+
+  tab = resume(saved)
+  tab.click("Run")
+  tab.click(css(".caddy[aria-label^='Disk {bay + 1}']"))
+  tab.click("Pull it")
+  has_losses = expect_losses_named(tab, before, played.fates)
+  expect tab.is_visible("Pause") != has_losses
+}
+
+test "the banner goes on naming a loss until the clock is run again, whatever else is done" {
+  // Disk 4 dies at 06:20 on Wednesday, and then disk 1 is pulled too.
+  saved = Record { moves: [TimedMove { tick: 0, move: :give(:night, :backup, 1) }], now: 277 }
+  var played = saved.replay()
+  before = played.fates
+  played.advance()
+  failed = played.fates
+  played.make(:replace_disk(0))
+
+  tab = resume(saved)
+  tab.click("Run")
+  wait(600ms)
+  tab.type("Check, overnight", "2")
+  expect expect_losses_named(tab, before, failed)
+  tab.click("Disk 1: Aging")
+  tab.click("Pull it")
+  expect expect_losses_named(tab, before, played.fates)
+  tab.reload()
+  expect expect_losses_named(tab, before, played.fates)
+  tab.click("Run")
+  expect not expect_losses_named(tab, played.fates, played.fates)
 }
