@@ -9,18 +9,12 @@ It's a web page with no server, written in Stet. Stet's pages are experimental, 
     stet prove
     stet release        # writes the site to site/dist
 
-## Open questions for the owner
-
-The brief doesn't settle these, so each stays as it was built.
-
-- **Should the clock stop when a bad spot leaves a file waiting for the tape?** It stops only for one that's lost for good, and otherwise the log and the list report it.
-
 ## How to play
 
 - **The map** has a row for each disk and a column for each stripe. The number over a stripe is how many more pieces it can lose. Point at a disk to see which files would be lost for good without it, and which would have to come back from tape. Press it to replace it. Press a stripe or a file's name to see the sums that bring lost pieces back.
 - **The sliders** share the array's time among rebuilding, checking and backing up, by day and by night. The staff get the rest.
 - **The list** has the files that are one failure from loss. Tick one to have it backed up first.
-- **Run** starts the clock, which stops by itself when there's something to decide. P pauses, 1, 2 and 3 set the speed, and ? opens the help.
+- **Run** starts the clock, which stops by itself when there's something to decide, and whenever a tick or a pull leaves a file newly waiting for the tape or newly lost for good. The banner names those files until you run it again. P pauses, 1, 2 and 3 set the speed, and ? opens the help.
 
 A scenario and a week number always bring the same mishaps, so you can try a week again or give it to a friend. The week is saved in the browser as you go. Every tab has the same week: play in one, and the others pause and follow it.
 
@@ -49,6 +43,7 @@ The rules are in site/src/rules, and `stet prove` proves these for every array a
 8. **A disk that fails or is pulled takes all of its own pieces, and no others.** Of the week's happenings, only a clicking disk's own failure kills it. A replacement never clicks, fails or gets a bad spot.
 9. **The star for keeping the files** is given exactly when no unreadable stripe lacks a copy. If the star for leaving them safe is given too, every stripe is known to have a piece to spare.
 10. **The advice asks for a replacement only of a dead disk, with a spare on the shelf.** Unless it does that or the week is over, it asks for a restore exactly when the tape could bring a file back and Back up gets no more time. It gives the all-clear only if the forecast is for every return, and each job that has work gets some time before the deadline. Finding the check's and the backup's work is only tested.
+11. **A tick reports as new losses exactly the files** that end it waiting for the tape or lost for good and didn't begin it so, each under the fate that it ends with. A pull adds the files whose fate it changes, and no move drops one. That the page stops the clock for them and names them is only tested.
 
 The proofs stop at the edge of site/src/rules, and say nothing of a call that panics, or of one on which a function that its claim names would panic. Where an index, a sum or a `require` isn't proved safe, it's checked at run time. The proofs about a tick rely on a rebuild or a backup costing at least a whole tick of the array's time, and would need more work if either were made cheaper.
 
@@ -77,6 +72,7 @@ Whole generated weeks are compared, after every tick and move, with a plain mode
 - Repair skips a stripe whose only lost pieces are on a dead disk, since there's nowhere to write them. Ties go from left to right.
 - A file is at risk even if it's on tape. An unreadable file is lost for good if one of its unreadable stripes has no copy. Otherwise it waits for the tape, and is at risk as well while a stripe of it has no copy and nothing to spare.
 - The staff can't change a stripe that's unreadable. Restoring an outdated copy costs them one return's work.
+- The banner keeps naming new losses after a reload, and in other tabs. It names the closing audit's too, behind the report. A file that's restored and becomes unreadable again within one tick isn't a new loss.
 - A week is under way from its first move or tick, and giving it up then takes a button that says so.
 - There's one spare disk, and using it orders another, which takes 26 hours. Replacements never fail or get bad spots.
 

@@ -28,9 +28,10 @@ pub var is_running = false
 
 pub var overlay = if @record.has_begun() { Overlay.nothing } else { Overlay.briefing }
 
-// What stopped the clock, until it's run again.
+// The news of disks that stopped the clock, until it's run again. The week has the news of files.
 pub var alarms: List<Event> = []
 
+pub live is_alarmed = not @alarms.is_empty() or not @current.new_losses.is_empty()
 pub live stripes = @current.array.stripes
 pub live files_at_risk = @current.files_at_risk()
 pub live work_ahead = forecast.work_ahead(@current)
@@ -65,6 +66,7 @@ pub fn make(move: Move) {
   @current.make(move)
   @record.moves.push(TimedMove { tick: @current.now, move })
   @saved.set(@record)
+  if @is_alarmed { @is_running = false }
 }
 
 pub fn open(wanted: Overlay) { @overlay = wanted }
@@ -77,8 +79,10 @@ pub fn toggle_clock() {
 
 pub fn run_at(wanted: Speed) {
   @speed = wanted
-  @is_running = not @current.is_over()
+  if @current.is_over() { return }
+  @is_running = true
   @alarms = []
+  @current.acknowledge_losses()
 }
 
 task keep_time {
@@ -105,11 +109,16 @@ fn tick() {
   }
 
   @alarms = @current.journal[seen..].map(entry => entry.event).filter(needs_a_decision)
-  if not @alarms.is_empty() { @is_running = false }
+  if @is_alarmed { @is_running = false }
 }
 
-// A delivery is only worth stopping for if there's a disk to use it on.
 fn needs_a_decision(event: Event) -> Bool {
-  if event != :spare_arrived { return event.is_alarm() }
-  @current.array.disks.any(disk => disk is :dead | :clicking)
+  match event {
+    // A delivery is only worth stopping for if there's a disk to use it on.
+    :spare_arrived => @current.array.disks.any(disk => disk is :dead | :clicking)
+
+    // A file goes by how it stands when the tick is over, which is in `new_losses`.
+    :file_became(..) => false
+    else => event.is_alarm()
+  }
 }

@@ -66,7 +66,7 @@ pub fn Event.text(self) -> Text {
   }
 }
 
-// The clock stops for an alarm, so that there's time to think.
+// An alarm stands out in the log, and may stop the clock, so that there's time to think.
 pub fn Event.is_alarm(self) -> Bool {
   self is :disk_clicking(_) | :disk_failed(_) | :spare_arrived | :file_became(_, :gone)
 }

@@ -6,6 +6,18 @@ pub data Losses { gone: List<OfficeFile> = [], on_tape: List<OfficeFile> = [] }
 
 pub fn Losses.size(self) -> Int { @gone.size + @on_tape.size }
 
+pub fn Losses.is_empty(self) -> Bool { @gone.is_empty() and @on_tape.is_empty() }
+
+// Both lots of files. One that was waiting for the tape, and is then lost for good, changes groups.
+pub fn Losses.followed_by(self, later: Losses) -> Losses {
+  Losses {
+    gone: catalog.files.filter(file => @gone.has(file) or later.gone.has(file)),
+    on_tape: catalog.files.filter(file => {
+      (@on_tape.has(file) or later.on_tape.has(file)) and not later.gone.has(file)
+    }),
+  }
+}
+
 // The files that have come to be lost for good, and those that have come to wait for the tape.
 pub fn between(before: [Fate], after: [Fate]) -> Losses {
   require before.size == after.size == catalog.files.size

@@ -32,6 +32,8 @@ pub type Week {
   pub readonly spare_due: Int? = none,
   pub readonly last_read: List<Int?> = List.filled(catalog.stripe_count, none),
   pub readonly fates: List<Fate> = List.filled(catalog.files.size, Fate.readable),
+  // The files that the last tick left worse off, or a pull since, until they've been acknowledged.
+  pub readonly new_losses: Losses = Losses {},
   pub readonly journal: List<Entry> = [],
   pub readonly history: List<Sample> = [],
   // For each job, the effort that has gone toward its next stripe.
@@ -113,6 +115,9 @@ pub fn Week.make(edit self, move: Move) {
     (old @losses_without(bay)).names_changes(old @fates, @fates)
   }
 
+  // Those files join the new losses. The rest stay, though one may go from on tape to gone.
+  claim keeps_up_losses(self, old self)
+
   if @is_over() { return }
   match move {
     :replace_disk(bay) => @replace_disk(bay)
@@ -129,15 +134,19 @@ fn Week.replace_disk(edit self, bay: Bay) {
   claim if old @can_replace_disk() { (old @losses_without(bay)).names_changes(old @fates, @fates) }
 
   if not @can_replace_disk() { return }
+  fates_before = @fates
   @array.replace_disk(bay)
   @spare_due = @now + courier_hours * calendar.ticks_per_hour
   @is_filling[bay] = true
   @note(:disk_replaced(bay))
   @note_fates()
   @note_rebuilt_disks()
+  @new_losses = @new_losses.followed_by(losses.between(fates_before, @fates))
   proof losses_were_foretold(bay, self, old self)
   proof warning_came_true(bay, old @losses_without(bay), self, old self)
 }
+
+pub fn Week.acknowledge_losses(edit self) { @new_losses = Losses {} }
 
 // The stripes that a job has yet to do, in order. The check goes round and round.
 pub fn Week.queue(self, job: Job) -> List<Int> {
@@ -195,6 +204,9 @@ pub fn Week.advance(edit self) {
       and sample.work == office.work_done(old @now, left_over, old office.hindrance(@array.stripes))
   }
 
+  // The new losses go by how each file stands at the end of the tick, whatever happened on the way.
+  claim if not old @is_over() { @new_losses.names_changes(old @fates, @fates) }
+
   // Every read goes through a function that's proved to log what it finds.
   claim never uses Stripe.read except [Week.read, Week.rebuild, Week.back_up]
 
@@ -209,6 +221,7 @@ pub fn Week.advance(edit self) {
   @books.add(work)
   @history.push(Sample { work, at_risk: @files_at_risk().size })
 
+  fates_before = @fates
   @now += 1
   @run_jobs(split)
 
@@ -222,6 +235,7 @@ pub fn Week.advance(edit self) {
 
   if @is_over() { @audit() }
   @note_rebuilt_disks()
+  @new_losses = losses.between(fates_before, @fates)
   proof array.gains_came_earlier(@array.stripes, worked, old @array.stripes)
 }
 
@@ -508,6 +522,17 @@ proof fn losses_were_foretold(bay: Bay, after: Week, before: Week) {
   prove every id, file in catalog.files {
     (after.fates[id] != before.fates[id])
       == risk.is_fatal(bay, file, before.array.stripes, before.tape)
+  }
+}
+
+spec fn keeps_up_losses(after: Week, before: Week) -> Bool {
+  every id, file in catalog.files {
+    (was, fate) = (before.fates[id], after.fates[id])
+    is_newly_gone = fate == :gone and was != :gone
+    is_newly_on_tape = fate == :on_tape and was != :on_tape
+    after.new_losses.gone.has(file) == (before.new_losses.gone.has(file) or is_newly_gone)
+      and after.new_losses.on_tape.has(file)
+        == ((before.new_losses.on_tape.has(file) or is_newly_on_tape) and not is_newly_gone)
   }
 }
 

@@ -225,6 +225,24 @@ test "a file that waits for the tape is declared lost once a stripe with no copy
     == [:file_became(0, :on_tape), :file_became(0, :gone)]
 }
 
+test "a file that a tick has just restored is a new loss again if a pull takes it" {
+  var week = quiet_week()
+  week.back_up(0)
+  for bay in 0..bay_count { week.undergo(:bad_spot(0, bay)) }
+  week.undergo(:opened(0))
+  week.make(:give(:day, :backup, 10))
+  while week.fates[0] == :on_tape { week.advance() }
+  expect week.new_losses.is_empty()
+
+  while week.array.stripes[0].protection() > 0 {
+    week.undergo(:bad_spot(0, sound_bay(week, 0)))
+    week.undergo(:opened(0))
+  }
+
+  week.make(:replace_disk(sound_bay(week, 0)))
+  expect week.fates[0] == :on_tape and week.new_losses.on_tape.has(catalog.files[0])
+}
+
 test "nothing changes after the deadline" {
   var week = Week(:kind, 1)
   run_until(edit week, calendar.deadline)
@@ -391,8 +409,10 @@ fn advance_both(edit week: Week, edit plain: PlainWeek) {
   (began, held_back) = (week.now, office.hindrance(week.array.stripes))
   at_risk = catalog.files.filter(file => plain.is_at_risk(file))
   expect week.files_at_risk() == at_risk
+  before = week.fates
   left_over = plain.advance(Job.all.map(job => Int(planned.shares_for(job))))
   week.advance()
+  expect week.new_losses == losses_since(before, plain)
   expect week.history.last()
     == Sample { work: office.work_done(began, left_over, held_back), at_risk: at_risk.size }
 }

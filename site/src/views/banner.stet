@@ -2,44 +2,42 @@
 import icons { Icon }
 import ../game
 import ../rules/advice { Advice }
-import ../rules/catalog
 import ../rules/journal { Event }
+import ../rules/losses { Losses }
 import ./pulling
 import ./wording
 
 pub view Banner() {
   live pressing = advice.most_pressing(game.current, game.returns_expected)
-  live is_urgent = not game.alarms.is_empty() or @pressing is :replace(_)
+  live is_urgent = game.is_alarmed or @pressing is :replace(_)
 
   <div class="banner" class.urgent={@is_urgent} tabindex="-1">
     <Icon name={if @is_urgent { icons.triangle_alert } else { icons.lightbulb }}/>
     <p role="status">
-      if not game.alarms.is_empty() { <b>"{alarm_text(game.alarms)} The clock has stopped. "</b> }
+      if game.is_alarmed {
+        <b>"{alarm_text(game.alarms, game.current.new_losses)} The clock has stopped. "</b>
+      }
       <span class="advice">{advice_text(@pressing)}</span>
     </p>
     if @pressing is :replace(bay) {
       <button class="danger small" on.click={pulling.begin(bay)}>"Replace disk {bay + 1}"</button>
     } else if game.current.is_over() {
       <button class="small" on.click={game.open(:report)}>"See the report"</button>
-    } else if not game.is_running and game.alarms.is_empty() {
+    } else if not game.is_running and not game.is_alarmed {
       <span class="muted wide-only">"Paused. Press Run when you're ready."</span>
     }
   </div>
 }
 
-// One failure can take many files, so they share a sentence.
-fn alarm_text(alarms: [Event]) -> Text {
-  var sentences = List<Text>(), gone = List<catalog.OfficeFile>()
-  for alarm in alarms {
-    if alarm is :file_became(id, _) {
-      gone.push(catalog.files[id])
-    } else {
-      sentences.push(alarm.text())
-    }
+// One failure can take many files, so each group shares a sentence.
+fn alarm_text(alarms: [Event], lost: Losses) -> Text {
+  var sentences = alarms.map(alarm => alarm.text())
+  if not lost.gone.is_empty() {
+    sentences.push("Lost for good: {wording.names_of(lost.gone, most: 5)}.")
   }
 
-  if not gone.is_empty() {
-    sentences.push("Lost for good: {wording.names_of(gone, most: 3)}.")
+  if not lost.on_tape.is_empty() {
+    sentences.push("Unreadable, but on tape: {wording.names_of(lost.on_tape, most: 5)}.")
   }
 
   sentences.join(" ")

@@ -45,13 +45,16 @@ test "the tally counts the files at risk, the files lost and the returns" {
   expect tab.texts(css(".tally dd"))[1] == "3"
 }
 
-test "a failure that takes files names them in one sentence" {
+test "a failure that takes files names each group in one sentence" {
   // Disk 4 dies at 06:20 on Wednesday, and disk 8 was never replaced.
   tab = resume(Record { now: 277 })
   tab.click("Run")
   wait(2s)
-  expect tab.texts(css(".banner b"))
-    == ["Disk 4 has failed. Lost for good: Payroll, Templates and Deeds. The clock has stopped."]
+  expect tab.texts(css(".banner b")) == [
+    "Disk 4 has failed. Lost for good: Payroll, Templates and Deeds. "
+      + "Unreadable, but on tape: Returns 2019. The clock has stopped.",
+  ]
+
   expect tab.texts(css(".tally dd"))[1] == "3"
 }
 
@@ -185,9 +188,9 @@ test "each tick that changes a file's fate stops the clock and names it, if it's
 test "each pull stops the clock exactly if it leaves a file worse off, and the banner names it" {
   set_time_limit(2m)
 
-  // Disk 8's replacement is partly rebuilt, or wholly, and the next spare has just come.
+  // Disk 8's replacement is still blank, or has been rebuilt, and the next spare has just come.
   replacing: List<TimedMove> = [TimedMove { tick: 0, move: :replace_disk(7) }]
-  (rebuild, bay) = each((0, 0), (0, 7), (1, 3), (6, 2))
+  (rebuild, bay, has_losses) = each((0, 0, true), (0, 7, false), (0, 3, true), (6, 2, false))
   plan = sliders(:night, [rebuild, 0, 4]) + sliders(:day, [rebuild, 0, 0])
   saved = Record { moves: replacing + plan, now: 156 }
   var played = saved.replay()
@@ -198,7 +201,7 @@ test "each pull stops the clock exactly if it leaves a file worse off, and the b
   tab.click("Run")
   tab.click(css(".caddy[aria-label^='Disk {bay + 1}']"))
   tab.click("Pull it")
-  has_losses = expect_losses_named(tab, before, played.fates)
+  expect expect_losses_named(tab, before, played.fates) == has_losses
   expect tab.is_visible("Pause") != has_losses
 }
 
@@ -223,4 +226,14 @@ test "the banner goes on naming a loss until the clock is run again, whatever el
   expect expect_losses_named(tab, before, played.fates)
   tab.click("Run")
   expect not expect_losses_named(tab, played.fates, played.fates)
+}
+
+test "the last tick opens the report, even if the closing audit finds a file lost" {
+  saved = Record { now: 629 }
+  tab = resume(saved)
+  tab.click("Run")
+  wait(600ms)
+  tab.click("Look at the array")
+  expect expect_losses_named(tab, saved.replay().fates, Record { now: 630 }.replay().fates)
+  expect tab.is_visible("See the report")
 }
