@@ -170,3 +170,20 @@ test "each column that sorts does so by what its cells say" {
   tab.click("File")
   expect listed(tab) == listed(tab).sorted()
 }
+
+// The list scrolls sideways when it's too wide, which cuts off its last heading.
+fn expect_headings_fit(tab: BrowserTab) {
+  rows = tab.bounding_box(css(".rows"))
+  for heading in tab.bounding_boxes(css(".rows th")) {
+    expect heading.x + heading.width <= rows.x + rows.width + 0.5
+  }
+
+  expect not tab.overflows_horizontally(css(".rows"))
+}
+
+test "every heading fits at 1280 pixels, after a pull has put most files at risk" {
+  tab = resume(Record { moves: [TimedMove { tick: 0, move: :replace_disk(2) }] })
+  tab.resize(1280, 800)
+  expect tab.is_visible("At risk (18)")
+  expect_headings_fit(tab)
+}
