@@ -187,3 +187,22 @@ test "every heading fits at 1280 pixels, after a pull has put most files at risk
   expect tab.is_visible("At risk (18)")
   expect_headings_fit(tab)
 }
+
+test "every heading fits in each listing, at the narrow end of each layout" {
+  set_time_limit(2m)
+
+  // These rows are as wide as any: "Needs the tape", six disks, and copies that are outdated.
+  moves: List<TimedMove> = [
+    TimedMove { tick: 0, move: :give(:day, :backup, 10) },
+    TimedMove { tick: 3, move: :replace_disk(0) },
+  ]
+
+  tab = resume(Record { moves, now: 3 })
+  for width in [1600, 1280, 1241, 901, 701, 360] {
+    tab.resize(width, 800)
+    for place in 1..=3 {
+      tab.click(css("#listing [role=tab]:nth-child({place})"))
+      expect_headings_fit(tab)
+    }
+  }
+}
