@@ -4,11 +4,14 @@ header { display: flex; flex-wrap: wrap; align-items: center; justify-content: s
 /* The list scrolls inside whatever height its neighbors have, so the page holds still. */
 .listing { position: relative; flex: 1; min-height: 280px; margin: 0; padding: 0 }
 .rows { --background: var(--card); position: absolute; inset: 0; max-height: 100% }
-.rows :global(:is(td, th)) { height: 34px; padding: 0 8px; white-space: nowrap }
-.fatal { font: 0.85rem var(--font-digits) }
+
+/* Where the columns are short of room, a heading or a cell takes two lines, which fit in a row. */
+.rows :global(:is(td, th)) { height: 34px; padding: 0 6px; line-height: 1.15; white-space: normal }
+.fatal { font: 0.85rem var(--font-digits); word-spacing: -0.4ch; white-space: nowrap }
 .file-name { white-space: nowrap }
 
 @media (max-width: 700px) {
-  .rows :global(:is(td, th)) { padding-inline: 4px; white-space: normal }
+  .rows :global(:is(td, th)) { padding-inline: 4px }
+  .file-name { white-space: normal; text-align: start }
   .rows :global(:is(td, th):nth-child(3)) { display: none }
 }
