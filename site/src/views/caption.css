@@ -20,7 +20,7 @@
 }
 
 @media (max-width: 700px) {
-  .caption { grid-column: 1 / -1; margin-top: 6px }
+  .caption { grid-column: 1 / -1; align-items: start; margin-top: 6px }
 }
 
 @media (max-width: 500px) {
