@@ -29,6 +29,8 @@ The office's badge, the chart and the advice share one forecast. The console can
 
 So it has limits. The real edits come at other times, may be more or fewer, and add nothing to a stripe that's already waiting to be copied. It can be too hopeful if a disk fails, or if bad spots turn up and have to be repaired. It can be too gloomy about a file that the tape is about to bring back, and leaves out the retyping after an outdated copy is restored. The "done by" times over the sliders count only the stripes that are waiting now.
 
+On Monday morning of the first 30 kind weeks, under five plans each, it was within 3 returns of the outcome in 104 of 150 tries. At worst it was 11 too hopeful, and 14 too gloomy.
+
 ## The rules, and what's proved
 
 The rules are in site/src/rules, and `stet prove` proves these for every array and every week, whatever the technician does.
@@ -54,10 +56,12 @@ Whole generated weeks are compared, after every tick and move, with a plain mode
 - By the model: that each job gets its own share and goes at its own speed, and the staff get the rest. That the check goes round in turn, and that backups and restores are made, in the right order. That mishaps and the spare come when they're due, and what an outdated copy costs.
 - That the log has nothing but what happened. It's proved that the log is only added to, and that it gets the bad spots and the changes of fate as they're noted. The generated weeks check that a new disk gets one line when its rebuild is over, whether the last stripe was rebuilt or lost. The wording is tested by example.
 - That the dialog, the caption and the banner's count for a clicking disk all show rule 5's warning.
+- That the forecast follows its rule. It's compared with the model every few hours, and has to come true to the tick in weeks that go as it supposes.
+- That no forecast or warning gives away a hidden bad spot, or what's still to come. Twin weeks that differ only in those get the same ones. The compiler also checks that neither reads a stripe, even on a copy.
 - That the inspector hands the sums the right pieces.
-- What a scenario sets up, the staff's pace, the forecast, the finishing times, the rest of the advice, the returns' star, and that a safe array does get its star.
+- What a scenario sets up, the staff's pace, the finishing times, the rest of the advice, the returns' star, and that a safe array does get its star.
 - That a saved week comes back as it was, and that tabs keep to one week. If two tabs save within a few milliseconds, one move may be lost.
-- Everything that's drawn. Page tests read back the map, the list, the warnings, the log, the chart, the figures and the report.
+- Everything that's drawn. Page tests read back the map, the list, the warnings, the log, the chart, the figures and the report. Others check that the list's headings and the caption fit, at six widths.
 - The balance. A scripted careful technician wins some weeks of each scenario outright, and neglect loses files in tax week.
 
 ## The owner's decisions

@@ -5,7 +5,8 @@ import ./plan { Job, all_shares }
 import ./stripe { Stripe }
 import ./week { Week }
 
-// The console can't know what the staff will edit, so it supposes one stripe at each of these.
+// The console can't know what the staff will edit, so it supposes one stripe at each of these
+// hours.
 const edit_hours = [8, 10, 12, 14, 16, 18, 20]
 
 // The work in each tick from now until the deadline.
