@@ -31,6 +31,24 @@ So it has limits. The real edits come at other times, may be more or fewer, and 
 
 On Monday morning of the first 30 kind weeks, under five plans each, it was within 3 returns of the outcome in 104 of 150 tries. At worst it was 11 too hopeful, and 14 too gloomy.
 
+## The post-mortem
+
+A file that's lost for good has one, which opens from its inspector and from its name in the report. It covers each of the file's stripes that's unreadable and has no copy, and lists its lost pieces, oldest first and ties by disk number.
+
+- A piece's cause is the first thing that took it since it was last sound: its disk failed, you pulled it, or a bad spot formed. Replacing a dead disk changes no cause. The first dead disk failed on Monday at 08:00.
+- A bad spot is dated from when it formed, or "before Monday", and says who found it and when.
+- Until the week is over, a spot that no read has found counts for nothing, so a piece whose disk then went is put down to the disk. After that all are told, and such a one is "never found".
+- A stripe passed saving when the listed losses first outnumbered its spares. Until the week is over, it may have been sooner. It was declared unreadable when the console knew of that many, which may be later than its file was lost.
+
+## Going back
+
+"Go back", by the clock and in the report, offers every ten-minute mark from Monday 08:00 to now, with that moment's files at risk, files lost and returns filed. A post-mortem's "Try again" sets it to two hours before the earliest of its stripes passed saving, or to Monday 08:00 if that's later.
+
+- The week returns to how it stood when the clock reached that moment, with the clock stopped and the banner as it was then. Moves made then or later are dropped, and the same mishaps lie ahead.
+- A choice that would undo nothing is refused. That's the present moment, if no move has been made in it, or if its moves cancel out.
+- The week is then practice, even back at Monday 08:00. The header and the report count the times that you went back, and the best stars don't change. Starting any week afresh clears this.
+- Closing a post-mortem, or canceling the choice, returns to where it was opened from. Both close if another tab changes the week.
+
 ## The rules, and what's proved
 
 The rules are in site/src/rules, and `stet prove` proves these for every array and every week, whatever the technician does.
