@@ -2,6 +2,7 @@
 import ./array { DiskArray, differs_only_at, gains_nothing, gains_piece }
 import ./calendar { Shift }
 import ./catalog
+import ./harm { Finding, Harms }
 import ./journal { Entry, Event, Fate, Reader }
 import ./losses { Losses }
 import ./office
@@ -41,10 +42,12 @@ pub type Week {
   next_to_check: Int = 0,
   // For each bay, whether it has a new disk whose rebuild the log hasn't yet called over.
   is_filling: [Bool; bay_count] = [false; bay_count],
+  // For each stripe, what has taken its pieces.
+  harms: List<Harms>,
   script: List<Cue>,
 }
   claim @array.stripes.size == @tape.backups.size == @last_read.size == catalog.stripe_count
-  claim @fates.size == catalog.files.size
+  claim @fates.size == catalog.files.size and @harms.size == catalog.stripe_count
   // No job saves up more than a stripe's worth of effort.
   claim every job: Job { 0 <= @efforts[Int(job)] < job.cost }
   // A replacement never clicks or fails.
@@ -66,7 +69,8 @@ pub fn Week.new(chosen: Scenario, seed: Int) -> Week {
   claim result.declares_truly()
 
   setup = scenario.set_up(chosen, seed)
-  var week = Week { array: setup.array, tape: setup.tape, script: setup.script }
+  harms = setup.array.stripes.map(Harms.on_monday)
+  var week = Week { array: setup.array, tape: setup.tape, harms, script: setup.script }
   week.note(:disk_failed(setup.dead_bay))
   week
 }
@@ -136,6 +140,7 @@ fn Week.replace_disk(edit self, bay: Bay) {
   if not @can_replace_disk() { return }
   fates_before = @fates
   @array.replace_disk(bay)
+  for edit harms in @harms { harms.lose_disk(bay, :pulled, @now) }
   @spare_due = @now + courier_hours * calendar.ticks_per_hour
   @is_filling[bay] = true
   @note(:disk_replaced(bay))
@@ -324,6 +329,7 @@ fn Week.rebuild(edit self, at: Int) {
 
   @read(at, :rebuild)
   if @array.stripes[at].is_repairable() { _ = @array.repair_next() }
+  @harms[at].forget_mended(@array.stripes[at])
 }
 
 fn Week.check(edit self, at: Int) {
@@ -344,6 +350,7 @@ fn Week.back_up(edit self, at: Int) {
   @read(at, :backup)
   loses_changes = @array.stripes[at].can_be_restored() and @tape.backups[at] == :outdated
   @tape.work_on(edit @array, at)
+  @harms[at].forget_mended(@array.stripes[at])
   if loses_changes { @books.lose_changes() }
   @note_fates()
 }
@@ -373,7 +380,10 @@ fn Week.undergo(edit self, happening: Happening) {
   }
 
   match happening {
-    :bad_spot(at, bay) => if @array.disks[bay] != :replacement { @array.hide_bad_spot(at, bay) }
+    :bad_spot(at, bay) => if @array.disks[bay] != :replacement {
+      @array.hide_bad_spot(at, bay)
+      @harms[at].hide_bad_spot(bay, @now)
+    }
     :clicking(bay) => if @array.disks[bay] == :aging {
       @array.start_clicking(bay)
       @note(:disk_clicking(bay))
@@ -396,6 +406,7 @@ fn Week.lose_disk(edit self, bay: Bay) {
   claim if old @declares_truly() { was_foretold(self, old self) }
 
   @array.lose_disk(bay)
+  for edit harms in @harms { harms.lose_disk(bay, :failed, @now) }
   @note(:disk_failed(bay))
   @note_fates()
   proof losses_were_foretold(bay, self, old self)
@@ -412,6 +423,7 @@ fn Week.read(edit self, at: Int, reader: Reader) {
 
   before = @array.stripes[at]
   @array.read(at)
+  @harms[at].read(Finding { reader, tick: @now })
   @last_read[at] = @now
   prove if every bay in 0..bay_count { not before.hides_spot(bay) } {
     @array.stripes[at].pieces == before.pieces
