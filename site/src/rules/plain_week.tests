@@ -2,7 +2,9 @@
 // code, so that one slip can't change both.
 import ./array { Disk }
 import ./catalog
+import ./harm { Exit, Finding }
 import ./journal { Event, Fate, Reader }
+import ./post_mortem { Cause, LostPiece, LostStripe }
 import ./scenario { Cue, Happening, Setup }
 import ./stripe { Bay, Stripe }
 import ./tape { Backup }
@@ -27,6 +29,11 @@ pub data PlainWeek {
   outdated_restores: Int = 0,
   // This leaves out what became of files, and the end of a disk's rebuild.
   log: List<(Int, Event)>,
+  // For each stripe, all that has struck its pieces since each was last written, oldest first.
+  blows: List<List<LostPiece>>,
+  // For each stripe, when it first had fewer than four good pieces, and when that was first known.
+  first_short: List<Int?> = List.filled(catalog.stripe_count, none),
+  first_declared: List<Int?> = List.filled(catalog.stripe_count, none),
 }
 
 // The jobs are numbered in the order in which they run.
@@ -57,7 +64,18 @@ pub fn PlainWeek.new(setup: Setup) -> PlainWeek {
     }),
     script: setup.script,
     log: [(0, :disk_failed(setup.dead_bay))],
+    blows: setup.array.stripes.map(it => first_blows(cells_of(it))),
   }
+}
+
+fn first_blows(cells: [Cell]) -> List<LostPiece> {
+  var blows = List<LostPiece>()
+  for bay, cell in cells {
+    if cell == :hidden { blows.push(LostPiece { bay, tick: -1, cause: :bad_spot(none) }) }
+    if cell == :missing { blows.push(LostPiece { bay, tick: 0, cause: :disk(:failed) }) }
+  }
+
+  blows
 }
 
 // The pieces that the console believes in.
@@ -102,14 +120,25 @@ pub fn PlainWeek.pin(edit self, file: catalog.OfficeFile, is_pinned: Bool) {
 pub fn PlainWeek.replace_disk(edit self, bay: Bay) {
   if @spare_due is not none { return }
   @spare_due = @now + 26 * 6
-  @swap_out(bay, :replacement, :blank)
+  @swap_out(bay, :replacement, :blank, :pulled)
   @log.push((@now, :disk_replaced(bay)))
+  @note_times()
 }
 
-fn PlainWeek.swap_out(edit self, bay: Bay, disk: Disk, left: Cell) {
+fn PlainWeek.swap_out(edit self, bay: Bay, disk: Disk, left: Cell, exit: Exit) {
   @disks[bay] = disk
-  for edit each_stripe in @stripes {
-    if each_stripe.cells[bay] != :unused { each_stripe.cells[bay] = left }
+  for at in 0..@stripes.size {
+    if @stripes[at].cells[bay] == :unused { continue }
+    @stripes[at].cells[bay] = left
+    @blows[at].push(LostPiece { bay, tick: @now, cause: :disk(exit) })
+  }
+}
+
+fn PlainWeek.note_times(edit self) {
+  for at, it in @stripes {
+    good = it.cells.count(cell => cell == :good)
+    if good < 4 and @first_short[at] is none { @first_short[at] = @now }
+    if it.left() < 4 and @first_declared[at] is none { @first_declared[at] = @now }
   }
 }
 
@@ -119,6 +148,9 @@ fn PlainWeek.read(edit self, at: Int, reader: Reader) {
     if @stripes[at].cells[bay] != :hidden { continue }
     @stripes[at].cells[bay] = :bad
     @log.push((@now, :bad_spot_found(at, bay, reader)))
+    for edit blow in @blows[at] {
+      if blow.bay == bay { blow.cause = :bad_spot(Finding { reader, tick: @now }) }
+    }
   }
 }
 
@@ -152,19 +184,22 @@ fn PlainWeek.work_on(edit self, job: Int, at: Int) {
   }
 
   if job == backup and @stripes[at].left() >= 4 { @stripes[at].backup = :current }
+  cells = @stripes[at].cells
+  @blows[at].retain(blow => cells[blow.bay] != :good)
 }
 
 fn PlainWeek.undergo(edit self, happening: Happening) {
   match happening {
     :bad_spot(at, bay) => if @disks[bay] != :replacement and @stripes[at].cells[bay] == :good {
       @stripes[at].cells[bay] = :hidden
+      @blows[at].push(LostPiece { bay, tick: @now, cause: :bad_spot(none) })
     }
     :clicking(bay) => if @disks[bay] == :aging {
       @disks[bay] = :clicking
       @log.push((@now, :disk_clicking(bay)))
     }
     :failure(bay) => if @disks[bay] == :clicking {
-      @swap_out(bay, :dead, :missing)
+      @swap_out(bay, :dead, :missing, :failed)
       @log.push((@now, :disk_failed(bay)))
     }
     :opened(at) => @read(at, :staff)
@@ -202,7 +237,33 @@ pub fn PlainWeek.advance(edit self, planned: [Int]) -> Int {
     for at in 0..@stripes.size { @read(at, :audit) }
   }
 
+  @note_times()
   10 - given.sum()
+}
+
+// Once the week is over, the time of passing saving is the one that was noted when it happened, and
+// owes nothing to the list.
+pub fn PlainWeek.post_mortem(self, file: catalog.OfficeFile) -> List<LostStripe> {
+  is_over = @now == 105 * 6
+  var lost = List<LostStripe>()
+  for at in file.start..file.end {
+    if @stripes[at].left() >= 4 or @stripes[at].backup != :absent { continue }
+    told = @blows[at].filter(blow => is_over or blow.cause != Cause.bad_spot(none))
+    pieces = [0, 1, 2, 3, 4, 5, 6, 7]
+      .filter_map(bay => told.first_where(blow => blow.bay == bay))
+      .sorted_by(blow => (blow.tick, blow.bay))
+
+    var outnumbered = 0
+    while pieces.count(it => it.tick <= outnumbered) <= file.spare { outnumbered += 1 }
+    lost.push(LostStripe {
+      at,
+      pieces,
+      passed_saving: if is_over { @first_short[at] else panic("it's short") } else { outnumbered },
+      declared: @first_declared[at] else panic("it's unreadable"),
+    })
+  }
+
+  lost
 }
 
 // What the forecast's rule has for one tick: the tenths that the staff are left, and the number of

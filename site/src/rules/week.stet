@@ -7,6 +7,7 @@ import ./journal { Entry, Event, Fate, Reader }
 import ./losses { Losses }
 import ./office
 import ./plan { Job, Plan, Shares, Split }
+import ./post_mortem { LostStripe }
 import ./repair_order
 import ./risk
 import ./scenario { Cue, Happening, Scenario }
@@ -91,6 +92,18 @@ pub fn Week.losses_without(self, bay: Bay) -> Losses {
   var supposed = @array
   supposed.lose_disk(bay)
   losses.between(@fates, catalog.files.map(file => journal.fate_of(file, supposed.stripes, @tape)))
+}
+
+// The file's stripes that are unreadable and have no copy, and how each came to be so.
+pub fn Week.post_mortem(self, file: catalog.OfficeFile) -> List<LostStripe> {
+  var lost = List<LostStripe>()
+  for at in file.start..file.end {
+    if @tape.is_gone_for_good(@array.stripes, at) {
+      lost.push(post_mortem.explain(at, @harms[at], @array.stripes[at].spare, @is_over()))
+    }
+  }
+
+  lost
 }
 
 pub fn Week.make(edit self, move: Move) {

@@ -384,6 +384,7 @@ fn expect_agreement(week: Week, plain: PlainWeek) {
 
   expect (week.now, week.array.disks, week.spare_due) == (plain.now, plain.disks, plain.spare_due)
   expect week.fates == catalog.files.map(file => plain.fate_of(file))
+  for file in catalog.files { expect week.post_mortem(file) == plain.post_mortem(file) }
   expect_true_log(week)
   expect_rebuilds_logged(week)
   logged = week.journal.filter(it => it.event is not :file_became(..) | :disk_rebuilt(_))
@@ -508,6 +509,11 @@ test "the model's weeks are eventful enough for their agreement to mean somethin
   expect Fate.all.all(fate => events.any(it => it is :file_became(_, became) and became == fate))
   expect events.any(it => it is :disk_rebuilt(_))
     and played.any(((_, plain)) => plain.outdated_restores > 0)
+
+  causes = played
+    .flat_map(((week, _)) => catalog.files.flat_map(file => week.post_mortem(file)))
+    .flat_map(lost => lost.pieces.map(piece => piece.cause))
+  expect causes.has(:disk(:failed)) and causes.has(:disk(:pulled)) and causes.has(:bad_spot(none))
 }
 
 // A week that goes just as the forecast supposes. No bad spot is hidden, and every two hours the
@@ -579,4 +585,16 @@ test "no forecast or warning gives away a hidden bad spot, or what's still to co
   (week, twin) = twins_from(seed)
   expect forecast.work_ahead(week) == forecast.work_ahead(twin)
   for bay in 0..bay_count { expect week.losses_without(bay) == twin.losses_without(bay) }
+}
+
+test "no post-mortem gives away a spot that's hidden, or that went unread with its disk" (
+  seed: u32,
+  pulled: Bay,
+) {
+  set_time_limit(2m)
+  (one, other) = twins_from(seed)
+  var week = one, twin = other
+  week.make(:replace_disk(pulled))
+  twin.make(:replace_disk(pulled))
+  for file in catalog.files { expect week.post_mortem(file) == twin.post_mortem(file) }
 }
