@@ -2,6 +2,7 @@
 import icons { Icon }
 import widgets/shortcuts
 import ./game
+import ./rules/catalog
 import ./views/banner { Banner }
 import ./views/briefing { Briefing }
 import ./views/clock { WeekClock }
@@ -11,6 +12,7 @@ import ./views/inspector { Inspector }
 import ./views/log { EventLog }
 import ./views/office_panel { OfficePanel }
 import ./views/planner { Planner }
+import ./views/post_mortem { PostMortem }
 import ./views/pulling { PullDialog }
 import ./views/rack { Rack }
 import ./views/report { Report }
@@ -38,6 +40,7 @@ view Page() {
       :report => <Report/>
       :inspecting(at) => <Inspector at={at}/>
       :pulling(bay) => <PullDialog bay={bay}/>
+      :post_mortem(id, _) => <PostMortem file={catalog.files[id]}/>
     }
   </main>
 }

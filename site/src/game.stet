@@ -1,6 +1,7 @@
 // The week that's being played, and its clock.
 import storage
 import ./best
+import ./rules/catalog { FileId }
 import ./rules/forecast
 import ./rules/goals
 import ./rules/journal { Event }
@@ -16,7 +17,14 @@ pub table Speed | label: Str | tick_time: Duration {
 }
 
 // A dialog that covers the console. The clock waits while one is open.
-pub type Overlay = nothing | briefing | help | pulling(Bay) | inspecting(at: Int) | report
+pub type Overlay =
+  | nothing
+  | briefing
+  | help
+  | pulling(Bay)
+  | inspecting(at: Int)
+  | report
+  | post_mortem(file: FileId, opened_from: Overlay)
 
 live saved = storage.slot("week", Record {}, on.outside_change: follow_other_tab())
 
@@ -46,7 +54,7 @@ pub fn start(wanted: Scenario, seed: WeekNumber) {
 // Every tab has the same week, so that one which was left open can't save an older one over it.
 fn follow_other_tab() {
   take_up(@saved.found else return)
-  if @overlay is :pulling(_) | :report { @overlay = :nothing }
+  if @overlay is :pulling(_) | :report | :post_mortem(..) { @overlay = :nothing }
 }
 
 fn take_up(wanted: Record) {
@@ -71,7 +79,14 @@ pub fn make(move: Move) {
 
 pub fn open(wanted: Overlay) { @overlay = wanted }
 
-pub fn close() { @overlay = :nothing }
+pub fn open_post_mortem(file: FileId) { @overlay = :post_mortem(file, @overlay) }
+
+pub fn close() {
+  @overlay = match @overlay {
+    :post_mortem(_, opened_from) => opened_from
+    else => :nothing
+  }
+}
 
 pub fn toggle_clock() {
   if @is_running { @is_running = false } else { run_at(@speed) }

@@ -1,9 +1,10 @@
 // Steps that the page tests share.
 import json
-import test_tabs { BrowserTab, open_blank_tab, open_tab, wait }
-import ./rules/calendar { Shift }
+import test_tabs { BrowserTab, css, open_blank_tab, open_tab, wait }
+import ./rules/calendar { Day, Shift }
 import ./rules/plan { Job, Shares }
 import ./rules/record { Record, TimedMove }
+import ./rules/scenario { Scenario, WeekNumber }
 
 // This is tax week number 1, in which disk 8 is the dead one.
 pub fn begin_week() -> BrowserTab {
@@ -35,4 +36,25 @@ pub fn play_to_the_end(tab: BrowserTab) {
 // The moves that set a shift's three sliders on Monday at 08:00. They're in tenths.
 pub fn sliders(shift: Shift, shares: [Shares; 3]) -> List<TimedMove> {
   Job.all.map(job => TimedMove { tick: 0, move: :give(shift, job, shares[Int(job)]) })
+}
+
+pub fn time(day: Day, hour: Int, minute: Int) -> Int { calendar.tick_at(day, hour) + minute / 10 }
+
+// A week in which the sliders are left alone, and each disk is replaced at the moment that it dies.
+pub fn by_default(chosen: Scenario, number: WeekNumber, now: Int) -> Record {
+  var saved = Record { scenario: chosen, number }, played = saved.replay()
+  loop {
+    if played.array.disks.find(:dead) is some(bay) and played.can_replace_disk() {
+      played.make(:replace_disk(bay))
+      saved.moves.push(TimedMove { tick: played.now, move: :replace_disk(bay) })
+    }
+
+    if played.now == now { return Record { ..saved, now } }
+    played.advance()
+  }
+}
+
+pub fn inspect(tab: BrowserTab, name: Str) {
+  tab.click("All (24)")
+  tab.click(css(".file-name", text: name))
 }

@@ -2,7 +2,7 @@
 header { display: flex; flex-wrap: wrap; align-items: center; gap: 2px 12px }
 header p { flex-basis: 100% }
 p { margin: 0 }
-footer { display: flex; justify-content: end }
+footer { display: flex; justify-content: end; gap: 8px }
 
 .cards {
   --sound: #2f7566;

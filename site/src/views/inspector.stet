@@ -50,7 +50,12 @@ pub view Inspector(at: Int) {
         }
       </tabs.Tabs>
       <tabs.Panel id="stripes" class="stripe"><StripeDetail at={at}/></tabs.Panel>
-      <footer><button autofocus on.click={game.close()}>"Close"</button></footer>
+      <footer>
+        if game.current.fates[@file.id] == :gone {
+          <button class="primary" on.click={game.open_post_mortem(@file.id)}>"Post-mortem"</button>
+        }
+        <button autofocus on.click={game.close()}>"Close"</button>
+      </footer>
     </div>
   </dialog.Dialog>
 }

@@ -25,7 +25,7 @@ pub view Report() {
       <WeekChart/>
       <p class="audit">{audit_text(game.current)}</p>
       <footer>
-        <button class="ghost" on.click={game.close()}>"Look at the array"</button>
+        <button class="ghost" autofocus on.click={game.close()}>"Look at the array"</button>
         <button on.click={game.start(game.record.scenario, game.record.number)}>
           "Same week again"
         </button>
@@ -47,19 +47,34 @@ view Outcome(goal: Goal) {
           if @is_met { ": met" } else { ": missed" }
         </span>
       </b>
-      <p class="detail">{detail(goal, game.current)}</p>
+      <p class="detail"><Detail goal={goal} is_met={@is_met}/></p>
     </div>
   </li>
 }
 
-fn detail(goal: Goal, played: Week) -> Text {
+view Detail(goal: Goal, is_met: Bool) {
   match goal {
-    :keep_files if goal.is_met(played) => "Every file is still there."
-    :keep_files => "Lost: {wording.names_of(goals.files_gone(played))}."
-    :file_returns => "The staff filed {played.books.returns_filed()} of {office.returns_due}."
-    :leave_safe if goal.is_met(played) => "Every remaining file would survive another failure."
-    :leave_safe => "Still exposed: {wording.names_of(goals.files_exposed(played))}."
+    :keep_files if is_met => "Every file is still there."
+    :keep_files => <LostFiles/>
+    :file_returns => "The staff filed {game.current.books.returns_filed()} of {office.returns_due}."
+    :leave_safe if is_met => "Every remaining file would survive another failure."
+    :leave_safe => "Still exposed: {wording.names_of(goals.files_exposed(game.current))}."
   }
+}
+
+view LostFiles() {
+  live gone = goals.files_gone(game.current)
+
+  "Lost: "
+  for place, file in @gone {
+    if place > 0 {
+      if place == @gone.size - 1 { " and " } else { ", " }
+    }
+    <button class="link" title="See why it was lost" on.click={game.open_post_mortem(file.id)}>
+      {file.name}
+    </button>
+  }
+  "."
 }
 
 fn audit_text(played: Week) -> Text {

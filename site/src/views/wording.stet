@@ -53,6 +53,9 @@ pub fn last_read_text(tick: Int?) -> Text {
   "It was last read on {calendar.stamp(at)}."
 }
 
+// Such as "Thursday at 06:40".
+pub fn time_of(tick: Int) -> Text { "{calendar.day_of(tick).label} at {calendar.time_text(tick)}" }
+
 pub fn arrival_text(due: Int) -> Text {
   if due < calendar.deadline { calendar.stamp(due) } else { "next week" }
 }

@@ -1,0 +1,24 @@
+.post-mortem { display: grid; gap: 16px }
+h2 { outline: none }
+h3 { margin: 0 0 6px; font-size: 1.07rem }
+p { margin: 0 }
+.verdict { color: var(--foreground) }
+footer { display: flex; justify-content: end; gap: 8px }
+
+/* The losses are beads on a thread, and those that took the stripe past saving are filled in. */
+ol { margin: 0 0 8px 5px; padding: 0; border-inline-start: 2px solid var(--border); list-style: none }
+li { position: relative; margin: 0; padding: 3px 0 3px 16px }
+
+li::before {
+  content: "";
+  position: absolute;
+  inset: calc(0.5lh - 2px) auto auto -6px;
+  box-sizing: border-box;
+  width: 10px;
+  height: 10px;
+  border: 2px solid var(--lost);
+  border-radius: 50%;
+  background: var(--popover);
+}
+
+.fatal-blow::before { background: var(--lost) }
