@@ -3,10 +3,12 @@ import icons { Icon }
 import widgets/shortcuts
 import ./game
 import ./rules/catalog
+import ./rules/goals
 import ./views/banner { Banner }
 import ./views/briefing { Briefing }
 import ./views/clock { WeekClock }
 import ./views/file_list { FileList }
+import ./views/going_back { GoBackDialog }
 import ./views/help { Help }
 import ./views/inspector { Inspector }
 import ./views/log { EventLog }
@@ -41,6 +43,7 @@ view Page() {
       :inspecting(at) => <Inspector at={at}/>
       :pulling(bay) => <PullDialog bay={bay}/>
       :post_mortem(id, _) => <PostMortem file={catalog.files[id]}/>
+      :going_back(offered, _) => <GoBackDialog offered={offered}/>
     }
   </main>
 }
@@ -51,7 +54,7 @@ view Masthead() {
       <h1>"Rebuilding the Old Server"</h1>
       <p>"Hartley & Voss · {game.record.scenario.title}, no. {game.record.number}"</p>
     </hgroup>
-    <Tally/>
+    <Tally score={goals.score(game.current)}/>
     <WeekClock/>
     <div class="extras">
       <button class="ghost" aria-label="New week" on.click={game.open(:briefing)}>

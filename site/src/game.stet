@@ -5,7 +5,7 @@ import ./rules/catalog { FileId }
 import ./rules/forecast
 import ./rules/goals
 import ./rules/journal { Event }
-import ./rules/record { Record, TimedMove }
+import ./rules/record { Record, Tick, TimedMove }
 import ./rules/scenario { Scenario, WeekNumber }
 import ./rules/stripe { Bay }
 import ./rules/week { Move }
@@ -25,6 +25,7 @@ pub type Overlay =
   | inspecting(at: Int)
   | report
   | post_mortem(file: FileId, opened_from: Overlay)
+  | going_back(offered: Tick, opened_from: Overlay)
 
 live saved = storage.slot("week", Record {}, on.outside_change: follow_other_tab())
 
@@ -51,10 +52,21 @@ pub fn start(wanted: Scenario, seed: WeekNumber) {
   @overlay = :nothing
 }
 
+pub fn go_back(moment: Tick) {
+  var wanted = copy @record
+  if not wanted.go_back(moment) { return }
+  take_up(wanted)
+  @saved.set(@record)
+  @overlay = :nothing
+
+  // Monday's dead disk came with the week, and never stopped the clock.
+  if moment > 0 { raise_alarms() }
+}
+
 // Every tab has the same week, so that one which was left open can't save an older one over it.
 fn follow_other_tab() {
   take_up(@saved.found else return)
-  if @overlay is :pulling(_) | :report | :post_mortem(..) { @overlay = :nothing }
+  if @overlay is :pulling(_) | :report | :post_mortem(..) | :going_back(..) { @overlay = :nothing }
 }
 
 fn take_up(wanted: Record) {
@@ -81,9 +93,11 @@ pub fn open(wanted: Overlay) { @overlay = wanted }
 
 pub fn open_post_mortem(file: FileId) { @overlay = :post_mortem(file, @overlay) }
 
+pub fn offer_to_go_back(moment: Tick) { @overlay = :going_back(moment, @overlay) }
+
 pub fn close() {
   @overlay = match @overlay {
-    :post_mortem(_, opened_from) => opened_from
+    :post_mortem(_, opened_from) | :going_back(_, opened_from) => opened_from
     else => :nothing
   }
 }
@@ -112,7 +126,6 @@ task keep_time {
 }
 
 fn tick() {
-  seen = @current.journal.size
   @current.advance()
   @record.now = @current.now
   @saved.set(@record)
@@ -123,7 +136,13 @@ fn tick() {
     return
   }
 
-  @alarms = @current.journal[seen..].map(entry => entry.event).filter(needs_a_decision)
+  raise_alarms()
+}
+
+// The clock has just reached this moment, so all of the log's entries for it are the last tick's.
+fn raise_alarms() {
+  latest = @current.journal.filter(entry => entry.tick == @current.now)
+  @alarms = latest.map(entry => entry.event).filter(needs_a_decision)
   if @is_alarmed { @is_running = false }
 }
 

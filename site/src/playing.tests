@@ -58,3 +58,9 @@ pub fn inspect(tab: BrowserTab, name: Str) {
   tab.click("All (24)")
   tab.click(css(".file-name", text: name))
 }
+
+pub fn go_back_to(tab: BrowserTab, moment: Int) {
+  tab.click(css(if tab.count(css(".report")) > 0 { ".report .go-back" } else { ".clock .go-back" }))
+  tab.type("Moment to go back to", "{moment}")
+  tab.click("Confirm and go back")
+}

@@ -9,6 +9,16 @@ pub table Goal | label: Str {
   leave_safe   | "Leave no file at risk or waiting for the tape"
 }
 
+pub data Score { at_risk: Int, lost: Int, returns: Int }
+
+pub fn score(played: Week) -> Score {
+  Score {
+    at_risk: played.files_at_risk().size,
+    lost: files_gone(played).size,
+    returns: played.books.returns_filed(),
+  }
+}
+
 pub fn files_gone(played: Week) -> List<catalog.OfficeFile> {
   catalog.files.filter(file => played.fates[file.id] == :gone)
 }

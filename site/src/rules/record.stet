@@ -2,7 +2,7 @@
 // hidden bad spots included, and can't produce an array that breaks the rules.
 import json { Json }
 import ./calendar
-import ./goals
+import ./goals { Score }
 import ./scenario { Scenario, WeekNumber }
 import ./week { Move, Week }
 
@@ -20,9 +20,6 @@ pub data Record {
 
 pub Record is Json
 
-// The three figures that the week is judged by.
-pub data Score { at_risk: Int, lost: Int, returns: Int }
-
 pub fn Record.is_practice(self) -> Bool { @times_gone_back > 0 }
 
 pub fn Record.has_begun(self) -> Bool { @now > 0 or not @moves.is_empty() or @is_practice() }
@@ -36,12 +33,7 @@ pub fn Record.replay(self) -> Week {
 // The score at each moment from Monday to now, as the clock reached it.
 pub fn Record.scores(self) -> List<Score> {
   var scores = List<Score>()
-  _ = @play(played => scores.push(Score {
-    at_risk: played.files_at_risk().size,
-    lost: goals.files_gone(played).size,
-    returns: played.books.returns_filed(),
-  }))
-
+  _ = @play(played => scores.push(goals.score(played)))
   scores
 }
 

@@ -1,4 +1,4 @@
-// The time of day, and the buttons that run and stop it.
+// The time of day, and the buttons that run it, stop it and put it back.
 import icons { Icon }
 import ../game { Speed }
 import ../rules/calendar
@@ -12,6 +12,10 @@ pub view WeekClock() {
       <Icon name={if calendar.shift_of(@now) == :day { icons.sun } else { icons.moon }}/>
       <span>"{calendar.day_of(@now).label} " <b>{calendar.time_text(@now)}</b></span>
     </p>
+    <button class="go-back" aria-label="Go back" on.click={game.offer_to_go_back(@now)}>
+      <Icon name={icons.rewind}/>
+      <span class="wide-only">"Go back"</span>
+    </button>
     <button class="primary run" disabled={@is_over} on.click={game.toggle_clock()}>
       <Icon name={if game.is_running { icons.pause } else { icons.play }}/>
       if game.is_running { "Pause" } else { "Run" }

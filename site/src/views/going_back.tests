@@ -1,0 +1,94 @@
+import json
+import test_tabs { BrowserTab, css, open_blank_tab, open_tab, role, wait }
+import ../playing { begin_week, by_default, go_back_to, resume, time }
+import ../rules/calendar { deadline }
+import ../rules/record { Record, TimedMove }
+
+with test_tabs
+
+fn console(tab: BrowserTab) -> List<Text> {
+  tab.texts(css(".tally, .clock, .banner, .rack, .desk"))
+}
+
+test "going back to the moment of a pull undoes it, and keeps the earlier moves" {
+  tab = begin_week()
+  tab.type("Back up, office hours", "10")
+  tab.click("Run")
+  wait(1600ms)
+  tab.click("Disk 1: Aging")
+  tab.click("Pull it")
+  expect tab.texts(css(".tally dd"))[..2] == ["21", "2"]
+
+  tab.click("Go back")
+  expect tab.texts(css(".moment")) == ["Monday 08:30"]
+  expect tab.texts(css("dialog dd"))[..2] == ["6", "0"] and tab.is_disabled("Ten minutes later")
+  tab.click("Confirm and go back")
+  expect tab.texts(role(:timer)) == ["Monday 08:30"]
+    and tab.texts(css(".tally dd"))[..2] == ["6", "0"]
+  expect tab.is_visible("Disk 1: Aging") and tab.is_visible("One spare on the shelf")
+  expect tab.value("Back up, office hours") == "10"
+  expect tab.texts(css(".log .what")) == ["Disk 8 has failed."] and tab.count(css(".banner b")) == 0
+
+  before = tab.stored(:local, "week")
+  tab.click("Go back")
+  expect tab.is_disabled("Confirm and go back")
+  expect tab.is_visible("That's how the week stands now, so there's nothing to undo.")
+  tab.click("Ten minutes earlier")
+  expect tab.texts(css(".moment")) == ["Monday 08:20"]
+    and not tab.is_disabled("Confirm and go back")
+  tab.click("Cancel")
+  expect tab.stored(:local, "week") == before
+}
+
+test "the clock waits for the choice, goes on if it's canceled, and stops if it's confirmed" {
+  tab = resume(Record { now: 6 })
+  tab.click("Run")
+  tab.click("Go back")
+  tab.type("Moment to go back to", "0")
+  wait(1m)
+  expect tab.texts(role(:timer)) == ["Monday 09:00"] and tab.is_disabled("Ten minutes earlier")
+  tab.press("escape")
+  wait(600ms)
+  expect tab.texts(role(:timer)) == ["Monday 09:10"]
+
+  go_back_to(tab, 2)
+  wait(1m)
+  expect tab.texts(role(:timer)) == ["Monday 08:20"] and tab.is_visible("Run")
+}
+
+test "after going back from Friday, the console is as if the week had been played only that far" {
+  set_time_limit(2m)
+
+  // Disk 4 starts to click, disk 4 fails, and the rebuild finds Holt Farms lost.
+  moment = each(time(:tuesday, 16, 40), time(:wednesday, 6, 20), time(:thursday, 6, 40))
+  played = open_blank_tab(browser: "another")
+  played.store(:local, "week", json.encode(by_default(:busy, 1, moment - 1)))
+  played.visit("/")
+  played.click("Run")
+  wait(600ms)
+  expect played.count(css(".banner b")) == 1
+
+  tab = resume(by_default(:busy, 1, deadline))
+  tab.click("See the report")
+  tab.click(css(".report button", text: "Go back"))
+  tab.type("Moment to go back to", "{moment}")
+  expect tab.texts(css("dialog dd")) == played.texts(css(".tally dd"))
+  tab.click("Confirm and go back")
+  expect console(tab) == console(played) and tab.count(css("dialog")) == 0
+  for path in [".done", ".expected", ".at-risk"] {
+    expect tab.attribute(css("path{path}"), "d") == played.attribute(css("path{path}"), "d")
+  }
+}
+
+test "another tab follows, and drops a choice that was about the old week" {
+  first = resume(Record { moves: [TimedMove { tick: 4, move: :replace_disk(7) }], now: 9 })
+  second = open_tab("/")
+  second.click("Go back")
+  go_back_to(first, 4)
+  expect second.count(css("dialog")) == 0 and console(second) == console(first)
+  expect second.is_visible("Disk 8: Dead")
+
+  go_back_to(second, 3)
+  expect json.decode<Record>(first.stored(:local, "week") else "")
+    == Record { now: 3, times_gone_back: 2 }
+}
