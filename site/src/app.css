@@ -12,6 +12,7 @@ hgroup { margin-inline-end: auto }
 .extras { display: flex; align-items: center }
 h1 { margin: 0; font-size: 1.65rem; line-height: 1.15 }
 hgroup p { margin: 0; color: var(--muted-foreground) }
+.practice { padding: 1px 6px; border-radius: 5px; background: var(--selected); color: var(--primary-text); font-weight: 600 }
 
 .desk { display: grid; grid-template-columns: minmax(0, 4fr) minmax(0, 6fr) minmax(0, 4.4fr); gap: 12px }
 .news { display: grid; grid-template: auto 1fr / minmax(0, 1fr); gap: 12px }

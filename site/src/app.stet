@@ -19,6 +19,7 @@ import ./views/pulling { PullDialog }
 import ./views/rack { Rack }
 import ./views/report { Report }
 import ./views/tally { Tally }
+import ./views/wording
 
 view Page() {
   var listener = shortcuts.Listener()
@@ -52,7 +53,14 @@ view Masthead() {
   <header>
     <hgroup>
       <h1>"Rebuilding the Old Server"</h1>
-      <p>"Hartley & Voss · {game.record.scenario.title}, no. {game.record.number}"</p>
+      <p>
+        if game.record.is_practice() {
+          <b class="practice">"Practice, went back {wording.times_text(game.record.times_gone_back)}"</b>
+        } else {
+          "Hartley & Voss"
+        }
+        " · {game.record.scenario.title}, no. {game.record.number}"
+      </p>
     </hgroup>
     <Tally score={goals.score(game.current)}/>
     <WeekClock/>

@@ -132,7 +132,7 @@ fn tick() {
   if @current.is_over() {
     @is_running = false
     @overlay = :report
-    best.note(@record.scenario, goals.stars(@current))
+    if not @record.is_practice() { best.note(@record.scenario, goals.stars(@current)) }
     return
   }
 

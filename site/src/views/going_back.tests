@@ -1,6 +1,6 @@
 import json
 import test_tabs { BrowserTab, css, open_blank_tab, open_tab, role, wait }
-import ../playing { begin_week, by_default, go_back_to, resume, time }
+import ../playing { begin_week, by_default, go_back_to, play_to_the_end, resume, time }
 import ../rules/calendar { deadline }
 import ../rules/record { Record, TimedMove }
 
@@ -38,6 +38,7 @@ test "going back to the moment of a pull undoes it, and keeps the earlier moves"
     and not tab.is_disabled("Confirm and go back")
   tab.click("Cancel")
   expect tab.stored(:local, "week") == before
+  expect tab.texts(css(".practice")) == ["Practice, went back once"]
 }
 
 test "the clock waits for the choice, goes on if it's canceled, and stops if it's confirmed" {
@@ -91,4 +92,54 @@ test "another tab follows, and drops a choice that was about the old week" {
   go_back_to(second, 3)
   expect json.decode<Record>(first.stored(:local, "week") else "")
     == Record { now: 3, times_gone_back: 2 }
+  expect first.texts(css("hgroup p")) == ["Practice, went back twice · Tax week, no. 1"]
+}
+
+fn best_stars() -> List<Text> {
+  other = open_tab("/")
+  if other.count(css("dialog")) == 0 { other.click("New week") }
+  stars = other.texts(css(".best"))
+  other.close()
+  stars
+}
+
+test "a practice week earns its stars but not a best, and starting afresh ends the practice" {
+  set_time_limit(2m)
+  tab = open_tab("/")
+  tab.click("A kind week")
+  tab.click("Start the week")
+  tab.click("Run")
+  wait(3100ms)
+  expect tab.texts(role(:timer)) == ["Monday 09:00"]
+  go_back_to(tab, 0)
+  tab.reload()
+  expect tab.is_visible("Disk 8: Dead") and tab.count(css("dialog")) == 0
+  expect tab.texts(css(".practice")) == ["Practice, went back once"]
+
+  play_to_the_end(tab)
+  expect tab.count(css(".met")) == 2 and best_stars().is_empty()
+  expect tab.texts(css(".report .practice"))
+    == ["You went back once, so this week was practice and doesn't change your best stars."]
+
+  tab.click("Same week again")
+  play_to_the_end(tab)
+  expect tab.count(css(".practice")) == 0 and best_stars() == ["★★☆"]
+  go_back_to(tab, 0)
+  expect best_stars() == ["★★☆"]
+}
+
+test "a practice week that's back at Monday is under way, and any new week isn't practice" {
+  tab = resume(Record { times_gone_back: 3 })
+  tab.click("New week")
+  tab.click(each("Tax week", "A kind week"))
+  tab.click("Give up and start over")
+  expect tab.count(css(".practice")) == 0
+}
+
+test "a week that was saved before there was any going back isn't practice" {
+  tab = open_blank_tab()
+  tab.store(:local, "week", `{"scenario":"busy","number":1,"now":6,"moves":[]}`)
+  tab.visit("/")
+  expect tab.texts(role(:timer)) == ["Monday 09:00"]
+  expect tab.texts(css("hgroup p")) == ["Hartley & Voss · Tax week, no. 1"]
 }

@@ -22,6 +22,12 @@ pub view Report() {
       <ul>
         for goal in Goal.all { <Outcome goal={goal}/> }
       </ul>
+      if game.record.is_practice() {
+        <p class="practice alert">
+          "You went back {wording.times_text(game.record.times_gone_back)}, "
+          "so this week was practice and doesn't change your best stars."
+        </p>
+      }
       <WeekChart/>
       <p class="audit">{audit_text(game.current)}</p>
       <footer>

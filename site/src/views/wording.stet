@@ -54,7 +54,17 @@ pub fn last_read_text(tick: Int?) -> Text {
 }
 
 // Such as "Thursday at 06:40".
-pub fn time_of(tick: Int) -> Text { "{calendar.day_of(tick).label} at {calendar.time_text(tick)}" }
+pub fn time_of(tick: Int) -> Text {
+  "{calendar.day_of(tick).label} at {calendar.time_text(tick)}"
+}
+
+pub fn times_text(count: Int) -> Text {
+  match count {
+    1 => "once"
+    2 => "twice"
+    else => "{count} times"
+  }
+}
 
 pub fn arrival_text(due: Int) -> Text {
   if due < calendar.deadline { calendar.stamp(due) } else { "next week" }
@@ -63,3 +73,4 @@ pub fn arrival_text(due: Int) -> Text {
 expect names_of(catalog.files[..1]) == "Client list"
 expect names_of(catalog.files[..3]) == "Client list, Alder Dental and Returns 2019"
 expect names_of(catalog.files[..4], most: 2) == "Client list, Alder Dental and 2 more"
+expect [1, 2, 3].map(times_text) == ["once", "twice", "3 times"]
