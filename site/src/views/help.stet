@@ -44,6 +44,18 @@ pub view Help() {
           <b>"Point at a disk"</b>
           " to see what it would take with it, and press it to replace it. Press a stripe to look inside."
         </li>
+        <li>
+          <b>"A post-mortem"</b>
+          " says what took each piece of a file that's lost for good, and when it passed saving. "
+          "Open it from the file's inspector, or from its name in the report. "
+          "Bad spots that no read has found are told only once the week is over."
+        </li>
+        <li>
+          <b>"Go back"</b>
+          " returns to any earlier moment, and drops your moves from then on. The same mishaps lie ahead. "
+          "A post-mortem's Try again offers two hours before the file passed saving. "
+          "Either makes the week practice, which doesn't change your best stars."
+        </li>
       </ul>
       <shortcuts.Sheet commands={commands}/>
       <footer><button on.click={game.close()}>"Close"</button></footer>

@@ -1,4 +1,4 @@
-import test_tabs { role, wait }
+import test_tabs { css, role, wait }
 import ../playing { begin_week }
 
 with test_tabs
@@ -21,4 +21,10 @@ test "the help holds the clock, and the keys do nothing behind it" {
   expect tab.is_visible("How it works") and tab.texts(role(:timer)) == ["Monday 08:00"]
   tab.click("Close")
   expect tab.is_visible("Pause")
+}
+
+test "the help explains the post-mortem and going back" {
+  tab = begin_week()
+  tab.click("Help")
+  expect tab.texts(css("dialog li b"))[5..] == ["A post-mortem", "Go back"]
 }

@@ -20,7 +20,15 @@ pub view PostMortem(file: OfficeFile) {
         </p>
       </header>
       for lost in @stripes { <Story lost={lost} number={lost.at - file.start + 1}/> }
-      <footer><button on.click={game.close()}>"Close"</button></footer>
+      <footer>
+        <button on.click={game.close()}>"Close"</button>
+        <button
+          class="primary"
+          on.click={game.offer_to_go_back(post_mortem.time_to_try_again(@stripes))}
+        >
+          "Try again"
+        </button>
+      </footer>
     </div>
   </dialog.Dialog>
 }

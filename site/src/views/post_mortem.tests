@@ -1,5 +1,5 @@
-import test_tabs { BrowserTab, css, open_tab, role }
-import ../playing { by_default, inspect, resume, sliders, time }
+import test_tabs { BrowserTab, css, open_tab, role, wait }
+import ../playing { by_default, go_back_to, inspect, play_to_the_end, resume, sliders, time }
 import ../rules/calendar { deadline }
 import ../rules/record { Record, TimedMove }
 
@@ -16,6 +16,14 @@ fn open_from_report(tab: BrowserTab, name: Str) {
 }
 
 fn story(tab: BrowserTab) -> List<Text> { tab.texts(css(".post-mortem :is(h3, li, .verdict)")) }
+
+// The moment that Try again offers. Canceling comes back to the post-mortem.
+fn offer(tab: BrowserTab) -> Text {
+  tab.click("Try again")
+  offered = tab.texts(css(".moment"))[0]
+  tab.click("Cancel")
+  offered
+}
 
 test "a file that the rebuild finds lost had passed saving a day before" {
   set_time_limit(2m)
@@ -86,6 +94,27 @@ test "a rebuilt piece isn't listed, and the audit's find moves the time of passi
           + "It may have been past saving sooner.",
       ]
     }
+
+  expect offer(tab) == if is_over { "Wednesday 00:20" } else { "Thursday 19:30" }
+}
+
+test "after going back from Friday, a post-mortem is as it first was" {
+  set_time_limit(2m)
+  (number, name, lost_at) =
+    each((1, "Deeds", time(:thursday, 21, 30)), (3, "Signed forms", time(:thursday, 17, 20)))
+
+  tab = resume(by_default(:cursed, number, lost_at))
+  open_from_inspector(tab, name)
+  first = (story(tab), offer(tab))
+  tab.close()
+
+  later = resume(by_default(:cursed, number, deadline))
+  open_from_report(later, name)
+  expect story(later) != first.0
+  later.click("Close")
+  go_back_to(later, time(:thursday, 22, 0))
+  open_from_inspector(later, name)
+  expect (story(later), offer(later)) == first
 }
 
 test "a spot that went unread with its disk is told only once the week is over" {
@@ -103,6 +132,8 @@ test "a spot that went unread with its disk is told only once the week is over" 
       "Disk 6 failed on Thursday at 17:20."
     },
   ]
+
+  expect offer(tab) == if is_over { "Thursday 12:30" } else { "Thursday 15:20" }
 }
 
 test "a pull is blamed on the technician, in each stripe that it took" {
@@ -116,6 +147,8 @@ test "a pull is blamed on the technician, in each stripe that it took" {
     "It passed saving on Monday at 08:30, and was declared unreadable on Monday at 08:30. "
       + "It may have been past saving sooner.",
   ])
+
+  expect offer(tab) == "Monday 08:00"
 }
 
 test "a post-mortem closes when another tab starts the week over" {
@@ -125,4 +158,47 @@ test "a post-mortem closes when another tab starts the week over" {
   other.click("New week")
   other.click("Give up and start over")
   expect tab.count(css("dialog")) == 0
+}
+
+fn expect_wednesday_morning(tab: BrowserTab) {
+  expect tab.texts(role(:timer)) == ["Wednesday 04:20"]
+  expect tab.texts(css(".practice")) == ["Practice, went back once"]
+  expect tab.is_visible("Disk 4: Clicking") and tab.is_visible("One spare on the shelf")
+  expect tab.texts(css(".log .when"))
+    .all(it => it[..3] is "Mon" | "Tue" or "Wed" < it <= "Wed 04:20")
+  expect tab.is_visible("Unreadable (0)")
+}
+
+test "trying again from the report saves Holt Farms" {
+  set_time_limit(2m)
+  tab = resume(by_default(:busy, 1, deadline))
+  open_from_report(tab, "Holt Farms")
+  tab.click("Try again")
+  expect tab.texts(css(".moment, dialog dd")) == ["Wednesday 04:20", "0", "0", "92 of 200"]
+  tab.click("Cancel")
+  expect tab.texts(role(:timer)) == ["Friday 17:00"] and tab.count(css(".practice")) == 0
+
+  tab.click("Try again")
+  tab.click("Confirm and go back")
+  expect_wednesday_morning(tab)
+  tab.reload()
+  expect_wednesday_morning(tab)
+  second = open_tab("/")
+  expect_wednesday_morning(second)
+  second.close()
+
+  tab.click("All (24)")
+  tab.click("Back up Holt Farms first")
+  tab.type("Back up, overnight", "10")
+  tab.click("10×")
+  wait(1s)
+  expect tab.texts(role(:timer)) == ["Wednesday 06:20"]
+  expect tab.texts(css("tr:has([aria-label='Back up Holt Farms first']) .badge"))
+    == ["Needs the tape"]
+
+  play_to_the_end(tab)
+  expect tab.count(css(".report .link")) == 4 and tab.has_text(css(".report"), "You went back once")
+  tab.click("Look at the array")
+  tab.click(css("#listing [role=tab]:nth-child(2)"))
+  expect tab.count(css(".file-name")) >= 4 and not tab.texts(css(".file-name")).has("Holt Farms")
 }
