@@ -32,7 +32,9 @@ pub view Report() {
       <p class="audit">{audit_text(game.current)}</p>
       <footer>
         <button class="ghost" autofocus on.click={game.close()}>"Look at the array"</button>
-        <button class="go-back" on.click={game.offer_to_go_back(game.current.now)}>"Go back"</button>
+        <button class="go-back" on.click={game.offer_to_go_back(game.current.now)}>
+          "Go back"
+        </button>
         <button on.click={game.start(game.record.scenario, game.record.number)}>
           "Same week again"
         </button>

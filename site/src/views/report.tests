@@ -1,5 +1,5 @@
 import test_tabs { css, open_tab, role, wait }
-import ../playing { begin_week, play_to_the_end, resume }
+import ../playing { begin_week, by_default, play_to_the_end, resume }
 import ../rules/record { Record }
 
 with test_tabs
@@ -59,4 +59,20 @@ test "the report counts apart the bad spots that only the audit found" {
   expect tab.texts(css(".audit")) == [
     "{logged} bad spots came to light during the week. The closing audit read every stripe, and found {late} more.",
   ]
+}
+
+test "the chart ends at the files that the audit leaves at risk, against a scale" {
+  set_time_limit(2m)
+  tab = resume(by_default(:busy, 1, 629))
+  expect tab.count(css(".left-at-risk")) == 0
+  tab.click("Run")
+  wait(600ms)
+  expect tab.texts(css(".tally dd"))[..2] == ["5", "6"]
+  expect tab.texts(css(".report .left-at-risk, .report figcaption .at-risk"))
+    == ["5", "Files at risk, 5 after the audit"]
+
+  // Each file is 4 tall, and the audit's block begins at the deadline.
+  expect (tab.attribute(css(".report path.at-risk"), "d") else "").ends_with("H630V80H640V100Z")
+  expect tab.texts(css(".report .level")) == ["0", "12", "24"]
+  expect (tab.attribute(css(".report .level", text: "12"), "style") else "").contains("bottom: 48%")
 }
