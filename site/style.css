@@ -52,5 +52,10 @@ h1, h2 { font-family: var(--font-heading); letter-spacing: 0 }
 .tape-current { background: var(--backup) }
 .tape-outdated { background: linear-gradient(transparent 55%, var(--backup) 0); box-shadow: inset 0 0 0 1px #c19bff80 }
 
+/* So do the files' names. Only one that's lost for good is struck out. */
+.name-at_risk { --name-color: var(--exposed) }
+.name-on_tape { --name-color: #000; padding-inline: 3px; border-radius: 3px; background: var(--backup) }
+.name-gone { --name-color: var(--lost); text-decoration: line-through }
+
 dialog.broad { width: min(760px, 100vw - 20px); max-width: none }
 dialog.broad h2 { margin: 0; font-size: 1.7rem }

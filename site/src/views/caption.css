@@ -8,6 +8,7 @@
 .key li { display: flex; align-items: center; gap: 6px; margin: 0 }
 .key .piece { width: 9px; height: 15px }
 .key .tape { width: 10px; height: 10px; margin: 0 }
+.name { color: var(--name-color) }
 .stale { --sound: #3d5a56 }
 .exposed { --sound: #e0a434 }
 

@@ -45,5 +45,7 @@ view Key() {
     <li><span class="piece piece-blank"></span>"Not yet rebuilt"</li>
     <li><span class="tape tape-current"></span>"On tape"</li>
     <li><span class="tape tape-outdated"></span>"Outdated copy"</li>
+    <li><span class="name name-on_tape">"Needs the tape"</span></li>
+    <li><span class="name name-gone">"Lost for good"</span></li>
   </ul>
 }

@@ -195,6 +195,7 @@ test "trying again from the report saves Holt Farms" {
   expect tab.texts(role(:timer)) == ["Wednesday 06:20"]
   expect tab.texts(css("tr:has([aria-label='Back up Holt Farms first']) .badge"))
     == ["Needs the tape"]
+  expect tab.texts(css(".map .name-on_tape")).has("Holt Farms")
 
   play_to_the_end(tab)
   expect tab.count(css(".report .link")) == 4 and tab.has_text(css(".report"), "You went back once")

@@ -10,11 +10,8 @@
   font-size: 11px;
   line-height: 14px;
   white-space: nowrap;
-  color: #99a2a8;
+  color: var(--name-color, #99a2a8);
 }
-
-[data-standing=at_risk] .name { color: var(--exposed) }
-[data-standing=unreadable] .name { color: var(--lost); text-decoration: line-through }
 
 .column {
   display: grid;

@@ -4,8 +4,8 @@ import ../game
 import ../rules/calendar
 import ../rules/catalog { OfficeFile }
 import ../rules/plan { Job }
-import ../rules/risk
 import ../rules/stripe { bay_count }
+import ./file_list
 import ./planner { icon_for }
 import ./pointing
 import ./wording
@@ -24,10 +24,10 @@ pub view StripeMap() {
 }
 
 view FileColumns(file: OfficeFile) {
-  live standing = risk.standing(file.stripes_in(game.stripes))
+  live condition = file_list.condition_of(game.current, file)
 
-  <div class="file" data-standing={@standing.name} style.flex-grow={file.size()}>
-    <span class="name">{file.name}</span>
+  <div class="file" style.flex-grow={file.size()}>
+    <span class="name name-{@condition.name}">{file.name}</span>
     for at in file.start..file.end { <Column at={at}/> }
   </div>
 }

@@ -45,3 +45,10 @@ test "the wrench is under the first exposed stripe, and moves on once that's reb
   expect has(tab, 10, " .head.job-rebuild") and tab.is_visible("Disk 8: New, 1 of 72")
   expect tab.texts(css(".protection"))[7..12] == ["1", "1", "1", "0", "1"]
 }
+
+test "only a file that's lost for good is struck out, and one on tape has a mark of its own" {
+  tab = resume(Record { moves: [TimedMove { tick: 0, move: :replace_disk(3) }] })
+  expect tab.texts(css(".map .name-gone")) == ["Payroll", "Templates", "Deeds"]
+  expect tab.texts(css(".map .name-on_tape")) == ["Returns 2019"]
+  expect tab.count(css(".map .name-at_risk")) > 0
+}
