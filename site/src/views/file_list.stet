@@ -80,9 +80,20 @@ fn files_in(listing: Listing) -> List<OfficeFile> {
 
 pub view FileList() {
   var listing = Listing.at_risk
+  var query = data_table.Query {}
   live lines = files_in(@listing).map(file => line_for(game.current, file))
-  live table =
-    data_table.table(@lines, line => "{line.id}", columns, default_sort: "condition,name")
+
+  // The usual order is by state and then by name. If the table sorted by both, it would number
+  // their headings.
+  live rows = if @query.sort.is_empty() { @lines.sorted_by(line => line.name[..]) } else { @lines }
+  live table = data_table.table(
+    @rows,
+    line => "{line.id}",
+    columns,
+    @query,
+    default_sort: "condition",
+    on.query: @query = value,
+  )
 
   <section class="panel files" aria-labelledby="files-title">
     <header>

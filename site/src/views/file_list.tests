@@ -143,6 +143,21 @@ test "sorting by what's on tape puts a half-copied file before one that's all th
   expect (copies.find("4 of 6") else 99) < (copies.find("All") else -1)
 }
 
+test "the headings have no numbers, and the files are in order of state and then of name" {
+  tab = resume(Record { now: 278 })
+  tab.click("All (24)")
+  expect tab.texts(css("th")) == ["File", "State", "Lost with disk", "On tape", "Back up first"]
+
+  (names, states) = (listed(tab), tab.texts(css("td .badge")))
+  ranks = states.map(state => Condition.all.find_where(it => it.label == state) else -1)
+  rows = List.filled_by(names.size, row => (ranks[row], names[row]))
+  expect rows.size == 24 and rows == rows.sorted() and names != names.sorted()
+
+  // A third press on a heading goes back to that order.
+  for _ in 0..3 { tab.click("On tape") }
+  expect listed(tab) == names
+}
+
 // How much of a file a cell says is on tape, in percent.
 fn share_shown(cell: Str) -> Int {
   match cell.cut(',').0.words().list() {
