@@ -8,17 +8,25 @@ main {
 }
 
 header { display: flex; flex-wrap: wrap; align-items: center; justify-content: end; gap: 8px 12px }
-hgroup { margin-inline-end: auto }
+hgroup { flex: auto }
 .extras { display: flex; align-items: center }
 h1 { margin: 0; font-size: 1.65rem; line-height: 1.15 }
-hgroup p { margin: 0; color: var(--muted-foreground) }
-.practice { padding: 1px 6px; border-radius: 5px; background: var(--selected); color: var(--primary-text); font-weight: 600 }
+
+/* A practice week's longer subtitle wraps, sooner than push the buttons onto a line of their own. */
+hgroup p { contain: inline-size; margin: 0; color: var(--muted-foreground) }
+.practice { padding: 1px 6px; border-radius: 5px; background: var(--selected); color: var(--primary-text); font-size: 0.8rem; font-weight: 600 }
 
 .desk { display: grid; grid-template-columns: minmax(0, 4fr) minmax(0, 6fr) minmax(0, 4.4fr); gap: 12px }
 .news { display: grid; grid-template: auto 1fr / minmax(0, 1fr); gap: 12px }
 
-@media (max-width: 1360px) {
+@media (max-width: 1540px) {
   .words { display: none }
+  h1 { font-size: 1.45rem }
+}
+
+/* On a laptop, the map and all six sliders fit without scrolling. The rack and planner shrink too. */
+@media (min-width: 901px) and (max-height: 900px) {
+  main { gap: 8px; padding-top: 8px }
 }
 
 @media (max-width: 1240px) {

@@ -55,7 +55,9 @@ view Masthead() {
       <h1>"Rebuilding the Old Server"</h1>
       <p>
         if game.record.is_practice() {
-          <b class="practice">"Practice, went back {wording.times_text(game.record.times_gone_back)}"</b>
+          <b class="practice">
+            "Practice, went back {wording.times_text(game.record.times_gone_back)}"
+          </b>
         } else {
           "Hartley & Voss"
         }
@@ -65,7 +67,7 @@ view Masthead() {
     <Tally score={goals.score(game.current)}/>
     <WeekClock/>
     <div class="extras">
-      <button class="ghost" aria-label="New week" on.click={game.open(:briefing)}>
+      <button class="ghost" aria-label="New week" title="New week" on.click={game.open(:briefing)}>
         <Icon name={icons.rotate_ccw}/>
         <span class="words">"New week"</span>
       </button>

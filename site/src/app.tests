@@ -2,7 +2,7 @@ import json
 import random
 import test_tabs { BrowserTab, css, open_blank_tab, open_tab, role, wait }
 import ./playing { begin_week, resume }
-import ./rules/record { Record }
+import ./rules/record { Record, TimedMove }
 
 with test_tabs
 
@@ -42,6 +42,45 @@ test "the page fits a phone, with the clock in reach" {
   tab.resize(360, 740)
   expect not tab.overflows_horizontally(css("html"))
   expect not tab.overflows_horizontally(css(".clock"))
+}
+
+// The narrower width leaves room for a scroll bar.
+test "on a laptop, the map and all six sliders fit without scrolling" {
+  set_time_limit(2m)
+
+  // The second week has a long subtitle, and a long alarm in its banner.
+  pulling: List<TimedMove> = [TimedMove { tick: 300, move: :replace_disk(2) }]
+  troubled = Record {
+    scenario: :cursed,
+    number: 9999,
+    moves: pulling,
+    now: 300,
+    times_gone_back: 12,
+  }
+
+  tab = resume(each(Record { now: 1 }, troubled))
+  for width in [1366, 1349] {
+    tab.resize(width, 768)
+    boxes = tab.bounding_boxes(css(".map, .slider"))
+    expect boxes.size == 7 and boxes.all(box => box.y >= 0 and box.y + box.height <= 768)
+    expect not tab.overflows_horizontally(css(".map"))
+      and not tab.overflows_horizontally(css("html"))
+  }
+}
+
+test "on a laptop, the header's buttons share a line with the clock" {
+  tab = resume(Record { now: 300, times_gone_back: 1 })
+  for width in [1600, 1541, 1366, 1280] {
+    tab.resize(width, 768)
+    (clock, extras) = (tab.bounding_box(css(".clock")), tab.bounding_box(css(".extras")))
+    expect extras.y < clock.y + clock.height
+  }
+}
+
+test "on a phone, the clock's buttons leave room for the longest day's name" {
+  tab = resume(Record { now: 300 })
+  tab.resize(360, 740)
+  expect tab.has_text(role(:timer), "Wednesday") and not tab.overflows_horizontally(css(".time"))
 }
 
 test "a reload comes back to the same moment, paused" {

@@ -4,7 +4,7 @@
 .caption:has(.explanation) .key { visibility: hidden }
 .explanation { margin: 0; color: #fff }
 
-.key { display: flex; flex-wrap: wrap; gap: 2px 18px; margin: 0; padding: 0; list-style: none; color: #aab3b9 }
+.key { display: flex; flex-wrap: wrap; gap: 2px 12px; margin: 0; padding: 0; list-style: none; color: #aab3b9 }
 .key li { display: flex; align-items: center; gap: 6px; margin: 0 }
 .key .piece { width: 9px; height: 15px }
 .key .tape { width: 10px; height: 10px; margin: 0 }

@@ -1,5 +1,5 @@
 .clock { display: flex; flex-wrap: wrap; align-items: center; gap: 8px }
-.time { display: flex; align-items: center; gap: 8px; justify-content: end; width: 12em; margin: 0 8px 0 0; font-size: 1.15rem; white-space: nowrap }
+.time { display: flex; align-items: center; gap: 8px; justify-content: end; width: 11.5em; margin: 0 4px 0 0; font-size: 1.15rem; white-space: nowrap }
 .time b { font-family: var(--font-digits) }
 .run { width: 6.5em }
 
@@ -17,4 +17,11 @@
 
   .time { flex: 1; justify-content: start; width: 0; margin: 0; font-size: 0.95rem; line-height: 1.2; white-space: normal }
   .time b { display: block }
+}
+
+@media (max-width: 420px) {
+  .clock { gap: 6px }
+  .time > :global(svg) { display: none }
+  .run { width: 5.6em; padding-inline: 0 }
+  .segmented button { padding-inline: 8px }
 }

@@ -85,6 +85,10 @@ p { margin: 0 }
 @keyframes blink { to { opacity: 0.3 } }
 @keyframes click { 0%, 12%, 100% { transform: none } 4% { transform: translateX(2px) } 8% { transform: translateX(-1px) } }
 
+@media (min-width: 901px) and (max-height: 900px) {
+  .rack { --row-height: 18px; --row-gap: 2px; padding-bottom: 6px }
+}
+
 @media (max-width: 700px) {
   .rack { --row-height: 28px; grid-template-columns: 112px minmax(0, 1fr); gap: 0 6px; padding-inline: 8px }
   .caddy { gap: 4px; padding: 0 4px; font-size: 0.75rem }

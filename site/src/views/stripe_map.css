@@ -66,6 +66,10 @@
 
 .head > :global(svg) { width: 12px; height: 12px; rotate: -45deg }
 
+@media (min-width: 901px) and (max-height: 900px) {
+  .tape { margin-block: 4px }
+}
+
 @media (min-width: 701px) and (max-width: 1240px) {
   .map { gap: 3px }
   .column { width: 7px; padding-inline: 0.5px }
