@@ -12,4 +12,5 @@ footer { display: flex; justify-content: end; gap: 8px; margin: 0 }
 @media (max-width: 700px) {
   .moment { display: block }
   .outcome { min-height: 4lh }
+  .going-back > :global(.tally > div) { min-width: 0; padding-inline: 7px }
 }

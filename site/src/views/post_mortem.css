@@ -3,7 +3,12 @@ h2 { outline: none }
 h3 { margin: 0 0 6px; font-size: 1.07rem }
 p { margin: 0 }
 .verdict { color: var(--foreground) }
-footer { display: flex; justify-content: end; gap: 8px }
+
+/* Try again stays clear of the button that confirms it, where a double click would land. */
+footer { display: flex; justify-content: space-between; gap: 8px }
+
+/* A long story scrolls, and the buttons stay in view. */
+footer { position: sticky; bottom: -24px; margin: -8px 0 -16px; padding-block: 8px 16px; background: var(--popover) }
 
 /* The losses are beads on a thread, and those that took the stripe past saving are filled in. */
 ol { margin: 0 0 8px 5px; padding: 0; border-inline-start: 2px solid var(--border); list-style: none }

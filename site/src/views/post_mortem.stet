@@ -16,18 +16,19 @@ pub view PostMortem(file: OfficeFile) {
         <h2 id="post-mortem-title" tabindex="-1" autofocus>"Post-mortem: {file.name}"</h2>
         <p class="muted">
           "Each of its stripes has {data_pieces + file.spare} pieces, and can spare {file.spare}. "
-          "{@stripes.size.with_noun("stripe", "stripes")} lost more than that, with no copy on tape."
+          if @stripes.size == 1 { "This one" } else { "These" }
+          " lost more than that, with no copy on tape."
         </p>
       </header>
       for lost in @stripes { <Story lost={lost} number={lost.at - file.start + 1}/> }
       <footer>
-        <button on.click={game.close()}>"Close"</button>
         <button
           class="primary"
           on.click={game.offer_to_go_back(post_mortem.time_to_try_again(@stripes))}
         >
           "Try again"
         </button>
+        <button on.click={game.close()}>"Close"</button>
       </footer>
     </div>
   </dialog.Dialog>

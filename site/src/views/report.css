@@ -6,6 +6,15 @@ li > :global(svg) { flex: none; width: 34px; height: 34px; stroke-width: 1.3; co
 .met > :global(svg) { fill: #ffc14d; color: #b97800; animation: earn 500ms backwards }
 .met:nth-child(2) > :global(svg) { animation-delay: 200ms }
 .met:nth-child(3) > :global(svg) { animation-delay: 400ms }
+.lost-file { white-space: nowrap }
 footer { display: flex; flex-wrap: wrap; justify-content: end; gap: 8px }
+
+/* Where the report has to scroll, it opens at the top, with its buttons in view. */
+footer { position: sticky; bottom: -24px; margin: -8px 0 -16px; padding-block: 8px 16px; background: var(--popover) }
+
+@media (max-width: 700px) {
+  footer { display: grid; grid-template-columns: auto auto; justify-content: stretch }
+  footer button { padding-inline: 6px }
+}
 
 @keyframes earn { from { scale: 0.2; rotate: -70deg } }

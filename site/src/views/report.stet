@@ -74,16 +74,17 @@ view Detail(goal: Goal, is_met: Bool) {
 view LostFiles() {
   live gone = goals.files_gone(game.current)
 
-  "Lost: "
+  "Lost:"
   for place, file in @gone {
-    if place > 0 {
-      if place == @gone.size - 1 { " and " } else { ", " }
-    }
-    <button class="link" title="See why it was lost" on.click={game.open_post_mortem(file.id)}>
-      {file.name}
-    </button>
+    to_come = @gone.size - 1 - place
+    if place > 0 and to_come == 0 { " and " } else { " " }
+    <span class="lost-file">
+      <button class="link" title="See why it was lost" on.click={game.open_post_mortem(file.id)}>
+        {file.name}
+      </button>
+      if to_come == 0 { "." } else if to_come > 1 { "," }
+    </span>
   }
-  "."
 }
 
 fn audit_text(played: Week) -> Text {
