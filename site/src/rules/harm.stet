@@ -23,6 +23,8 @@ pub type Harms { pub readonly pieces: [Harm; bay_count] }
 
 // A stripe as the week finds it, when the first dead disk has just failed.
 pub fn Harms.on_monday(subject: Stripe) -> Harms {
+  claim result.mirrors(subject, 0)
+
   var probed = subject, pieces = [Harm.unused; bay_count]
   probed.read()
   for bay in 0..bay_count {
@@ -57,7 +59,52 @@ pub fn Harms.lose_disk(edit self, bay: Bay, exit: Exit, now: Int) {
 
 // The stripe has just been read and perhaps written, so a piece that looks sound really is.
 pub fn Harms.forget_mended(edit self, subject: Stripe) {
+  claim every bay in 0..bay_count {
+    @pieces[bay] == if subject.pieces[bay] == :sound { :unharmed } else { old @pieces[bay] }
+  }
+
   for bay in 0..bay_count {
     if subject.pieces[bay] == :sound { @pieces[bay] = :unharmed }
+  }
+}
+
+// The rest of this file is the claims' vocabulary. None of it runs.
+
+// When the piece stopped being really good, if it has.
+pub spec fn lost_since(harm: Harm) -> Int? {
+  match harm {
+    :unused | :unharmed => none
+    :hidden_spot(formed) | :found_spot(formed, _) | :disk_went(_, _, some(formed)) => formed
+    :disk_went(_, tick, none) => tick
+  }
+}
+
+// How many of the stripe's lost pieces, hidden ones too, are dated this moment or earlier.
+pub spec fn Harms.lost_by(self, moment: Int) -> Int {
+  @pieces.count(harm => lost_since(harm) is some(tick) and tick <= moment)
+}
+
+pub spec fn Harms.hides_nothing(self) -> Bool {
+  every bay in 0..bay_count { @pieces[bay] is not :hidden_spot(_) }
+}
+
+// Just the pieces that are lost or hide a spot have a harm, and none is dated later than now.
+pub spec fn Harms.mirrors(self, subject: Stripe, now: Int) -> Bool {
+  opaque
+  every bay in 0..bay_count {
+    (harm, piece) = (@pieces[bay], subject.pieces[bay])
+    (harm == :unused) == (piece == :unused)
+      and (harm is :hidden_spot(_)) == subject.hides_spot(bay)
+      and (harm is :found_spot(..) | :disk_went(..)) == stripe.is_lost(piece)
+      and (lost_since(harm) else now) <= now
+  }
+}
+
+// No new harm is dated earlier than now, and a stripe that's past saving keeps all that it had.
+pub spec fn Harms.follows(self, before: Harms, now: Int, is_past_saving: Bool) -> Bool {
+  opaque
+  every bay in 0..bay_count {
+    (since, was) = (lost_since(@pieces[bay]), lost_since(before.pieces[bay]))
+    since == was or ((since else now) == now and not (is_past_saving and was is not none))
   }
 }

@@ -63,6 +63,9 @@ pub type Week {
   claim every method {
     if old @declares_truly() { @declares_truly() }
   }
+  // Each piece that isn't really good has a harm on record, and the past isn't rewritten.
+  claim every at in 0..catalog.stripe_count { @harms[at].mirrors(@array.stripes[at], @now) }
+  claim every method { keeps_harms(self, old self) }
   // The log is only ever added to.
   claim every method { @journal.starts_with(old @journal) }
 
@@ -96,6 +99,35 @@ pub fn Week.losses_without(self, bay: Bay) -> Losses {
 
 // The file's stripes that are unreadable and have no copy, and how each came to be so.
 pub fn Week.post_mortem(self, file: catalog.OfficeFile) -> List<LostStripe> {
+  claim every told in result {
+    file.holds(told.at) and @tape.is_gone_for_good(@array.stripes, told.at)
+  }
+
+  claim every at in file.start..file.end {
+    if @tape.is_gone_for_good(@array.stripes, at) {
+      any told in result { told.at == at }
+    }
+  }
+
+  // Until the week is over, it names no spot that a read hasn't found.
+  claim if not @is_over() {
+    every told in result {
+      every piece in told.pieces {
+        piece.cause != :bad_spot(none) and stripe.is_lost(@array.stripes[told.at].pieces[piece.bay])
+      }
+    }
+  }
+
+  // After the audit, its time of passing saving is the record's, which `record_is_true` vouches
+  // for.
+  claim every told in result {
+    if @is_over() and @is_just_read(told.at) {
+      every moment: Int {
+        (told.passed_saving <= moment) == @was_short_by(told.at, moment)
+      }
+    }
+  }
+
   var lost = List<LostStripe>()
   for at in file.start..file.end {
     if @tape.is_gone_for_good(@array.stripes, at) {
@@ -341,7 +373,15 @@ fn Week.rebuild(edit self, at: Int) {
   claim @reports_read(at, :rebuild, old @array.stripes[at])
 
   @read(at, :rebuild)
-  if @array.stripes[at].is_repairable() { _ = @array.repair_next() }
+  if not @array.stripes[at].is_repairable() { return }
+  spec found = @array.stripes
+  _ = @array.repair_next()
+  prove differs_only_at(at, @array.stripes, found)
+    and stripe.is_rewritten(@array.stripes[at], found[at])
+  prove every other in 0..catalog.stripe_count {
+    @array.stripes[other].is_unreadable() == found[other].is_unreadable()
+  }
+
   @harms[at].forget_mended(@array.stripes[at])
 }
 
@@ -417,6 +457,9 @@ fn Week.lose_disk(edit self, bay: Bay) {
   }
 
   claim if old @declares_truly() { was_foretold(self, old self) }
+  claim every other in 0..bay_count {
+    @array.disks[other] == if other == bay { :dead } else { old @array.disks[other] }
+  }
 
   @array.lose_disk(bay)
   for edit harms in @harms { harms.lose_disk(bay, :failed, @now) }
@@ -432,7 +475,7 @@ fn Week.read(edit self, at: Int, reader: Reader) {
     == @array.stripes[at].true_lost_count()
   claim differs_only_at(at, @array.stripes, old @array.stripes)
   claim @reports_read(at, reader, old @array.stripes[at])
-  claim @last_read == (old @last_read).with_item_at(at, @now)
+  claim @last_read == (old @last_read).with_item_at(at, @now) and @array.disks == old @array.disks
 
   before = @array.stripes[at]
   @array.read(at)
@@ -512,6 +555,32 @@ spec fn respects_tape(after: Week, before: Week) -> Bool {
     } else if not before.array.stripes[at].is_really_readable() {
       after.tape.backups[at] == :absent and not after.array.stripes[at].is_really_readable()
     }
+  }
+}
+
+spec fn keeps_harms(after: Week, before: Week) -> Bool {
+  every at in 0..catalog.stripe_count {
+    after.harms[at].follows(before.harms[at], after.now, before.is_past_saving(at))
+  }
+}
+
+spec fn Week.is_past_saving(self, at: Int) -> Bool {
+  @tape.backups[at] == :absent and not @array.stripes[at].is_really_readable()
+}
+
+// The record has it that the stripe had fewer than four really good pieces by this moment.
+spec fn Week.was_short_by(self, at: Int, moment: Int) -> Bool {
+  @harms[at].lost_by(moment) > @array.stripes[at].spare
+}
+
+// The record is right about the present. For a stripe with no copy, no tick or move changes what it
+// says of the past. So it's right about every moment of the week.
+pub proof fn record_is_true(after: Week, before: Week, at: Int, moment: Int) {
+  require 0 <= at < catalog.stripe_count and keeps_harms(after, before)
+  require after.array.stripes[at].spare == before.array.stripes[at].spare
+  claim after.was_short_by(at, after.now) != after.array.stripes[at].is_really_readable()
+  claim if moment < after.now and before.tape.backups[at] == :absent {
+    after.was_short_by(at, moment) == before.was_short_by(at, moment)
   }
 }
 
