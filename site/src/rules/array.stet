@@ -97,6 +97,7 @@ pub fn DiskArray.lose_disk(edit self, bay: Bay) {
     was = (old @stripes)[at]
     stripe.loses_only(bay, :missing, @stripes[at], was)
       and @stripes[at].is_unreadable() == (was.is_unreadable() or was.depends_on(bay))
+      and @stripes[at].true_lost_count() >= was.true_lost_count()
   }
 
   @disks[bay] = :dead
@@ -111,6 +112,7 @@ pub fn DiskArray.replace_disk(edit self, bay: Bay) {
     was = (old @stripes)[at]
     stripe.loses_only(bay, :blank, @stripes[at], was)
       and @stripes[at].is_unreadable() == (was.is_unreadable() or was.depends_on(bay))
+      and @stripes[at].true_lost_count() >= was.true_lost_count()
   }
 
   @disks[bay] = :replacement

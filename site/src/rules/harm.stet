@@ -1,7 +1,7 @@
 // What has taken each of a stripe's pieces, and when. This is the whole truth, with the bad spots
 // that nobody has found, so the week keeps it private.
 import ./journal { Reader }
-import ./stripe { Bay, Stripe, bay_count }
+import ./stripe { Bay, Spare, Stripe, bay_count }
 
 // The date of the bad spots that the week began with.
 pub const before_monday = -1
@@ -19,7 +19,7 @@ pub type Harm =
   // A spot may have got there first, and gone unread with the disk.
   | disk_went(exit: Exit, tick: Int, spot_formed: Int?)
 
-pub type Harms { pub readonly pieces: [Harm; bay_count] }
+pub type Harms { pub readonly spare: Spare, pub readonly pieces: [Harm; bay_count] }
 
 // A stripe as the week finds it, when the first dead disk has just failed.
 pub fn Harms.on_monday(subject: Stripe) -> Harms {
@@ -35,14 +35,18 @@ pub fn Harms.on_monday(subject: Stripe) -> Harms {
     }
   }
 
-  Harms { pieces }
+  Harms { spare: subject.spare, pieces }
 }
 
 pub fn Harms.hide_bad_spot(edit self, bay: Bay, now: Int) {
+  claim @agrees_until(now, old self)
+
   if @pieces[bay] == :unharmed { @pieces[bay] = :hidden_spot(now) }
 }
 
 pub fn Harms.read(edit self, finding: Finding) {
+  claim every moment: Int { @was_short_by(moment) == old @was_short_by(moment) }
+
   for bay in 0..bay_count {
     if @pieces[bay] is :hidden_spot(formed) { @pieces[bay] = :found_spot(formed, finding) }
   }
@@ -50,6 +54,8 @@ pub fn Harms.read(edit self, finding: Finding) {
 
 // A piece that's known to be lost keeps its cause, so replacing a dead disk changes none.
 pub fn Harms.lose_disk(edit self, bay: Bay, exit: Exit, now: Int) {
+  claim @agrees_until(now, old self)
+
   match @pieces[bay] {
     :unharmed => @pieces[bay] = :disk_went(exit, now, none)
     :hidden_spot(formed) => @pieces[bay] = :disk_went(exit, now, formed)
@@ -59,7 +65,11 @@ pub fn Harms.lose_disk(edit self, bay: Bay, exit: Exit, now: Int) {
 
 // The stripe has just been read and perhaps written, so a piece that looks sound really is.
 pub fn Harms.forget_mended(edit self, subject: Stripe) {
-  claim every bay in 0..bay_count {
+  claim every moment: Int {
+    if @was_short_by(moment) { old @was_short_by(moment) }
+  }
+
+  claim @spare == old @spare and every bay in 0..bay_count {
     @pieces[bay] == if subject.pieces[bay] == :sound { :unharmed } else { old @pieces[bay] }
   }
 
@@ -79,9 +89,16 @@ pub spec fn lost_since(harm: Harm) -> Int? {
   }
 }
 
-// How many of the stripe's lost pieces, hidden ones too, are dated this moment or earlier.
-pub spec fn Harms.lost_by(self, moment: Int) -> Int {
-  @pieces.count(harm => lost_since(harm) is some(tick) and tick <= moment)
+// The record has it that the stripe had fewer than four really good pieces by this moment.
+pub spec fn Harms.was_short_by(self, moment: Int) -> Bool {
+  opaque
+  @pieces.count(harm => lost_since(harm) is some(tick) and tick <= moment) > @spare
+}
+
+pub spec fn Harms.agrees_until(self, now: Int, other: Harms) -> Bool {
+  every moment: Int {
+    if moment < now { @was_short_by(moment) == other.was_short_by(moment) }
+  }
 }
 
 pub spec fn Harms.hides_nothing(self) -> Bool {
@@ -91,7 +108,7 @@ pub spec fn Harms.hides_nothing(self) -> Bool {
 // Just the pieces that are lost or hide a spot have a harm, and none is dated later than now.
 pub spec fn Harms.mirrors(self, subject: Stripe, now: Int) -> Bool {
   opaque
-  every bay in 0..bay_count {
+  @spare == subject.spare and every bay in 0..bay_count {
     (harm, piece) = (@pieces[bay], subject.pieces[bay])
     (harm == :unused) == (piece == :unused)
       and (harm is :hidden_spot(_)) == subject.hides_spot(bay)
@@ -100,11 +117,11 @@ pub spec fn Harms.mirrors(self, subject: Stripe, now: Int) -> Bool {
   }
 }
 
-// No new harm is dated earlier than now, and a stripe that's past saving keeps all that it had.
-pub spec fn Harms.follows(self, before: Harms, now: Int, is_past_saving: Bool) -> Bool {
-  opaque
-  every bay in 0..bay_count {
-    (since, was) = (lost_since(@pieces[bay]), lost_since(before.pieces[bay]))
-    since == was or ((since else now) == now and not (is_past_saving and was is not none))
+// The record is right about the present, and has nothing later.
+pub proof fn short_means_short(harms: Harms, subject: Stripe, now: Int) {
+  require harms.mirrors(subject, now)
+  claim harms.was_short_by(now) != subject.is_really_readable()
+  claim if subject.is_really_readable() {
+    every moment: Int { not harms.was_short_by(moment) }
   }
 }

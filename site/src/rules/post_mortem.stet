@@ -2,7 +2,7 @@
 // has found counts for nothing.
 import ./calendar
 import ./harm { Exit, Finding, Harm, Harms }
-import ./stripe { Bay, Spare, bay_count }
+import ./stripe { Bay, bay_count }
 
 // "Try again" leaves this long in which to do better.
 const head_start = 2 * calendar.ticks_per_hour
@@ -15,7 +15,7 @@ pub data LostPiece { key bay: Bay, tick: Int, cause: Cause }
 pub data LostStripe { key at: Int, pieces: List<LostPiece>, passed_saving: Int, declared: Int }
 
 // Explains a stripe that's unreadable, and has never been restored.
-pub fn explain(at: Int, harms: Harms, spare: Spare, is_over: Bool) -> LostStripe {
+pub fn explain(at: Int, harms: Harms, is_over: Bool) -> LostStripe {
   // It lists just the pieces that are known to be lost, oldest first and ties by disk.
   claim result.at == at
     and every piece in result.pieces { is_told_truly(piece, harms.pieces[piece.bay], is_over) }
@@ -32,12 +32,12 @@ pub fn explain(at: Int, harms: Harms, spare: Spare, is_over: Bool) -> LostStripe
 
   // It passed saving when those first outnumbered its spares, and in the end that's the truth.
   claim every moment: Int {
-    (result.passed_saving <= moment) == (result.pieces.count(it => it.tick <= moment) > spare)
+    (result.passed_saving <= moment) == (result.pieces.count(it => it.tick <= moment) > harms.spare)
   }
 
   claim if is_over and harms.hides_nothing() {
     every moment: Int {
-      (result.passed_saving <= moment) == (harms.lost_by(moment) > spare)
+      (result.passed_saving <= moment) == harms.was_short_by(moment)
     }
   }
 
@@ -70,7 +70,7 @@ pub fn explain(at: Int, harms: Harms, spare: Spare, is_over: Bool) -> LostStripe
   }
 
   // The spares cover the first one or two losses, so it's the next that counts.
-  LostStripe { at, pieces, passed_saving: pieces[spare].tick, declared: noticed[spare] }
+  LostStripe { at, pieces, passed_saving: pieces[harms.spare].tick, declared: noticed[harms.spare] }
 }
 
 // No spot is still hidden once the week is over, since the closing audit finds them all.

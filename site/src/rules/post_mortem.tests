@@ -14,7 +14,7 @@ fn troubled() -> Harms {
 }
 
 test "until the week is over, a spot that no read has found counts for nothing" {
-  expect explain(5, troubled(), 2, false) == LostStripe {
+  expect explain(5, troubled(), false) == LostStripe {
     at: 5,
     pieces: [
       LostPiece { bay: 0, tick: 0, cause: :disk(:failed) },
@@ -29,7 +29,7 @@ test "until the week is over, a spot that no read has found counts for nothing" 
 test "afterward, a spot that went with its disk is told, and the stripe passed saving sooner" {
   var harms = troubled()
   harms.read(Finding { reader: :audit, tick: calendar.deadline })
-  told = explain(5, harms, 2, true)
+  told = explain(5, harms, true)
   expect told.pieces.map(it => Int(it.bay)) == [0, 2, 1, 3]
   expect told.pieces[2] == LostPiece { bay: 1, tick: 50, cause: :bad_spot(none) }
   expect (told.passed_saving, told.declared) == (50, 90)
@@ -39,7 +39,7 @@ test "losses at one moment go by disk number, after a spot from before Monday" {
   var harms = Harms.on_monday(sketched("o.o?o..m"))
   harms.lose_disk(2, :pulled, 0)
   harms.read(by_the_rebuild)
-  told = explain(0, harms, 1, false)
+  told = explain(0, harms, false)
   expect told.pieces.map(it => Int(it.bay)) == [3, 2, 7]
   expect (told.passed_saving, told.declared) == (0, 0)
 }

@@ -63,9 +63,10 @@ pub type Week {
   claim every method {
     if old @declares_truly() { @declares_truly() }
   }
-  // Each piece that isn't really good has a harm on record, and the past isn't rewritten.
+  // Each piece that isn't really good has a harm on record. So the record is right about the
+  // present, and for a stripe with no copy, it never changes its word on the past.
   claim every at in 0..catalog.stripe_count { @harms[at].mirrors(@array.stripes[at], @now) }
-  claim every method { keeps_harms(self, old self) }
+  claim every method { keeps_the_past(self, old self) }
   // The log is only ever added to.
   claim every method { @journal.starts_with(old @journal) }
 
@@ -118,12 +119,11 @@ pub fn Week.post_mortem(self, file: catalog.OfficeFile) -> List<LostStripe> {
     }
   }
 
-  // After the audit, its time of passing saving is the record's, which `record_is_true` vouches
-  // for.
+  // After the audit, its time of passing saving is the one on record.
   claim every told in result {
     if @is_over() and @is_just_read(told.at) {
       every moment: Int {
-        (told.passed_saving <= moment) == @was_short_by(told.at, moment)
+        (told.passed_saving <= moment) == @harms[told.at].was_short_by(moment)
       }
     }
   }
@@ -131,7 +131,7 @@ pub fn Week.post_mortem(self, file: catalog.OfficeFile) -> List<LostStripe> {
   var lost = List<LostStripe>()
   for at in file.start..file.end {
     if @tape.is_gone_for_good(@array.stripes, at) {
-      lost.push(post_mortem.explain(at, @harms[at], @array.stripes[at].spare, @is_over()))
+      lost.push(post_mortem.explain(at, @harms[at], @is_over()))
     }
   }
 
@@ -375,6 +375,7 @@ fn Week.rebuild(edit self, at: Int) {
   @read(at, :rebuild)
   if not @array.stripes[at].is_repairable() { return }
   spec found = @array.stripes
+  proof harm.short_means_short(@harms[at], found[at], @now)
   _ = @array.repair_next()
   prove differs_only_at(at, @array.stripes, found)
     and stripe.is_rewritten(@array.stripes[at], found[at])
@@ -386,6 +387,7 @@ fn Week.rebuild(edit self, at: Int) {
 }
 
 fn Week.check(edit self, at: Int) {
+  require 0 <= at < catalog.stripe_count
   claim stripe.is_read(@array.stripes[at], old @array.stripes[at])
     and is_only_read(@array.stripes[at], old @array.stripes[at])
   claim differs_only_at(at, @array.stripes, old @array.stripes) and @tape == old @tape
@@ -558,29 +560,11 @@ spec fn respects_tape(after: Week, before: Week) -> Bool {
   }
 }
 
-spec fn keeps_harms(after: Week, before: Week) -> Bool {
+spec fn keeps_the_past(after: Week, before: Week) -> Bool {
   every at in 0..catalog.stripe_count {
-    after.harms[at].follows(before.harms[at], after.now, before.is_past_saving(at))
-  }
-}
-
-spec fn Week.is_past_saving(self, at: Int) -> Bool {
-  @tape.backups[at] == :absent and not @array.stripes[at].is_really_readable()
-}
-
-// The record has it that the stripe had fewer than four really good pieces by this moment.
-spec fn Week.was_short_by(self, at: Int, moment: Int) -> Bool {
-  @harms[at].lost_by(moment) > @array.stripes[at].spare
-}
-
-// The record is right about the present. For a stripe with no copy, no tick or move changes what it
-// says of the past. So it's right about every moment of the week.
-pub proof fn record_is_true(after: Week, before: Week, at: Int, moment: Int) {
-  require 0 <= at < catalog.stripe_count and keeps_harms(after, before)
-  require after.array.stripes[at].spare == before.array.stripes[at].spare
-  claim after.was_short_by(at, after.now) != after.array.stripes[at].is_really_readable()
-  claim if moment < after.now and before.tape.backups[at] == :absent {
-    after.was_short_by(at, moment) == before.was_short_by(at, moment)
+    if after.tape.backups[at] == :absent {
+      after.harms[at].agrees_until(after.now, before.harms[at])
+    }
   }
 }
 
