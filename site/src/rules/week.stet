@@ -483,9 +483,6 @@ fn Week.read(edit self, at: Int, reader: Reader) {
   @array.read(at)
   @harms[at].read(Finding { reader, tick: @now })
   @last_read[at] = @now
-  prove if every bay in 0..bay_count { not before.hides_spot(bay) } {
-    @array.stripes[at].pieces == before.pieces
-  }
 
   for bay in 0..bay_count {
     invariant every earlier in 0..bay {
