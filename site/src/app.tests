@@ -154,7 +154,7 @@ test "a tab that was left open doesn't undo what has been played in another" {
   expect forgotten.is_checked("Back up Deeds first")
 }
 
-type Deed = run | replace | tick_file | slide | reload
+type Deed = run | replace | tick_file | slide | reload | go_back
 
 fn carry_out(tab: BrowserTab, deed: Deed) {
   match deed {
@@ -168,6 +168,13 @@ fn carry_out(tab: BrowserTab, deed: Deed) {
     :slide =>
       tab.type("Check, overnight", if tab.value("Check, overnight") == "4" { "2" } else { "4" })
     :reload => tab.reload()
+    :go_back => {
+      tab.click("Go back")
+      if not tab.is_disabled("Ten minutes earlier") { tab.click("Ten minutes earlier") }
+      tab.click(
+        if tab.is_disabled("Confirm and go back") { "Cancel" } else { "Confirm and go back" }
+      )
+    }
   }
 }
 
@@ -184,7 +191,8 @@ test "a week that's played from two tabs comes out as it would have from one" {
     carry_out(alone, deed)
     for tab in tabs {
       expect tab.stored(:local, "week") == alone.stored(:local, "week")
-      expect tab.texts(css(".time, .bays, .desk")) == alone.texts(css(".time, .bays, .desk"))
+      shown = css("hgroup, .time, .bays, .desk")
+      expect tab.texts(shown) == alone.texts(shown)
     }
   }
 }
