@@ -11,10 +11,11 @@ It's a web page with no server, written in Stet. Stet's pages are experimental, 
 
 ## How to play
 
-- **The map** has a row for each disk and a column for each stripe. The number over a stripe is how many more pieces it can lose. Point at a disk to see which files would be lost for good without it, and which would have to come back from tape. Press it to replace it. Press a stripe or a file's name to see the sums that bring lost pieces back.
+- **The map** has a row for each disk and a column for each stripe. The number over a stripe is how many more pieces it can lose. Point at a disk to see which files would be lost for good without it, and which would have to come back from tape. Press it to replace it. Press a stripe or a file's name to see the sums that bring lost pieces back. A file's name is struck out if it's lost for good, and on purple if it's waiting for the tape.
 - **The sliders** share the array's time among rebuilding, checking and backing up, by day and by night. The staff get the rest.
 - **The list** has the files that are one failure from loss. Tick one to have it backed up first.
 - **Run** starts the clock, which stops by itself when there's something to decide, and whenever a tick or a pull leaves a file newly waiting for the tape or newly lost for good. The banner names those files until you run it again. P pauses, 1, 2 and 3 set the speed, and ? opens the help.
+- **Go back** returns to an earlier moment, for practice. A lost file's **post-mortem** says what went wrong, and when.
 
 A scenario and a week number always bring the same mishaps, so you can try a week again or give it to a friend. The week is saved in the browser as you go. Every tab has the same week: play in one, and the others pause and follow it.
 
@@ -64,6 +65,9 @@ The rules are in site/src/rules, and `stet prove` proves these for every array a
 9. **The star for keeping the files** is given exactly when no unreadable stripe lacks a copy. If the star for leaving them safe is given too, every stripe is known to have a piece to spare.
 10. **The advice asks for a replacement only of a dead disk, with a spare on the shelf.** Unless it does that or the week is over, it asks for a restore exactly when the tape could bring a file back and Back up gets no more time. It gives the all-clear only if the forecast is for every return, and each job that has work gets some time before the deadline. Finding the check's and the backup's work is only tested.
 11. **A tick reports as new losses exactly the files** that end it waiting for the tape or lost for good and didn't begin it so, each under the fate that it ends with. A pull adds the files whose fate it changes, and no move drops one. That the page stops the clock for them and names them is only tested.
+12. **Once the week is over, a stripe's time of passing saving is exactly when it first had fewer than four really good pieces.** The week keeps a record of its losses. After every tick and move, that has just the pieces that aren't really good, and for a stripe with no copy, it never changes its word on whether an earlier moment had too few. After the audit, the post-mortem's time is the first at which the record says so.
+13. **A post-mortem covers exactly the file's unreadable stripes that have no copy.** It lists the recorded losses that are known, each once, oldest first and ties by disk, and a stripe passed saving when those first outnumbered its spares. Until the week is over, it names no spot that a read hasn't found. Try again's moment is two hours before the earliest, or Monday 08:00. That the record has each piece's right cause, date and finder is only tested, and so is the time of declaring.
+14. **Going back keeps the scenario, its number and exactly the moves made before the chosen moment,** sets the clock to it, and adds one to the count, which makes the week practice. Every earlier moment is allowed, no later one is, and the present is refused if no move was made in it. A refusal changes nothing. That those moves play out as they did before is only tested.
 
 The proofs stop at the edge of site/src/rules, and say nothing of a call that panics, or of one on which a function that its claim names would panic. Where an index, a sum or a `require` isn't proved safe, it's checked at run time. The proofs about a tick rely on a rebuild or a backup costing at least a whole tick of the array's time, and would need more work if either were made cheaper.
 
@@ -72,14 +76,16 @@ The proofs stop at the edge of site/src/rules, and say nothing of a call that pa
 Whole generated weeks are compared, after every tick and move, with a plain model in plain_week.tests that takes only the scenario's setup and the plan from the real code. Other generated weeks check rules 1 to 3 directly.
 
 - By the model: that each job gets its own share and goes at its own speed, and the staff get the rest. That the check goes round in turn, and that backups and restores are made, in the right order. That mishaps and the spare come when they're due, and what an outdated copy costs.
+- By the model too: every post-mortem, with each cause, finder and time. The model notes when a stripe first falls short, and when that's first known, as it happens.
+- That going back gives the very week that the clock once reached, with the figures that were offered, and that moves which cancel out are refused. Page tests compare the console after going back from Friday with one that was played only that far, and check that practice leaves the best stars alone.
 - That the log has nothing but what happened. It's proved that the log is only added to, and that it gets the bad spots and the changes of fate as they're noted. The generated weeks check that a new disk gets one line when its rebuild is over, whether the last stripe was rebuilt or lost. The wording is tested by example.
 - That the dialog, the caption and the banner's count for a clicking disk all show rule 5's warning.
 - That the forecast follows its rule. It's compared with the model every few hours, and has to come true to the tick in weeks that go as it supposes.
-- That no forecast or warning gives away a hidden bad spot, or what's still to come. Twin weeks that differ only in those get the same ones. The compiler also checks that neither reads a stripe, even on a copy.
+- That no forecast, warning or post-mortem gives away a hidden bad spot, or what's still to come. Twin weeks that differ only in those get the same ones. The compiler also checks that no forecast or warning reads a stripe, even on a copy.
 - That the inspector hands the sums the right pieces.
 - What a scenario sets up, the staff's pace, the finishing times, the rest of the advice, the returns' star, and that a safe array does get its star.
 - That a saved week comes back as it was, and that tabs keep to one week. If two tabs save within a few milliseconds, one move may be lost.
-- Everything that's drawn. Page tests read back the map, the list, the warnings, the log, the chart, the figures and the report. Others check that the list's headings and the caption fit, at six widths.
+- Everything that's drawn. Page tests read back the map, the list, the warnings, the log, the chart, the figures, the report and the post-mortems. Others check that the list's headings and the caption fit, at six widths, and that the map and all six sliders fit a window of 1366 by 768.
 - The balance. A scripted careful technician wins some weeks of each scenario outright, and neglect loses files in tax week.
 
 ## The owner's decisions
@@ -95,18 +101,20 @@ Whole generated weeks are compared, after every tick and move, with a plain mode
 - A file is at risk even if it's on tape. An unreadable file is lost for good if one of its unreadable stripes has no copy. Otherwise it waits for the tape, and is at risk as well while a stripe of it has no copy and nothing to spare.
 - The staff can't change a stripe that's unreadable. Restoring an outdated copy costs them one return's work.
 - The banner keeps naming new losses after a reload, and in other tabs. It names the closing audit's too, behind the report. A file that's restored and becomes unreadable again within one tick isn't a new loss.
-- A week is under way from its first move or tick, and giving it up then takes a button that says so.
+- A week is under way from its first move or tick, even if it goes back to Monday, and giving it up then takes a button that says so.
 - There's one spare disk, and using it orders another, which takes 26 hours. Replacements never fail or get bad spots.
 
 ## The code
 
-site/src/rules has no vars or views. Read stripe.stet, array.stet and then week.stet. site/src/game.stet has the page's state and its clock, and site/src/views has a file for each part of the screen.
+site/src/rules has no vars or views. Read stripe.stet, array.stet and then week.stet. harm.stet records what takes each piece, and post_mortem.stet decides how much of that to tell. site/src/game.stet has the page's state and its clock, and site/src/views has a file for each part of the screen.
 
-A week is saved as its moves, and played again on loading. So a change to the dice or to a rule changes the weeks that people have saved, which a sample in record.tests watches for.
+A week is saved as its moves, and played again on loading or going back. So a change to the dice or to a rule changes the weeks that people have saved, which a sample in record.tests watches for.
 
 The page uses Stet's look, icons, data table, dialogs, tabs and shortcuts. It leaves these parts:
 
 - Tooltips would cover the narrow columns that they describe, so there's a caption under the map.
 - Toasts go away by themselves, and an alarm has to stay until it's dealt with, so there's a banner.
 - extra/zoomable would pan the map's rows away from their disks, so on a phone the map only scrolls sideways.
+- extra/undo keeps a copy for each step, and only until a reload, while the saved moves already give every moment.
+- A post-mortem is a few sentences for each stripe, so it's a list and not a data table.
 - extra/tree_view and extra/panes aren't needed for a flat list and a fixed layout.
