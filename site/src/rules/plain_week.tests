@@ -71,8 +71,13 @@ pub fn PlainWeek.new(setup: Setup) -> PlainWeek {
 fn first_blows(cells: [Cell]) -> List<LostPiece> {
   var blows = List<LostPiece>()
   for bay, cell in cells {
-    if cell == :hidden { blows.push(LostPiece { bay, tick: -1, cause: :bad_spot(none) }) }
-    if cell == :missing { blows.push(LostPiece { bay, tick: 0, cause: :disk(:failed) }) }
+    if cell == :hidden {
+      blows.push(LostPiece { bay, tick: -1, cause: :bad_spot(none) })
+    }
+
+    if cell == :missing {
+      blows.push(LostPiece { bay, tick: 0, cause: :disk(:failed) })
+    }
   }
 
   blows

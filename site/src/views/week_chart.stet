@@ -57,10 +57,14 @@ pub view WeekChart() {
         <line x1={@now} x2={@now} y1="0" y2="100"/>
       </svg>
       for count in 0..=catalog.files.size by catalog.files.size / 2 {
-        <span class="level" aria-hidden="true" style.bottom="{count * file_height}%">"{count}"</span>
+        <span class="level" aria-hidden="true" style.bottom="{count * file_height}%">
+          "{count}"
+        </span>
       }
       if @left_at_risk is some(count) {
-        <span class="left-at-risk" aria-hidden="true" style.bottom="{count * file_height}%">"{count}"</span>
+        <span class="left-at-risk" aria-hidden="true" style.bottom="{count * file_height}%">
+          "{count}"
+        </span>
       }
     </div>
     <div class="days" aria-hidden="true">
