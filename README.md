@@ -13,11 +13,20 @@ It's a web page with no server, written in Stet. Stet's pages are experimental, 
 
 - **The map** has a row for each disk and a column for each stripe. The number over a stripe is how many more pieces it can lose. Point at a disk to see which files would be lost for good without it, and which would have to come back from tape. Press it to replace it. Press a stripe or a file's name to see the sums that bring lost pieces back. A file's name is struck out if it's lost for good, and on purple if it's waiting for the tape.
 - **The sliders** share the array's time among rebuilding, checking and backing up, by day and by night. The staff get the rest.
-- **The list** has the files that are one failure from loss. Tick one to have it backed up first.
+- **The list** has the files that are one failure from loss, and All has every file. Each has two boxes, "Back up first" and "Rebuild sooner".
 - **Run** starts the clock, which stops by itself when there's something to decide, and whenever a tick or a pull leaves a file newly waiting for the tape or newly lost for good. The banner names those files until you run it again. P pauses, 1, 2 and 3 set the speed, and ? opens the help.
 - **Go back** returns to an earlier moment, for practice. A lost file's **post-mortem** says what went wrong, and when.
 
 A scenario and a week number always bring the same mishaps, so you can try a week again or give it to a friend. The week is saved in the browser as you go. Every tab has the same week: play in one, and the others pause and follow it.
+
+## Rebuild sooner
+
+A ticked file's stripes go ahead of every unticked stripe that can lose as many more pieces as they can. **They never pass a stripe that can lose fewer,** since SPEC.md has repair take the least known protection first. That's as far up the queue as they can go. So Holt Farms, ticked on Monday morning, still waits for the 13 stripes that have nothing to spare.
+
+- The boxes are clear when a week starts, and any file's can be ticked until the week is over. A tick also covers stripes that need repair later, until it's cleared.
+- Ticked stripes keep their usual order among themselves, whichever file was ticked first, and so do the rest. The rebuild's marker and the forecast follow the queue.
+- The rebuild keeps the time that it has put toward its next stripe, and spends it on whichever is then first. It gets no more, and the box by itself protects nothing.
+- This box and "Back up first" have no effect on each other. Ticking or clearing either is a move, for a reload, another tab and going back.
 
 ## The forecast
 
