@@ -119,14 +119,14 @@ pub fn DiskArray.replace_disk(edit self, bay: Bay) {
   for edit each_stripe in @stripes { each_stripe.replace_disk(bay) }
 }
 
-// Repairs one stripe, and returns its position. No caller gets to say which.
-pub fn DiskArray.repair_next(edit self) -> Int? {
+// Repairs one stripe, and returns its position. A caller gets a say only among the least protected.
+pub fn DiskArray.repair_next(edit self, hurried: Set<Int>) -> Int? {
   claim (result is none) == not (old @stripes).any(it => it.is_repairable())
   claim if result is none { @stripes == old @stripes }
   claim if result is some(chosen) {
     differs_only_at(chosen, @stripes, old @stripes)
       and not @stripes[chosen].is_repairable()
-      and repair_order.is_first(chosen, old @stripes)
+      and repair_order.is_first(chosen, old @stripes, hurried)
       and (old @stripes)[chosen].is_repairable()
       and every other in old @stripes {
         if other.is_repairable() { (old @stripes)[chosen].protection() <= other.protection() }
@@ -136,7 +136,7 @@ pub fn DiskArray.repair_next(edit self) -> Int? {
   claim if result is some(chosen) { stripe.is_repaired(@stripes[chosen], old @stripes[chosen]) }
   claim @disks == old @disks
 
-  chosen = try repair_order.next(@stripes)
+  chosen = try repair_order.next(@stripes, hurried)
   @stripes[chosen].repair()
   chosen
 }

@@ -15,6 +15,7 @@ pub data PlainStripe {
   cells: List<Cell>,
   backup: Backup,
   is_pinned: Bool = false,
+  is_hurried: Bool = false,
   read_at: Int? = none,
 }
 
@@ -122,6 +123,32 @@ pub fn PlainWeek.pin(edit self, file: catalog.OfficeFile, is_pinned: Bool) {
   for at in file.start..file.end { @stripes[at].is_pinned = is_pinned }
 }
 
+pub fn PlainWeek.hurry(edit self, file: catalog.OfficeFile, is_hurried: Bool) {
+  for at in file.start..file.end { @stripes[at].is_hurried = is_hurried }
+}
+
+// The stripes that can be repaired, in the usual order. Then each hurried one moves up a place at a
+// time, until the one ahead of it is hurried too, or has fewer pieces left.
+pub fn PlainWeek.repairs(self) -> List<Int> {
+  var line = List
+    .filled_by(@stripes.size, at => at)
+    .filter(
+      at => @stripes[at].left() >= 4 and @stripes[at].cells.any(cell => cell is :bad | :blank)
+    )
+    .sorted_by(at => (@stripes[at].left(), at))
+
+  for start in 0..line.size {
+    for place in reverse 1..=start {
+      (ahead, moving) = (line[place - 1], line[place])
+      if not @stripes[moving].is_hurried or @stripes[ahead].is_hurried { break }
+      if @stripes[ahead].left() < @stripes[moving].left() { break }
+      line.swap(place - 1, place)
+    }
+  }
+
+  line
+}
+
 pub fn PlainWeek.replace_disk(edit self, bay: Bay) {
   if @spare_due is not none { return }
   @spare_due = @now + 26 * 6
@@ -161,15 +188,9 @@ fn PlainWeek.read(edit self, at: Int, reader: Reader) {
 
 fn PlainWeek.next_for(self, job: Int) -> Int? {
   if job == check { return @checks_made % @stripes.size }
-  positions = List.filled_by(@stripes.size, at => at)
-  if job == rebuild {
-    return positions
-      .filter(
-        at => @stripes[at].left() >= 4 and @stripes[at].cells.any(cell => cell is :bad | :blank)
-      )
-      .min_by(at => (@stripes[at].left(), at))
-  }
+  if job == rebuild { return @repairs().first() }
 
+  positions = List.filled_by(@stripes.size, at => at)
   restores = positions.filter(at => @stripes[at].can_be_restored())
   copies = positions.filter(at => @stripes[at].left() >= 4 and @stripes[at].backup != :current)
   waiting = if restores.is_empty() { copies } else { restores }
@@ -280,11 +301,7 @@ pub data PlainOutlook { left_over: Int, slow_stripes: Int }
 // anything.
 pub fn PlainWeek.forecast(self, by_day: [Int], by_night: [Int]) -> List<PlainOutlook> {
   var stripes = @stripes, efforts = @efforts, outlooks = List<PlainOutlook>()
-  var to_rebuild = List
-    .filled_by(stripes.size, at => at)
-    .filter(at => stripes[at].left() >= 4 and stripes[at].cells.any(cell => cell is :bad | :blank))
-    .sorted_by(at => (stripes[at].left(), at))
-
+  var to_rebuild = @repairs()
   var to_copy =
     stripes.count(it => it.can_be_restored() or (it.left() >= 4 and it.backup != :current))
   for tick in @now..105 * 6 {

@@ -83,6 +83,18 @@ test "the present is refused unless a move made in it has changed something" {
   expect not saved.can_go_back_to(5)
 }
 
+test "hurrying a file is a move to undo, unless the boxes end up as they were" {
+  var saved = Record {
+    moves: [1, 2].map(id => TimedMove { tick: 4, move: :hurry(id, true) }),
+    now: 5,
+  }
+
+  saved.moves.push(TimedMove { tick: 5, move: :hurry(1, false) })
+  expect saved.can_go_back_to(5)
+  saved.moves.push(TimedMove { tick: 5, move: :hurry(1, true) })
+  expect not saved.can_go_back_to(5)
+}
+
 test "from Friday, the same mishaps lie ahead" {
   finished = Record { scenario: :cursed, now: calendar.deadline }
   var saved = copy finished

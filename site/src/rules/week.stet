@@ -20,6 +20,7 @@ pub type Move =
   | replace_disk(Bay)
   | give(shift: Shift, job: Job, shares: Shares)
   | pin(file: catalog.FileId, is_pinned: Bool)
+  | hurry(file: catalog.FileId, is_hurried: Bool)
 
 // How one tick went: the staff's work during it, and the number of files at risk when it began.
 pub data Sample { work: Int, at_risk: Int }
@@ -29,6 +30,8 @@ pub type Week {
   pub readonly array: DiskArray,
   pub readonly tape: Tape,
   pub readonly plan: Plan = Plan.factory(),
+  // The stripes that the technician has asked to have rebuilt sooner, whether or not they need it.
+  pub readonly hurried: Set<Int> = Set(),
   pub readonly books: office.Books = office.Books {},
   // This is none while there's a spare disk on the shelf.
   pub readonly spare_due: Int? = none,
@@ -175,6 +178,13 @@ pub fn Week.make(edit self, move: Move) {
       file = catalog.files[id]
       for at in file.start..file.end { @tape.set_pinned(at, is_pinned) }
     }
+    :hurry(id, is_hurried) => @hurry(catalog.files[id], is_hurried)
+  }
+}
+
+fn Week.hurry(edit self, file: catalog.OfficeFile, is_hurried: Bool) {
+  for at in file.start..file.end {
+    if is_hurried { @hurried.add(at) } else { @hurried.swap_remove(at) }
   }
 }
 
@@ -202,7 +212,7 @@ pub fn Week.acknowledge_losses(edit self) { @new_losses = Losses {} }
 pub fn Week.queue(self, job: Job) -> List<Int> {
   count = @array.stripes.size
   match job {
-    :rebuild => repair_order.queue(@array.stripes)
+    :rebuild => repair_order.queue(@array.stripes, @hurried)
     :check => List.filled_by(count, step => (@next_to_check + step) % count)
     :backup => @tape.queue(@array.stripes)
   }
@@ -364,7 +374,7 @@ fn Week.run(edit self, job: Job, shares: Shares) {
 }
 
 fn Week.rebuild(edit self, at: Int) {
-  proved require repair_order.is_first(at, @array.stripes)
+  proved require repair_order.is_first(at, @array.stripes, @hurried)
 
   // The stripe that's read is the one that's repaired. A read can only make it more urgent, so it's
   // still next unless it's beyond repair.
@@ -376,7 +386,7 @@ fn Week.rebuild(edit self, at: Int) {
   if not @array.stripes[at].is_repairable() { return }
   spec found = @array.stripes
   proof harm.short_means_short(@harms[at], found[at], @now)
-  _ = @array.repair_next()
+  _ = @array.repair_next(@hurried)
   prove differs_only_at(at, @array.stripes, found)
     and stripe.is_rewritten(@array.stripes[at], found[at])
   prove every other in 0..catalog.stripe_count {
@@ -644,8 +654,8 @@ spec fn Week.split_planned(self) -> Split { @plan.during(calendar.shift_of(@now)
 // really good. The tape may write only a stripe that's past repair, and only if it has a copy.
 spec fn Week.may_write(self, job: Job, at: Int) -> Bool {
   match job {
-    :rebuild =>
-      repair_order.is_first(at, @array.stripes) and @array.stripes[at].is_really_readable()
+    :rebuild => repair_order.is_first(at, @array.stripes, @hurried)
+      and @array.stripes[at].is_really_readable()
     :check => false
     :backup => not @array.stripes[at].is_really_readable() and @tape.backups[at] != :absent
   }

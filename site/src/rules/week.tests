@@ -26,7 +26,7 @@ fn quiet_week() -> Week {
   var week = Week(:kind, 1)
   week.script = []
   for at in 0..catalog.stripe_count { week.array.read(at) }
-  while week.array.repair_next() is not none {}
+  while week.array.repair_next(Set()) is not none {}
   week
 }
 
@@ -243,17 +243,59 @@ test "a file that a tick has just restored is a new loss again if a pull takes i
   expect week.fates[0] == :on_tape and week.new_losses.on_tape.has(catalog.files[0])
 }
 
+test "a hurried file's stripe that needs repair only later moves up then, unless it's been cleared" {
+  is_cleared = each(false, true)
+  var week = quiet_week()
+  week.make(:replace_disk(dead_bay(week)))
+  while week.array.repair_next(Set()) is not none {}
+
+  // The first and the last file both have two spares.
+  week.make(:hurry(23, true))
+  expect week.queue(:rebuild).is_empty()
+  if is_cleared { week.make(:hurry(23, false)) }
+  for at in [0, 95] {
+    week.undergo(:bad_spot(at, sound_bay(week, at)))
+    week.undergo(:opened(at))
+  }
+
+  expect week.queue(:rebuild) == if is_cleared { [0, 95] } else { [95, 0] }
+}
+
+test "hurrying a file and clearing it again, however often, leaves the week as it would have been" {
+  var week = Week(:busy, 1)
+  week.make(:replace_disk(dead_bay(week)))
+  var untouched = copy week
+  for tick in 0..120 {
+    week.make(:hurry(tick % 24, true))
+    expect week.array == untouched.array
+      and week.effort_left(:rebuild) == untouched.effort_left(:rebuild)
+    week.make(:hurry(tick % 24, false))
+    week.advance()
+    untouched.advance()
+    expect week == untouched
+  }
+}
+
 test "nothing changes after the deadline" {
   var week = Week(:kind, 1)
   run_until(edit week, calendar.deadline)
   ended = week
   week.advance()
   week.make(:replace_disk(dead_bay(week)))
+  week.make(:hurry(0, true))
   expect week == ended and not week.can_replace_disk()
 }
 
 type Hours = Int where 0 <= it <= 30
-type Turn { pull: Bay?, shift: Shift, job: Job, shares: Shares, hours: Hours }
+
+type Turn {
+  pull: Bay?,
+  shift: Shift,
+  job: Job,
+  shares: Shares,
+  hours: Hours,
+  hurry: catalog.FileId? = none,
+}
 
 fn sound_pieces(subject: Stripe) -> Int { subject.pieces.count(piece => piece == :sound) }
 
@@ -312,6 +354,7 @@ fn check_turns(seed: Int, turns: [Turn]) -> Week {
     }
 
     week.make(:give(turn.shift, turn.job, turn.shares))
+    if turn.hurry is some(id) { week.make(:hurry(id, true)) }
     for _ in 0..turn.hours * 6 {
       (before, copies) = (week.array.stripes, week.tape.backups)
       week.advance()
@@ -378,11 +421,13 @@ fn expect_agreement(week: Week, plain: PlainWeek) {
       cells: plain_week.cells_of(real),
       backup: week.tape.backups[at],
       is_pinned: week.tape.pinned.has(at),
+      is_hurried: week.hurried.has(at),
       read_at: week.last_read[at],
     }
   }
 
   expect (week.now, week.array.disks, week.spare_due) == (plain.now, plain.disks, plain.spare_due)
+  expect week.queue(:rebuild) == plain.repairs()
   expect week.fates == catalog.files.map(file => plain.fate_of(file))
   for file in catalog.files { expect week.post_mortem(file) == plain.post_mortem(file) }
   expect_true_log(week)
@@ -466,6 +511,11 @@ fn move_at_random(edit week: Week, edit plain: PlainWeek, edit rng: random.Rng) 
       (file, is_pinned) = (catalog.files[rng.below(catalog.files.size)], rng.below(2) == 0)
       week.make(:pin(file.id, is_pinned))
       plain.pin(file, is_pinned)
+    }
+    25..=29 => {
+      (file, is_hurried) = (catalog.files[rng.below(catalog.files.size)], rng.below(2) == 0)
+      week.make(:hurry(file.id, is_hurried))
+      plain.hurry(file, is_hurried)
     }
     else => return
   }
