@@ -154,7 +154,7 @@ test "a tab that was left open doesn't undo what has been played in another" {
   expect forgotten.is_checked("Back up Deeds first")
 }
 
-type Deed = run | replace | tick_file | slide | reload | go_back
+type Deed = run | replace | tick_file | hurry_file | slide | reload | go_back
 
 fn carry_out(tab: BrowserTab, deed: Deed) {
   match deed {
@@ -165,6 +165,7 @@ fn carry_out(tab: BrowserTab, deed: Deed) {
     }
     :replace => if tab.is_visible("Replace disk 8") { tab.click("Replace disk 8") }
     :tick_file => tab.click("Back up Deeds first")
+    :hurry_file => tab.click("Rebuild Deeds sooner")
     :slide =>
       tab.type("Check, overnight", if tab.value("Check, overnight") == "4" { "2" } else { "4" })
     :reload => tab.reload()

@@ -8,10 +8,18 @@ header { display: flex; flex-wrap: wrap; align-items: center; justify-content: s
 /* Where the columns are short of room, a heading or a cell takes two lines, which fit in a row. */
 .rows :global(:is(td, th)) { height: 34px; padding: 0 6px; line-height: 1.15; white-space: normal }
 .fatal { font: 0.85rem var(--font-digits); word-spacing: -0.4ch; white-space: nowrap }
-.file-name { white-space: nowrap }
+.file-name { white-space: normal; text-align: start }
+
+/* The boxes' headings wrap, and leave what room there is to the names. */
+.rows :global(th:nth-child(n + 5)) { width: 62px }
+
+@media (max-width: 1440px) {
+  .rows :global(:is(td, th)) { padding-inline: 4px }
+}
 
 @media (max-width: 700px) {
-  .rows :global(:is(td, th)) { padding-inline: 4px }
-  .file-name { white-space: normal; text-align: start }
+  .rows { inset-inline: -12px }
+  .rows :global(:is(td, th)) { padding-inline: 3px; font-size: 0.8rem }
   .rows :global(:is(td, th):nth-child(3)) { display: none }
+  .rows .badge { padding: 2px 4px; font-size: 0.75rem; line-height: 1.15; white-space: normal }
 }

@@ -32,6 +32,7 @@ data Line {
   percent_copied: Int,
   outdated: Int,
   is_pinned: Bool,
+  is_hurried: Bool,
 }
 
 Line is fields.Fields
@@ -42,6 +43,7 @@ const columns: List<data_table.Column> = [
   data_table.column("fatal_disks", "Lost with disk", sortable: false),
   data_table.column("percent_copied", "On tape"),
   data_table.column("is_pinned", "Back up first", sortable: false),
+  data_table.column("is_hurried", "Rebuild sooner", sortable: false),
 ]
 
 pub fn condition_of(played: Week, file: OfficeFile) -> Condition {
@@ -67,6 +69,7 @@ fn line_for(played: Week, file: OfficeFile) -> Line {
     percent_copied: 100 * copied / file.size(),
     outdated: backups.count(backup => backup == :outdated),
     is_pinned: played.tape.pinned.has(file.start),
+    is_hurried: played.hurried.has(file.start),
   }
 }
 
@@ -134,12 +137,19 @@ view Cell(line: Line, field: Str) {
     "condition" => <ConditionBadge condition={line.condition}/>
     "fatal_disks" => <span class="fatal">{line.fatal_disks}</span>
     "percent_copied" => <span class="copied" class.muted={line.copied == 0}>{tape_text(line)}</span>
-    else => <input
+    "is_pinned" => <input
       type="checkbox"
       aria-label="Back up {line.name} first"
       checked={line.is_pinned}
       disabled={game.current.is_over()}
       on.change={game.make(:pin(line.id, checked))}
+    />
+    else => <input
+      type="checkbox"
+      aria-label="Rebuild {line.name} sooner"
+      checked={line.is_hurried}
+      disabled={game.current.is_over()}
+      on.change={game.make(:hurry(line.id, checked))}
     />
   }
 }

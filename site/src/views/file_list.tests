@@ -146,7 +146,8 @@ test "sorting by what's on tape puts a half-copied file before one that's all th
 test "the headings have no numbers, and the files are in order of state and then of name" {
   tab = resume(Record { now: 278 })
   tab.click("All (24)")
-  expect tab.texts(css("th")) == ["File", "State", "Lost with disk", "On tape", "Back up first"]
+  expect tab.texts(css("th"))
+    == ["File", "State", "Lost with disk", "On tape", "Back up first", "Rebuild sooner"]
 
   (names, states) = (listed(tab), tab.texts(css("td .badge")))
   ranks = states.map(state => Condition.all.find_where(it => it.label == state) else -1)
@@ -219,5 +220,16 @@ test "every heading fits in each listing, at the narrow end of each layout" {
       tab.click(css("#listing [role=tab]:nth-child({place})"))
       expect_headings_fit(tab)
     }
+  }
+}
+
+test "both boxes are in view on a phone, in every row" {
+  tab = resume(Record { now: 278 })
+  tab.click("All (24)")
+  for width in [390, 360, 320] {
+    tab.resize(width, 740)
+    boxes = tab.bounding_boxes(css(".rows input"))
+    expect boxes.size == 48 and boxes.all(box => box.width > 0 and box.x + box.width <= F64(width))
+    expect_headings_fit(tab)
   }
 }
