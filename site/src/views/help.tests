@@ -23,8 +23,8 @@ test "the help holds the clock, and the keys do nothing behind it" {
   expect tab.is_visible("Pause")
 }
 
-test "the help explains the post-mortem and going back" {
+test "the help explains Rebuild sooner, the post-mortem and going back" {
   tab = begin_week()
   tab.click("Help")
-  expect tab.texts(css("dialog li b"))[5..] == ["A post-mortem", "Go back"]
+  expect tab.texts(css("dialog li b"))[5..] == ["Rebuild sooner", "A post-mortem", "Go back"]
 }
