@@ -52,7 +52,13 @@ fn advice_text(pressing: Advice) -> Text {
     :wait_for_spare(bay, due) => "Disk {bay + 1} is dead, and the next spare is due {wording.arrival_text(due)}. Until then, back up what's at risk."
     :expect_failure(bay) => {
       count = game.current.losses_without(bay).size()
-      "Disk {bay + 1} won't last a day, and is known to be vital to {count.with_noun("file", "files")}. Rebuild, check and back up while it still works."
+      outlook = if count == 0 {
+        "won't last a day. No file is known to depend on it, but a hidden bad spot could change that"
+      } else {
+        "won't last a day, and is known to be vital to {count.with_noun("file", "files")}"
+      }
+
+      "Disk {bay + 1} {outlook}. Rebuild, check and back up while it still works."
     }
     :start_rebuild =>
       "Stripes are waiting to be rebuilt, and Rebuild gets no time before the deadline."

@@ -1,5 +1,5 @@
 import test_tabs { BrowserTab, css, role, wait }
-import ../playing { begin_week, resume, sliders }
+import ../playing { begin_week, by_default, resume, sliders, time }
 import ../rules/calendar
 import ../rules/catalog
 import ../rules/journal { Fate }
@@ -87,6 +87,13 @@ test "the clock stops for a delivery if a disk is clicking, and says how many fi
   tab.click(css("#listing [role=tab]:nth-child(2)"))
   taken = tab.count(css(".file-name"))
   expect advice.starts_with("Disk 4 won't last a day, and is known to be vital to {taken} files.")
+}
+
+test "if no file is known to depend on a clicking disk, the banner warns of hidden bad spots" {
+  expect resume(by_default(:busy, 1, time(:wednesday, 4, 20))).texts(css(".advice")) == [
+    "Disk 4 won't last a day. No file is known to depend on it, but a hidden bad spot could "
+      + "change that. Rebuild, check and back up while it still works.",
+  ]
 }
 
 test "with no spare left, the banner names the dead disk and when the next is due" {
