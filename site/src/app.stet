@@ -68,7 +68,7 @@ view Masthead() {
     <WeekClock/>
     <div class="extras">
       <button class="ghost" aria-label="New week" title="New week" on.click={game.open(:briefing)}>
-        <Icon name={icons.rotate_ccw}/>
+        <Icon name={icons.calendar_plus}/>
         <span class="words">"New week"</span>
       </button>
       <button class="ghost icon" aria-label="Help" on.click={game.open(:help)}>
