@@ -40,6 +40,13 @@ pub fn queue(stripes: [Stripe], hurried: Set<Int>) -> List<Int> {
     }
   }
 
+  // Whatever is hurried, no stripe ever waits behind one that's safer.
+  claim every later in 0..result.size {
+    every earlier in 0..later {
+      stripes[result[earlier]].protection() <= stripes[result[later]].protection()
+    }
+  }
+
   var waiting = List<Int>()
   for at, candidate in stripes {
     invariant every later in 0..waiting.size {

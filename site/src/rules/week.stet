@@ -70,11 +70,13 @@ pub type Week {
   // present, and for a stripe with no copy, it never changes its word on the past.
   claim every at in 0..catalog.stripe_count { @harms[at].mirrors(@array.stripes[at], @now) }
   claim every method { keeps_the_past(self, old self) }
+  // Only the technician says what's to be rebuilt sooner.
+  claim every method except [make, hurry] { @hurried == old @hurried }
   // The log is only ever added to.
   claim every method { @journal.starts_with(old @journal) }
 
 pub fn Week.new(chosen: Scenario, seed: Int) -> Week {
-  claim result.declares_truly()
+  claim result.declares_truly() and result.hurried.is_empty()
 
   setup = scenario.set_up(chosen, seed)
   harms = setup.array.stripes.map(Harms.on_monday)
@@ -170,6 +172,20 @@ pub fn Week.make(edit self, move: Move) {
   // Those files join the new losses. The rest stay, though one may go from on tape to gone.
   claim keeps_up_losses(self, old self)
 
+  // Hurrying a file marks or clears just its stripes, and no other move does.
+  claim if move is :hurry(id, is_hurried) and not old @is_over() {
+    every at: Int {
+      @hurried.has(at)
+        == if catalog.files[id].holds(at) { is_hurried } else { old @hurried.has(at) }
+    }
+  } else {
+    @hurried == old @hurried
+  }
+
+  // It changes nothing else. So the rebuild neither gains time nor loses any, and the tape's order
+  // stays.
+  claim if move is :hurry(..) { identical(self, Week { ..old self, hurried: @hurried }) }
+
   if @is_over() { return }
   match move {
     :replace_disk(bay) => @replace_disk(bay)
@@ -183,6 +199,10 @@ pub fn Week.make(edit self, move: Move) {
 }
 
 fn Week.hurry(edit self, file: catalog.OfficeFile, is_hurried: Bool) {
+  claim every at: Int {
+    @hurried.has(at) == if file.holds(at) { is_hurried } else { old @hurried.has(at) }
+  }
+
   for at in file.start..file.end {
     if is_hurried { @hurried.add(at) } else { @hurried.swap_remove(at) }
   }
