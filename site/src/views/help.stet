@@ -26,7 +26,7 @@ pub fn run(chosen: Action) {
 table purpose(job: Job) -> Str {
   :rebuild => "fills a new disk and rewrites known bad spots. It reads each stripe first, and may get a shock."
   :check   => "reads every stripe in turn, so that the rebuild hears of bad spots in time. It's the quickest job."
-  :backup  => "restores what's unreadable. Then it copies the files under Back up first, and then the least protected stripes that have no copy."
+  :backup  => "restores what's unreadable. Then it copies the files under “Back up first”, and then the least protected stripes that have no copy."
 }
 
 pub view Help() {
@@ -46,7 +46,7 @@ pub view Help() {
         </li>
         <li>
           <b>"Rebuild sooner"</b>
-          ", in the list of files, moves a file's stripes ahead of others that can lose as many more pieces, until you untick it. "
+          ", in the list of files, moves a file's stripes ahead of others with as much to spare, until you untick it. "
           "Stripes with less to spare still go first, and the rebuild gets no extra time. "
           "Look under All for a file that isn't at risk."
         </li>

@@ -28,3 +28,12 @@ test "the help explains Rebuild sooner, the post-mortem and going back" {
   tab.click("Help")
   expect tab.texts(css("dialog li b"))[5..] == ["Rebuild sooner", "A post-mortem", "Go back"]
 }
+
+test "the help opens at its title, with its button in view, on a laptop and on a phone" {
+  (width, height) = each((1366, 768), (360, 740))
+  tab = begin_week()
+  tab.resize(width, height)
+  tab.click("Help")
+  (title, button) = (tab.bounding_box(css("#help-title")), tab.bounding_box("Close"))
+  expect title.y >= tab.bounding_box(css("dialog")).y and button.y + button.height <= F64(height)
+}
