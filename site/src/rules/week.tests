@@ -602,6 +602,7 @@ test "the forecast comes true to the tick in a week that goes as it supposes" (s
   }
 
   run_until(edit week, rng.below(calendar.deadline))
+  for _ in 0..rng.below(8) { week.make(:hurry(rng.below(catalog.files.size), true)) }
   (from, expected) = (week.now, forecast.work_ahead(week))
   returns = forecast.returns_after(week, expected)
 
