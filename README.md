@@ -21,9 +21,9 @@ A scenario and a week number always bring the same mishaps, so you can try a wee
 
 ## Rebuild sooner
 
-A ticked file's stripes go ahead of every unticked stripe that can lose as many more pieces as they can. **They never pass a stripe that can lose fewer,** since SPEC.md has repair take the least known protection first. That's as far up the queue as they can go. So Holt Farms, ticked on Monday morning, still waits for the 13 stripes that have nothing to spare.
+A ticked file's stripes go ahead of every unticked stripe that has as much to spare. **They never pass a stripe that has less,** since SPEC.md has repair take the least known protection first. That's as far up the queue as they can go. So Holt Farms, ticked on Monday morning, still waits for the 13 stripes that have nothing to spare.
 
-- The boxes are clear when a week starts, and any file's can be ticked until the week is over. A tick also covers stripes that need repair later, until it's cleared.
+- The boxes are clear when a week starts, and any file's can be ticked until the week is over. It also covers stripes that need repair later, until it's cleared.
 - Ticked stripes keep their usual order among themselves, whichever file was ticked first, and so do the rest. The rebuild's marker and the forecast follow the queue.
 - The rebuild keeps the time that it has put toward its next stripe, and spends it on whichever is then first. It gets no more, and the box by itself protects nothing.
 - This box and "Back up first" have no effect on each other. Ticking or clearing either is a move, for a reload, another tab and going back.
@@ -64,7 +64,7 @@ A file that's lost for good has one, which opens from its inspector and from its
 The rules are in site/src/rules, and `stet prove` proves these for every array and every week, whatever the technician does.
 
 1. **A stripe is declared unreadable exactly when it has lost more pieces than its spares cover,** which is exactly when fewer than four are left. A piece is lost if its disk is dead, it hasn't been rebuilt yet, or a read has found it bad. At the start and after every tick and move, a file is declared unreadable exactly when one of its stripes is, and lost for good exactly when such a stripe has no copy. The parity sums give back the right figures from any four pieces and give up with fewer, for figures too small to overflow.
-2. **Automatic repair takes the least known protection first,** and ties from left to right. Each repair changes one stripe, which is the one that the rebuild has just read, and it does nothing only when nothing can be repaired. In a tick that brings the rebuild a stripe's worth of time, that stripe's blank pieces are filled if enough of the rest are really good.
+2. **Automatic repair takes the least known protection first,** whatever is ticked. Of stripes that tie, those under "Rebuild sooner" go first, and otherwise it's from left to right. Each repair changes one stripe, which is the one that the rebuild has just read, and it does nothing only when nothing can be repaired. In a tick that brings the rebuild a stripe's worth of time, that stripe's blank pieces are filled if enough of the rest are really good.
 3. **A replacement disk protects only the stripes already rebuilt onto it.** A disk that has just gone in has no sound piece, and no read, failure or move of the technician's makes one sound. A restore changes just one stripe. A tick makes a piece sound only in the stripe that was next for repair, or in one that was past repair and had a copy on tape, and only if that job had been given time.
 4. **A hidden bad spot changes no piece until it's read.** A read by a job or by the staff finds all that the stripe has, logs each, and notes the time. The closing audit leaves none hidden in any stripe. A repair succeeds exactly when enough pieces are really good, and otherwise makes none up.
 5. **The files at risk are exactly those** that some one disk's failure would make unreadable, or would lose for good while they wait for the tape, going by what's known. Each is listed once, with just the disks that would do it. No failure or pull changes the fate of a file that wasn't on that list. The warning before a pull has exactly the files whose fate the pull then changes, each under the fate that it gets.
@@ -77,6 +77,7 @@ The rules are in site/src/rules, and `stet prove` proves these for every array a
 12. **Once the week is over, a stripe's time of passing saving is exactly when it first had fewer than four really good pieces.** The week keeps a record of its losses. After every tick and move, that has just the pieces that aren't really good, and for a stripe with no copy, it never changes its word on whether an earlier moment had too few. After the audit, the post-mortem's time is the first at which the record says so.
 13. **A post-mortem covers exactly the file's unreadable stripes that have no copy.** It lists the recorded losses that are known, each once, oldest first and ties by disk, and a stripe passed saving when those first outnumbered its spares. Until the week is over, it names no spot that a read hasn't found. Try again's moment is two hours before the earliest, or Monday 08:00. That the record has each piece's right cause, date and finder is only tested, and so is the time of declaring.
 14. **Going back keeps the scenario, its number and exactly the moves made before the chosen moment,** sets the clock to it, and adds one to the count, which makes the week practice. Every earlier moment is allowed, no later one is, and the present is refused if no move was made in it. A refusal changes nothing. That those moves play out as they did before is only tested.
+15. **"Rebuild sooner" marks or clears just that file's stripes, and changes nothing else in the week,** such as a piece, the plan, the time that a job has put in or what's to be backed up first. A week starts with none marked, nothing else marks or clears one, and the box does nothing once the week is over. With none marked, rule 2's order is the one from before there was such a box. That whole weeks then play as they used to is only tested.
 
 The proofs stop at the edge of site/src/rules, and say nothing of a call that panics, or of one on which a function that its claim names would panic. Where an index, a sum or a `require` isn't proved safe, it's checked at run time. The proofs about a tick rely on a rebuild or a backup costing at least a whole tick of the array's time, and would need more work if either were made cheaper.
 
@@ -94,19 +95,20 @@ Whole generated weeks are compared, after every tick and move, with a plain mode
 - That the inspector hands the sums the right pieces.
 - What a scenario sets up, the staff's pace, the finishing times, the rest of the advice, the returns' star, and that a safe array does get its star.
 - That a saved week comes back as it was, and that tabs keep to one week. If two tabs save within a few milliseconds, one move may be lost.
-- Everything that's drawn. Page tests read back the map, the list, the warnings, the log, the chart, the figures, the report and the post-mortems. Others check that the list's headings and the caption fit, at six widths, and that the map and all six sliders fit a window of 1366 by 768.
+- Everything that's drawn. Page tests read back the map and its markers, the list and its boxes, the warnings, the log, the chart, the figures, the report and the post-mortems. Others check that the list's headings and the caption fit, at six widths, that both boxes are in view on a phone, and that the map and all six sliders fit a window of 1366 by 768.
 - The balance. A scripted careful technician wins some weeks of each scenario outright, and neglect loses files in tax week.
 
 ## The owner's decisions
 
 - **Not every week number need be winnable,** and the page says so where a number is picked. Of numbers 1 to 100, the scripted careful technician gets three stars in 80 kind weeks, 53 tax weeks and 19 weeks from hell.
+- **The choices under "Going back" stand,** and a laptop's 1366 by 768 is the window's inside.
 - **The jobs don't skip a file that's lost for good.** Its other stripes are rebuilt, copied and restored in their turn, even ahead of files that can be saved.
 
 ## What the brief left open
 
 - A hidden bad spot counts as lost only once it's read, since the console can't know sooner. So a stripe may be past saving before it's declared so. A closing audit reads everything on Friday, so that it never pays not to look.
 - Any read of a stripe reads all of its pieces, whether it's by a job or by the staff. Only the rebuild and a restore write lost pieces.
-- Repair skips a stripe whose only lost pieces are on a dead disk, since there's nowhere to write them. Ties go from left to right.
+- Repair skips a stripe whose only lost pieces are on a dead disk, since there's nowhere to write them. Ties go from left to right, after "Rebuild sooner".
 - A file is at risk even if it's on tape. An unreadable file is lost for good if one of its unreadable stripes has no copy. Otherwise it waits for the tape, and is at risk as well while a stripe of it has no copy and nothing to spare.
 - The staff can't change a stripe that's unreadable. Restoring an outdated copy costs them one return's work.
 - The banner keeps naming new losses after a reload, and in other tabs. It names the closing audit's too, behind the report. A file that's restored and becomes unreadable again within one tick isn't a new loss.
@@ -115,7 +117,7 @@ Whole generated weeks are compared, after every tick and move, with a plain mode
 
 ## The code
 
-site/src/rules has no vars or views. Read stripe.stet, array.stet and then week.stet. harm.stet records what takes each piece, and post_mortem.stet decides how much of that to tell. site/src/game.stet has the page's state and its clock, and site/src/views has a file for each part of the screen.
+site/src/rules has no vars or views. There a file is *pinned* by "Back up first", and *hurried* by "Rebuild sooner". Read stripe.stet, array.stet and then week.stet. harm.stet records what takes each piece, and post_mortem.stet decides how much of that to tell. site/src/game.stet has the page's state and its clock, and site/src/views has a file for each part of the screen.
 
 A week is saved as its moves, and played again on loading or going back. So a change to the dice or to a rule changes the weeks that people have saved, which a sample in record.tests watches for.
 
