@@ -61,23 +61,25 @@ A file that's lost for good has one, which opens from its inspector and from its
 
 ## The rules, and what's proved
 
-The rules are in site/src/rules, and `stet prove` proves these for every array and every week, whatever the technician does.
+The rules are in site/src/rules, and `stet prove` proves these for every array and every week, whatever the technician does. A *tick* is ten minutes of the clock, and a *move* is something that the technician does. A piece is *sound* if it's readable as far as anyone knows, and *really good* if it hides no bad spot either.
 
-1. **A stripe is declared unreadable exactly when it has lost more pieces than its spares cover,** which is exactly when fewer than four are left. A piece is lost if its disk is dead, it hasn't been rebuilt yet, or a read has found it bad. At the start and after every tick and move, a file is declared unreadable exactly when one of its stripes is, and lost for good exactly when such a stripe has no copy. The parity sums give back the right figures from any four pieces and give up with fewer, for figures too small to overflow.
-2. **Automatic repair takes the least known protection first,** whatever is ticked. Of stripes that tie, those under "Rebuild sooner" go first, and otherwise it's from left to right. Each repair changes one stripe, which is the one that the rebuild has just read, and it does nothing only when nothing can be repaired. In a tick that brings the rebuild a stripe's worth of time, that stripe's blank pieces are filled if enough of the rest are really good.
-3. **A replacement disk protects only the stripes already rebuilt onto it.** A disk that has just gone in has no sound piece, and no read, failure or move of the technician's makes one sound. A restore changes just one stripe. A tick makes a piece sound only in the stripe that was next for repair, or in one that was past repair and had a copy on tape, and only if that job had been given time.
-4. **A hidden bad spot changes no piece until it's read.** A read by a job or by the staff finds all that the stripe has, logs each, and notes the time. The closing audit leaves none hidden in any stripe. A repair succeeds exactly when enough pieces are really good, and otherwise makes none up.
-5. **The files at risk are exactly those** that some one disk's failure would make unreadable, or would lose for good while they wait for the tape, going by what's known. Each is listed once, with just the disks that would do it. No failure or pull changes the fate of a file that wasn't on that list. The warning before a pull has exactly the files whose fate the pull then changes, each under the fate that it gets.
-6. **The tape** never copies a stripe that can't be read, never brings back one that it has no copy of, and never loses a copy. Of the week's happenings, only the staff's edit of a readable stripe outdates one. No move makes or outdates one.
-7. **A plan never gives the jobs more than all of the array's time.** A job with nothing to do gets none, and each tick's work is worked out from just what the other jobs leave.
-8. **A disk that fails or is pulled takes all of its own pieces, and no others.** Of the week's happenings, only a clicking disk's own failure kills it. A replacement never clicks, fails or gets a bad spot.
-9. **The star for keeping the files** is given exactly when no unreadable stripe lacks a copy. If the star for leaving them safe is given too, every stripe is known to have a piece to spare.
-10. **The advice asks for a replacement only of a dead disk, with a spare on the shelf.** Unless it does that or the week is over, it asks for a restore exactly when the tape could bring a file back and Back up gets no more time. It gives the all-clear only if the forecast is for every return, and each job that has work gets some time before the deadline. Finding the check's and the backup's work is only tested.
-11. **A tick reports as new losses exactly the files** that end it waiting for the tape or lost for good and didn't begin it so, each under the fate that it ends with. A pull adds the files whose fate it changes, and no move drops one. That the page stops the clock for them and names them is only tested.
-12. **Once the week is over, a stripe's time of passing saving is exactly when it first had fewer than four really good pieces.** The week keeps a record of its losses. After every tick and move, that has just the pieces that aren't really good, and for a stripe with no copy, it never changes its word on whether an earlier moment had too few. After the audit, the post-mortem's time is the first at which the record says so.
-13. **A post-mortem covers exactly the file's unreadable stripes that have no copy.** It lists the recorded losses that are known, each once, oldest first and ties by disk, and a stripe passed saving when those first outnumbered its spares. Until the week is over, it names no spot that a read hasn't found. Try again's moment is two hours before the earliest, or Monday 08:00. That the record has each piece's right cause, date and finder is only tested, and so is the time of declaring.
-14. **Going back keeps the scenario, its number and exactly the moves made before the chosen moment,** sets the clock to it, and adds one to the count, which makes the week practice. Every earlier moment is allowed, no later one is, and the present is refused if no move was made in it. A refusal changes nothing. That those moves play out as they did before is only tested.
+1. **A stripe is declared unreadable exactly when it has lost more pieces than its spares cover,** which is when fewer than four are left. A piece is lost if its disk is dead, it hasn't been rebuilt yet, or a read has found it bad. A file is always declared unreadable exactly when one of its stripes is, and lost for good exactly when such a stripe has no copy. The parity sums give back the right figures from any four pieces and give up with fewer, for figures too small to overflow.
+2. **Automatic repair takes the least known protection first,** of the stripes that can be repaired. Of those that tie, the ones under "Rebuild sooner" go first, and then it's from left to right. Once the rebuild has a stripe's worth of time, it reads the first in line, and fills its blank pieces if enough of the rest are really good. A repair changes no other stripe.
+3. **A replacement disk protects only the stripes already rebuilt onto it.** A disk that has just gone in has no sound piece, and no read, failure or move makes one sound. A tick makes a piece sound only in the stripe that was next for repair, or in one that was past repair and had a copy on tape, and only if that job had been given time. A restore changes just one stripe.
+4. **A hidden bad spot changes no piece until it's read.** A read by a job or by the staff finds all of the stripe's spots, logs each, and notes the time. The closing audit leaves none hidden. A repair succeeds exactly when enough pieces are really good, and otherwise makes none up.
+5. **The files at risk are exactly those that one disk's failure is known to threaten:** it would make them unreadable, or lose them for good while they wait for the tape. Each is listed once, with just the disks that would do it. At the instant that a disk fails or is pulled, only listed files become unreadable or lost for good, and the warning before a pull names exactly which, and how. **A file that isn't listed can still be lost,** through a bad spot that's found later, or in the same tick as the failure.
+6. **The tape** never copies a stripe that can't be read, never brings back one that it has no copy of, and never loses a copy. No move makes or outdates a copy, and no mishap outdates one. The staff's edit does, if they can read the stripe.
+7. **A plan never gives the jobs more than all of the array's time.** A job with nothing to do gets none, and the staff work with just what the other jobs leave.
+8. **A disk that fails or is pulled takes all of its own pieces, and no others.** Once the week has begun, a disk fails only after it has clicked. A replacement never clicks, fails or gets a bad spot.
+9. **The star for keeping the files** is given exactly when every unreadable stripe has a copy. If the star for leaving them safe is given too, every stripe is known to have a piece to spare.
+10. **The advice asks for a replacement only of a dead disk, with a spare on the shelf.** Otherwise, until the week is over, it asks for a restore exactly when the tape could bring a file back and Back up gets no more time. It says that the staff are on course only if the forecast is for every return, and each job that has work gets some time before the deadline. **That doesn't mean that the jobs will finish, or that the files are safe.**
+11. **A tick's new losses are exactly the files** that it leaves newly waiting for the tape or newly lost for good, each named as one or the other. A pull adds its own, and no move drops one. That the page stops the clock for them and names them is only tested.
+12. **Once the week is over, a post-mortem's time of passing saving is the true one:** when the stripe first had fewer than four really good pieces. That's proved in three parts. The week's record of lost pieces is always right about the present. For a stripe with no copy, it never changes its word on whether an earlier moment had too few. And after the audit, the post-mortem gives the first moment that the record says had too few.
+13. **A post-mortem covers exactly the file's unreadable stripes that have no copy.** It lists each recorded loss that's known once, oldest first and ties by disk, and says that a stripe passed saving when those first outnumbered its spares. Until the week is over, it names no spot that a read hasn't found. Try again offers either two hours before the earliest passed saving, or Monday 08:00. That it picks the later of those is only tested. So are each piece's cause, date and finder, and the time of declaring.
+14. **Going back keeps the scenario, its number and exactly the moves made before the chosen moment,** sets the clock to it, and makes the week practice. Every earlier moment is allowed, no later one is, and the present is refused if no move was made in it. A refusal changes nothing. That those moves play out as they did before is only tested.
 15. **"Rebuild sooner" marks or clears just that file's stripes, and changes nothing else in the week,** such as a piece, the plan, the time that a job has put in or what's to be backed up first. A week starts with none marked, nothing else marks or clears one, and the box does nothing once the week is over. With none marked, rule 2's order is the one from before there was such a box. That whole weeks then play as they used to is only tested.
+
+**That the jobs get their work done is only tested.** The proofs say what a job may do, but not that its time adds up from tick to tick, or which stripes the check and the backup have waiting.
 
 The proofs stop at the edge of site/src/rules, and say nothing of a call that panics, or of one on which a function that its claim names would panic. Where an index, a sum or a `require` isn't proved safe, it's checked at run time. The proofs about a tick rely on a rebuild or a backup costing at least a whole tick of the array's time, and would need more work if either were made cheaper.
 
