@@ -1,5 +1,5 @@
 import test_tabs { css, open_tab, role, wait }
-import ../playing { begin_week, resume }
+import ../playing { begin_week, by_default, play_to_the_end, resume, time }
 import ../rules/record { Record, TimedMove }
 import ../rules/week { Move }
 
@@ -75,4 +75,42 @@ test "whatever has been done in an unfinished week, ending it takes a choice tha
   tab.press("enter")
   expect tab.count(css("dialog")) == 0
   if has_work_to_lose { expect tab.stored(:local, "week") == before }
+}
+
+test "Enter on a scenario or in the number keeps the week, and on Give up it doesn't" {
+  tab = resume(by_default(:busy, 1, time(:monday, 12, 0)))
+  tab.click("New week")
+  for field in ["A kind week", "Week number"] {
+    tab.click(field)
+    tab.press("enter")
+    expect tab.count(css("dialog")) == 1
+  }
+
+  if each(true, false) { tab.click("Keep playing") } else { tab.reload() }
+  expect tab.texts(css("hgroup p"))[0].ends_with("Tax week, no. 1")
+  expect tab.texts(role(:timer)) == ["Monday 12:00"] and tab.count(css(".disk-replacement")) == 1
+
+  tab.click("New week")
+  tab.click("A kind week")
+  for _ in 0..4 { tab.press("tab") }
+  expect tab.is_focused("Give up and start over")
+  tab.press("enter")
+  expect tab.texts(css("hgroup p"))[0].ends_with("A kind week, no. 1")
+  expect tab.texts(role(:timer)) == ["Monday 08:00"] and tab.count(css("dialog")) == 0
+}
+
+test "Enter in the number starts a week on a first visit, and once a week is over" {
+  set_time_limit(2m)
+  tab = open_tab("/")
+  tab.type("Week number", "7")
+  tab.press("enter")
+  expect tab.texts(css("hgroup p"))[0].ends_with("Tax week, no. 7")
+
+  play_to_the_end(tab)
+  tab.click("Look at the array")
+  tab.click("New week")
+  tab.type("Week number", "8")
+  tab.press("enter")
+  expect tab.texts(css("hgroup p"))[0].ends_with("Tax week, no. 8")
+  expect tab.texts(role(:timer)) == ["Monday 08:00"] and tab.count(css("dialog")) == 0
 }
