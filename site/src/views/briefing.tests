@@ -1,6 +1,7 @@
 import test_tabs { css, open_tab, role, wait }
 import ../playing { begin_week, by_default, play_to_the_end, resume, time }
 import ../rules/record { Record, TimedMove }
+import ../rules/scenario { Scenario }
 import ../rules/week { Move }
 
 with test_tabs
@@ -113,4 +114,36 @@ test "Enter in the number starts a week on a first visit, and once a week is ove
   tab.press("enter")
   expect tab.texts(css("hgroup p"))[0].ends_with("Tax week, no. 8")
   expect tab.texts(role(:timer)) == ["Monday 08:00"] and tab.count(css("dialog")) == 0
+}
+
+test "of all the ways to press anything in New week, only those on Give up end a week under way" {
+  set_time_limit(2m)
+  saved = each(by_default(:busy, 1, 0), Record { now: 629 }, Record { times_gone_back: 1 })
+  way = each("click", "enter", "space", "shift+enter", "ctrl+enter")
+  tab = resume(saved)
+  before = tab.stored(:local, "week")
+  controls = Scenario.all.map(choice => choice.title[..])
+    + ["Week number", "Shuffle", "Keep playing", "Give up and start over"]
+  tab.click("New week")
+  expect tab.count(css("dialog :is(button, input, select, textarea, a)")) == controls.size
+
+  for control in controls {
+    if tab.count(css("dialog")) == 0 { tab.click("New week") }
+    if way == "click" { tab.click(control) } else { tab.press_in(control, way) }
+    if control != "Give up and start over" {
+      expect tab.stored(:local, "week") == before
+      expect control == "Keep playing" or tab.count(css("dialog")) == 1
+    } else if way is "click" | "enter" | "space" {
+      expect tab.stored(:local, "week") != before and tab.texts(role(:timer)) == ["Monday 08:00"]
+    }
+  }
+}
+
+test "a week that another tab gets under way isn't ended by Enter in a dialog that was open" {
+  waiting = open_tab("/")
+  playing = begin_week()
+  playing.click("Replace disk 8")
+  before = playing.stored(:local, "week")
+  waiting.press_in(each("A kind week", "Week number"), "enter")
+  expect waiting.stored(:local, "week") == before
 }
