@@ -114,7 +114,7 @@ Whole generated weeks are compared, after every tick and move, with a plain mode
 - A file is at risk even if it's on tape. An unreadable file is lost for good if one of its unreadable stripes has no copy. Otherwise it waits for the tape, and is at risk as well while a stripe of it has no copy and nothing to spare.
 - The staff can't change a stripe that's unreadable. Restoring an outdated copy costs them one return's work.
 - The banner keeps naming new losses after a reload, and in other tabs. It names the closing audit's too, behind the report. A file that's restored and becomes unreadable again within one tick isn't a new loss.
-- A week is under way from its first move or tick, even if it goes back to Monday, and giving it up then takes a button that says so.
+- A week is under way from its first move or tick, even if it goes back to Monday, and it's then given up only by pressing "Give up and start over" itself. Enter in the number or on a scenario starts a week only if none is under way.
 - There's one spare disk, and using it orders another, which takes 26 hours. Replacements never fail or get bad spots.
 
 ## The code

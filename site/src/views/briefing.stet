@@ -12,8 +12,13 @@ pub view Briefing() {
   var number: WeekNumber? = game.record.number
   live is_midweek = game.record.has_begun() and not game.current.is_over()
 
+  fn start() {
+    if @number is some(seed) { game.start(@chosen, seed) }
+  }
+
   <dialog.Dialog class="broad" aria-labelledby="briefing-title" on.close={game.close()}>
-    <form on.submit={if @number is some(seed) { game.start(@chosen, seed) }}>
+    // Enter in any field sends the form, so that's never the way to give up a week.
+    <form on.submit={if not @is_midweek { start() }}>
       <h2 id="briefing-title">"Monday, 08:00. A disk has died."</h2>
       <p class="story">
         "You look after the server at Hartley & Voss, part time. They have {office.returns_due} tax returns to file by "
@@ -50,10 +55,12 @@ pub view Briefing() {
         </button>
         if @is_midweek {
           <button type="button" autofocus on.click={game.close()}>"Keep playing"</button>
+          <button type="button" class="primary" disabled={@number is none} on.click={start()}>
+            "Give up and start over"
+          </button>
+        } else {
+          <button class="primary" autofocus disabled={@number is none}>"Start the week"</button>
         }
-        <button class="primary" autofocus={not @is_midweek} disabled={@number is none}>
-          if @is_midweek { "Give up and start over" } else { "Start the week" }
-        </button>
       </footer>
       if @number is none {
         <p class="danger" role="alert">"A week's number is from 1 to 9999."</p>
