@@ -14,8 +14,16 @@ pub fn begin_week() -> BrowserTab {
 }
 
 // Opens the page on a week that's already under way.
-pub fn resume(saved: Record) -> BrowserTab {
+pub fn resume(saved: Record) -> BrowserTab { load(open_blank_tab(), saved) }
+
+pub fn resume_on_phone(saved: Record) -> BrowserTab {
   tab = open_blank_tab()
+  tab.add_touch_screen()
+  tab.resize(390, 800)
+  load(tab, saved)
+}
+
+fn load(tab: BrowserTab, saved: Record) -> BrowserTab {
   tab.store(:local, "week", json.encode(saved))
   tab.visit("/")
   tab
@@ -63,4 +71,9 @@ pub fn go_back_to(tab: BrowserTab, moment: Int) {
   tab.click(css(if tab.count(css(".report")) > 0 { ".report .go-back" } else { ".clock .go-back" }))
   tab.type("Moment to go back to", "{moment}")
   tab.click("Confirm and go back")
+}
+
+// Scrolls the page until the target is this far down the window, or as near as it can get.
+pub fn scroll_to(tab: BrowserTab, target: Str, y: F64) {
+  tab.scroll_by(css("main"), 0.0, tab.bounding_box(target).y - y)
 }
