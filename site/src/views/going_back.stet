@@ -4,6 +4,7 @@ import widgets/dialog
 import ../game
 import ../rules/calendar
 import ../rules/record { Tick }
+import ./slider { Slider }
 import ./tally { Tally }
 
 pub view GoBackDialog(offered: Tick) {
@@ -25,14 +26,13 @@ pub view GoBackDialog(offered: Tick) {
         >
           <Icon name={icons.chevron_left}/>
         </button>
-        <input
-          type="range"
-          min="0"
+        <Slider
           max={@now}
           autofocus
           aria-label="Moment to go back to"
           aria-valuetext={@moment_text}
-          value={edit @moment}
+          position={@moment}
+          on.slide={@moment = value}
         />
         <button
           class="icon"

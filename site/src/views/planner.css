@@ -16,12 +16,12 @@ small { color: var(--muted-foreground) }
 .job :global(svg) { color: var(--job) }
 .outlook { margin-inline-start: auto }
 .slider { display: flex; align-items: center; gap: 4px }
-.slider input { flex: 1; width: 0; min-width: 0; --primary: var(--job); --ring: var(--job); accent-color: var(--job) }
+.slider :global(input) { flex: 1; width: 0; min-width: 0; --primary: var(--job); --ring: var(--job); accent-color: var(--job) }
 .percent { width: 2.9em; text-align: end; font-variant-numeric: tabular-nums }
 
 @media (min-width: 901px) and (max-height: 900px) {
   .planner { justify-content: start; gap: 6px; padding-top: 8px }
   .shift { gap: 3px; padding-block: 4px }
   .job { gap: 0 }
-  .slider input { height: 22px; min-height: 0; margin-block: 0 }
+  .slider :global(input) { height: 22px; min-height: 0; margin-block: 0 }
 }

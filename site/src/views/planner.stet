@@ -4,6 +4,7 @@ import ../game
 import ../rules/calendar { Shift }
 import ../rules/plan { Job, Shares, all_shares }
 import ../rules/week { Week }
+import ./slider { Slider }
 
 pub fn icon_for(job: Job) -> icons.Drawing {
   match job {
@@ -49,24 +50,22 @@ view JobControls(job: Job) {
       <small class="outlook">{outlook(game.current, job)}</small>
     </p>
     <div class="pair">
-      for shift in Shift.all { <Slider job={job} shift={shift}/> }
+      for shift in Shift.all { <ShareSlider job={job} shift={shift}/> }
     </div>
   </div>
 }
 
-view Slider(job: Job, shift: Shift) {
+view ShareSlider(job: Job, shift: Shift) {
   live shares = game.current.plan.during(shift).shares_for(job)
 
   <div class="slider">
-    <input
-      type="range"
-      min="0"
+    <Slider
       max={all_shares}
       aria-label="{job.label}, {shift.label.lower_ascii()}"
       aria-valuetext="{@shares * 10}%"
       disabled={game.current.is_over()}
-      value={@shares}
-      on.input={game.make(:give(shift, job, value))}
+      position={@shares}
+      on.slide={game.make(:give(shift, job, value))}
     />
     <span class="percent">"{@shares * 10}%"</span>
   </div>

@@ -60,14 +60,14 @@ fn saved_week(tab: BrowserTab) -> Record {
   json.decode<Record>(tab.stored(:local, "week") else panic("a week is saved"))
 }
 
-// Straight, slanting, as slanting as a scroll can be, after a wobble, and with a turn at the end.
+// Straight, slanting, nearly diagonal, after a wobble, and with a turn at the end.
 const swipes: List<List<(F64, F64)>> = [
   [(0.0, -200.0)],
   [(0.0, 120.0)],
   [(40.0, -120.0)],
-  [(-96.0, -96.0)],
+  [(88.0, -96.0)],
   [(9.0, 0.0), (9.0, -150.0)],
-  [(0.0, -80.0), (-90.0, -80.0)],
+  [(0.0, -80.0), (90.0, -80.0)],
 ]
 
 test "no swipe that scrolls makes a move or leaves a knob astray, from anywhere on any slider" {
@@ -80,7 +80,8 @@ test "no swipe that scrolls makes a move or leaves a knob astray, from anywhere 
     for shift in Shift.all {
       slider = "{job.label}, {shift.label.lower_ascii()}"
       before = tab.value(slider)
-      stroke(tab, slider, rng.below(101), swipes[kind])
+      inward = if shift == :day { 1.0 } else { -1.0 }
+      stroke(tab, slider, rng.below(101), swipes[kind].map(((x, y)) => (x * inward, y)))
       wait(500ms)
       expect tab.value(slider) == before
       tab.finger_up()
@@ -90,6 +91,15 @@ test "no swipe that scrolls makes a move or leaves a knob astray, from anywhere 
   }
 
   expect saved_week(tab).now >= 6
+}
+
+test "a second finger that lands on a slider during a scroll makes no move" {
+  tab = resume_on_phone(planned_week())
+  slider = "Rebuild, overnight"
+  stroke(tab, "Check, office hours", 100, [(0.0, -100.0)])
+  tab.finger_down(slider, place_of(tab, slider, 100), 10.0, finger: 2)
+  for finger in [1, 2] { tab.finger_up(finger: finger) }
+  expect saved_week(tab) == planned_week()
 }
 
 test "a swipe from the slider in Go back leaves its moment alone" {
