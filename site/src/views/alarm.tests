@@ -1,5 +1,6 @@
 import test_tabs { BrowserTab, css, role, wait }
-import ../playing { by_default, resume_on_phone, scroll_to, time }
+import ../playing { by_default, resume_on_phone, scroll_to, sliders, time }
+import ../rules/record { Record, TimedMove }
 
 with test_tabs
 
@@ -32,4 +33,43 @@ test "a phone shows why the clock stopped, at the sliders and at the foot of the
   expect_stop(tab, "Wednesday 06:20", "Disk 4 has failed.")
   scroll_to(tab, css(".log"), 0.0)
   expect_stop(tab, "Wednesday 17:20", "Lost for good: Finch Florist.")
+}
+
+fn replacing(bay: Int, tick: Int) -> List<TimedMove> {
+  [TimedMove { tick, move: :replace_disk(bay) }]
+}
+
+// A week that's a tick short of each kind of alarm, with the words that mustn't be left out.
+fn brinks() -> List<(Record, List<Text>)> {
+  idle = sliders(:day, [0, 0, 0]) + sliders(:night, [0, 0, 0])
+  [
+    (by_default(:busy, 1, 195), ["Disk 4 has started clicking."]),
+    (Record { moves: replacing(0, 0), now: 155 }, ["The courier has brought a spare disk."]),
+    (Record { number: 2, moves: replacing(1, 0), now: 121 }, ["but on tape: Party photos."]),
+    (Record { moves: idle + replacing(7, 122), now: 277 }, ["Disk 4 has failed.", "Lost for good"]),
+  ]
+}
+
+test "on any phone, each kind of alarm is in view all down the page, and moves and hides nothing" {
+  set_time_limit(2m)
+  (width, height) = each((390, 800), (320, 568), (844, 390))
+  (saved, musts) = brinks()[each(0..4)]
+  tab = resume_on_phone(saved)
+  tab.resize(width, height)
+  tab.press("p")
+  scroll_to(tab, css(".log"), -1000.0)
+  foot = tab.bounding_box(css(".log"))
+  wait(600ms)
+  expect tab.is_visible("Run") and (tab.bounding_box(css(".log")).y - foot.y).abs() < 1.0
+  expect not tab.bounding_boxes(css("p", showing: musts[0])).any(box => box.overlaps(foot))
+
+  for part in ["h1", ".rack", ".planner", ".files", ".log"] {
+    scroll_to(tab, css(part), 20.0)
+    expect musts.all(words => can_read(tab, words, window_height: F64(height)))
+  }
+
+  scroll_to(tab, css(".log"), -1000.0)
+  tab.press("p")
+  expect not musts.any(words => can_read(tab, words, window_height: F64(height)))
+  expect (tab.bounding_box(css(".log")).y - foot.y).abs() < 1.0
 }
