@@ -14,7 +14,7 @@ It's a web page with no server, written in Stet. Stet's pages are experimental, 
 - **The map** has a row for each disk and a column for each stripe. The number over a stripe is how many more pieces it can lose. Point at a disk to see which files would be lost for good without it, and which would have to come back from tape. Press it to replace it. Press a stripe or a file's name to see the sums that bring lost pieces back. A file's name is struck out if it's lost for good, and on purple if it's waiting for the tape.
 - **The sliders** share the array's time among rebuilding, checking and backing up, by day and by night. The staff get the rest. A finger sets one by a tap or a sideways drag. A swipe that scrolls the page never does, and nor does a touch that stops the page gliding.
 - **The list** has the files that are one failure from loss, and All has every file. Each has two boxes, "Back up first" and "Rebuild sooner".
-- **Run** starts the clock, which stops by itself when there's something to decide, and whenever a tick or a pull leaves a file newly waiting for the tape or newly lost for good. The banner names those files until you run it again. P pauses, 1, 2 and 3 set the speed, and ? opens the help.
+- **Run** starts the clock, which stops by itself when there's something to decide, and whenever a tick or a pull leaves a file newly waiting for the tape or newly lost for good. The banner names those files until you run it again. On a phone, a strip at the foot of the screen says what happened for just as long, wherever you've scrolled to. It has three lines at most, and leads with a failure and the files lost for good. P pauses, 1, 2 and 3 set the speed, and ? opens the help.
 - **Go back** returns to an earlier moment, for practice. A lost file's **post-mortem** says what went wrong, and when.
 
 A scenario and a week number always bring the same mishaps, so you can try a week again or give it to a friend. The week is saved in the browser as you go. Every tab has the same week: play in one, and the others pause and follow it.

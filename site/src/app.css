@@ -38,8 +38,13 @@ hgroup p { contain: inline-size; margin: 0; color: var(--muted-foreground) }
   .desk { grid-template-columns: minmax(0, 1fr) }
 }
 
+/* A phone always has room at the foot for an alarm, so that one neither moves nor hides anything. */
+@media (max-height: 500px) {
+  main { padding-bottom: calc(20px + 4rem) }
+}
+
 @media (max-width: 700px) {
-  main { padding: 12px 10px 76px }
+  main { padding: 12px 10px calc(76px + 4rem) }
   header { justify-content: start; gap: 8px 0 }
   h1 { font-size: 1.4rem }
   header > :global(.tally) { order: 1 }

@@ -69,7 +69,21 @@ test "on any phone, each kind of alarm is in view all down the page, and moves a
   }
 
   scroll_to(tab, css(".log"), -1000.0)
+  alarmed_foot = tab.bounding_box(css(".log"))
   tab.press("p")
   expect not musts.any(words => can_read(tab, words, window_height: F64(height)))
-  expect (tab.bounding_box(css(".log")).y - foot.y).abs() < 1.0
+  expect (tab.bounding_box(css(".log")).y - alarmed_foot.y).abs() < 1.0
+}
+
+test "the strip leads with a failure and the files lost for good, and a laptop has no strip" {
+  tab = resume_on_phone(brinks()[3].0)
+  tab.tap("Run")
+  wait(600ms)
+  expect tab.texts(css(".alarm-strip")) == [
+    "Disk 4 has failed. Lost for good: Payroll, General ledger and 4 more. "
+      + "Unreadable, but on tape: Returns 2019. The courier has brought a spare disk.",
+  ]
+
+  tab.resize(1366, 768)
+  expect not tab.is_visible(css(".alarm-strip"))
 }

@@ -2,8 +2,7 @@
 import icons { Icon }
 import ../game
 import ../rules/advice { Advice }
-import ../rules/journal { Event }
-import ../rules/losses { Losses }
+import ./alarm
 import ./pulling
 import ./wording
 
@@ -15,7 +14,7 @@ pub view Banner() {
     <Icon name={if @is_urgent { icons.triangle_alert } else { icons.lightbulb }}/>
     <p role="status">
       if game.is_alarmed {
-        <b>"{alarm_text(game.alarms, game.current.new_losses)} The clock has stopped. "</b>
+        <b>"{alarm.full_text(game.alarms, game.current.new_losses)} The clock has stopped. "</b>
       }
       <span class="advice">{advice_text(@pressing)}</span>
     </p>
@@ -27,20 +26,6 @@ pub view Banner() {
       <span class="muted wide-only">"Paused. Press Run when you're ready."</span>
     }
   </div>
-}
-
-// One failure can take many files, so each group shares a sentence.
-fn alarm_text(alarms: [Event], lost: Losses) -> Text {
-  var sentences = alarms.map(alarm => alarm.text())
-  if not lost.gone.is_empty() {
-    sentences.push("Lost for good: {wording.names_of(lost.gone, most: 5)}.")
-  }
-
-  if not lost.on_tape.is_empty() {
-    sentences.push("Unreadable, but on tape: {wording.names_of(lost.on_tape, most: 5)}.")
-  }
-
-  sentences.join(" ")
 }
 
 fn advice_text(pressing: Advice) -> Text {

@@ -2,12 +2,14 @@
 import icons { Icon }
 import ../game { Speed }
 import ../rules/calendar
+import ./alarm { AlarmStrip }
 
 pub view WeekClock() {
   live now = game.current.now
   live is_over = game.current.is_over()
 
   <div class="clock">
+    <AlarmStrip/>
     <p class="time" role="timer">
       <Icon name={if calendar.shift_of(@now) == :day { icons.sun } else { icons.moon }}/>
       <span>"{calendar.day_of(@now).label} " <b>{calendar.time_text(@now)}</b></span>
