@@ -17,6 +17,8 @@ It's a web page with no server, written in Stet. Stet's pages are experimental, 
 - **Run** starts the clock, which stops by itself when there's something to decide, and whenever a tick or a pull leaves a file newly waiting for the tape or newly lost for good. The banner names those files until you run it again. On a phone, a strip at the foot of the screen says what happened for just as long, wherever you've scrolled to. It has three lines at most, and leads with a failure and the files lost for good. P pauses, 1, 2 and 3 set the speed, and ? opens the help.
 - **Go back** returns to an earlier moment, for practice. A lost file's **post-mortem** says what went wrong, and when.
 
+In a high-contrast theme, the rack, the bars, the chart and every other mark keep their usual colors, and the rest of the page takes the theme's.
+
 A scenario and a week number always bring the same mishaps, so you can try a week again or give it to a friend. The week is saved in the browser as you go. Every tab has the same week: play in one, and the others pause and follow it.
 
 ## Rebuild sooner

@@ -59,3 +59,8 @@ h1, h2 { font-family: var(--font-heading); letter-spacing: 0 }
 
 dialog.broad { width: min(760px, 100vw - 20px); max-width: none }
 dialog.broad h2 { margin: 0; font-size: 1.7rem }
+
+/* A contrast theme drops backgrounds and shadows, so whatever tells by its color keeps its own. */
+@media (forced-colors: active) {
+  .dark, .badge, dd:is(.warning, .danger) { forced-color-adjust: none }
+}

@@ -45,11 +45,12 @@ function marks() {
   const found = [];
   for (const [place, element] of [...document.querySelectorAll("main *")].entries()) {
     if (!element.checkVisibility() || element.closest("input, button.icon") || element.matches("td")) continue;
-    const hasTone = element.matches(".badge, :is(dd, span):is(.warning, .danger), .name, .protection");
+    const isInkOnly = element.matches(":is(dd, span):is(.warning, .danger):not(.badge)");
+    const hasTone = isInkOnly || element.matches(".badge, .name, .protection");
     for (const part of ["", "::before", "::after"]) {
       const style = getComputedStyle(element, part);
       if (part ? style.content !== '""' : element.textContent && !hasTone) continue;
-      const paint = [style.backgroundColor, style.backgroundImage, style.boxShadow];
+      const paint = isInkOnly ? [] : [style.backgroundColor, style.backgroundImage, style.boxShadow];
       if (hasTone) paint.push(style.color);
       if (element instanceof SVGGeometryElement && !element.closest("[aria-hidden]")) paint.push(style.fill, style.stroke);
       if (paint.join() === "rgba(0, 0, 0, 0),none,none") continue;

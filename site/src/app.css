@@ -49,3 +49,7 @@ hgroup p { contain: inline-size; margin: 0; color: var(--muted-foreground) }
   h1 { font-size: 1.4rem }
   header > :global(.tally) { order: 1 }
 }
+
+@media (forced-colors: active) {
+  .practice { outline: 1px solid }
+}

@@ -34,3 +34,8 @@ footer { display: flex; justify-content: end; gap: 8px }
 }
 
 .working li { margin: 0 }
+
+/* A tab's tone brings its own ground, since the chosen tab is filled with the theme's highlight. */
+@media (forced-colors: active) {
+  .warning, .danger { forced-color-adjust: none; padding-inline: 3px; border-radius: 3px; background: var(--popover) }
+}

@@ -25,3 +25,8 @@ small { color: var(--muted-foreground) }
   .job { gap: 0 }
   .slider :global(input) { height: 22px; min-height: 0; margin-block: 0 }
 }
+
+@media (forced-colors: active) {
+  .bar { forced-color-adjust: none; outline: 1px solid CanvasText }
+  .now { outline: 2px solid Highlight; outline-offset: -2px }
+}

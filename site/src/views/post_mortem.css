@@ -27,3 +27,7 @@ li::before {
 }
 
 .fatal-blow::before { background: var(--lost) }
+
+@media (forced-colors: active) {
+  li::before { forced-color-adjust: none }
+}

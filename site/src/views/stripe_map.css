@@ -78,3 +78,8 @@
 @media (max-width: 700px) {
   .column { width: 11px }
 }
+
+/* A contrast theme gives every button a border, which would crowd out the pieces. */
+@media (forced-colors: active) {
+  .column { border: 0 }
+}

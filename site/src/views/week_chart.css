@@ -21,3 +21,7 @@ line { stroke: var(--foreground); vector-effect: non-scaling-stroke }
 
 figcaption { display: flex; flex-wrap: wrap; gap: 0 14px; margin: 0; font-size: inherit }
 figcaption span::before { content: ""; display: inline-block; width: 9px; height: 9px; margin-inline-end: 5px; border-radius: 2px; background: var(--ink) }
+
+@media (forced-colors: active) {
+  figcaption span::before { forced-color-adjust: none }
+}
