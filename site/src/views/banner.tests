@@ -244,3 +244,33 @@ test "the last tick opens the report, even if the closing audit finds a file los
   expect expect_losses_named(tab, saved.replay().fates, Record { now: 630 }.replay().fates)
   expect tab.is_visible("See the report")
 }
+
+const beyond_help =
+  "At this pace the staff will miss Friday's deadline, even with all of the office hours."
+
+// The staff have had all of the office hours since Monday, and disk 4 is replaced when it fails.
+fn hands_off_by_day(now: Int) -> Record {
+  first: List<TimedMove> = [TimedMove { tick: 0, move: :replace_disk(7) }]
+  second: List<TimedMove> = [TimedMove { tick: time(:wednesday, 6, 20), move: :replace_disk(3) }]
+  Record { moves: first + sliders(:day, [0, 0, 0]) + sliders(:night, [1, 8, 1]) + second, now }
+}
+
+test "staff who have all of the office hours, and are still behind, aren't to be left more" {
+  (now, returns) = each((time(:wednesday, 6, 20), 183), (time(:friday, 5, 20), 175))
+  tab = resume(hands_off_by_day(now))
+  expect tab.is_visible("On course for {returns} of 200 returns")
+  expect tab.is_visible("100% left for the staff") and tab.texts(css(".advice")) == [beyond_help]
+}
+
+test "the advice asks for office hours while there are some to give, and then goes on to Check" {
+  tab = resume(hands_off_by_day(time(:wednesday, 6, 20)))
+  tab.type("Check, office hours", "1")
+  expect tab.is_visible("90% left for the staff")
+  expect tab.has_text(css(".advice"), "Leave them more of the office hours")
+
+  tab.type("Check, office hours", "0")
+  tab.type("Rebuild, overnight", "9")
+  expect tab.texts(css(".percent")) == ["0%", "90%", "0%", "0%", "0%", "10%"]
+  expect tab.is_visible("On course for 186 of 200 returns")
+  expect tab.has_text(css(".advice"), "Give Check some time")
+}
