@@ -39,6 +39,11 @@ pub fn most_pressing(played: Week, returns_expected: Int) -> Advice {
         and any file in catalog.files { could_come_back(file, played) })
   }
 
+  // The staff are only to be left more of the day if they need it, and a job is taking some of it.
+  claim if result == :ease_off {
+    returns_expected < office.returns_due and any job: Job { takes_office_hours(job, played) }
+  }
+
   if played.is_over() { return :week_is_over }
   dead = bay_with(played, :dead)
   if dead is some(bay) and played.can_replace_disk() { return :replace(bay) }
@@ -74,6 +79,10 @@ spec fn will_run(job: Job, played: Week) -> Bool {
   any tick in played.now..calendar.deadline {
     played.plan.during(calendar.shift_of(tick)).shares_for(job) > 0
   }
+}
+
+spec fn takes_office_hours(job: Job, played: Week) -> Bool {
+  played.plan.day.shares_for(job) > 0 and not played.queue(job).is_empty()
 }
 
 // It's waiting for the tape, and enough disks work to hold each stripe that it needs.
