@@ -5,7 +5,7 @@ A disk has died in an accounting office's server, on the Monday of tax week. You
 It's a web page with no server, written in Stet. Stet's pages are experimental, and this one has been tried only in Chromium.
 
     stet run --watch    # serves it at http://127.0.0.1:8080, with Node 22.15 or later
-    stet test
+    stet test --scripts
     stet prove
     stet release        # writes the site to site/dist
 
@@ -74,7 +74,7 @@ The rules are in site/src/rules, and `stet prove` proves these for every array a
 7. **A plan never gives the jobs more than all of the array's time.** A job with nothing to do gets none, and the staff work with just what the other jobs leave.
 8. **A disk that fails or is pulled takes all of its own pieces, and no others.** Once the week has begun, a disk fails only after it has clicked. A replacement never clicks, fails or gets a bad spot.
 9. **The star for keeping the files** is given exactly when every unreadable stripe has a copy. If the star for leaving them safe is given too, every stripe is known to have a piece to spare.
-10. **The advice asks for a replacement only of a dead disk, with a spare on the shelf.** Otherwise, until the week is over, it asks for a restore exactly when the tape could bring a file back and Back up gets no more time. It says that the staff are on course only if the forecast is for every return, and each job that has work gets some time before the deadline. **That doesn't mean that the jobs will finish, or that the files are safe.**
+10. **The advice asks for a replacement only of a dead disk, with a spare on the shelf.** Otherwise, until the week is over, it asks for a restore exactly when the tape could bring a file back and Back up gets no more time. It says that the staff are on course only if the forecast is for every return, and each job that has work gets some time before the deadline. **That doesn't mean that the jobs will finish, or that the files are safe.** It asks to leave the staff more of the office hours only if the forecast is short and a job with work has a share of them. It says that they'll miss the deadline even with all of those hours only if the forecast is short, no such job has a share, and each job that has work gets some time. That it does say either of those when it should is only tested.
 11. **A tick's new losses are exactly the files** that it leaves newly waiting for the tape or newly lost for good, each named as one or the other. A pull adds its own, and no move drops one. That the page stops the clock for them and names them is only tested.
 12. **Once the week is over, a post-mortem's time of passing saving is the true one:** when the stripe first had fewer than four really good pieces. That's proved in three parts. The week's record of lost pieces is always right about the present. For a stripe with no copy, it never changes its word on whether an earlier moment had too few. And after the audit, the post-mortem gives the first moment that the record says had too few.
 13. **A post-mortem covers exactly the file's unreadable stripes that have no copy.** It lists each recorded loss that's known once, oldest first and ties by disk, and says that a stripe passed saving when those first outnumbered its spares. Until the week is over, it names no spot that a read hasn't found. Try again offers either two hours before the earliest passed saving, or Monday 08:00. That it picks the later of those is only tested. So are each piece's cause, date and finder, and the time of declaring.
@@ -98,6 +98,10 @@ Whole generated weeks are compared, after every tick and move, with a plain mode
 - That no forecast, warning or post-mortem gives away a hidden bad spot, or what's still to come. Twin weeks that differ only in those get the same ones. The compiler also checks that no forecast or warning reads a stripe, even on a copy.
 - That the inspector hands the sums the right pieces.
 - What a scenario sets up, the staff's pace, the finishing times, the rest of the advice, the returns' star, and that a safe array does get its star.
+- That only "Give up and start over" ends a week that's under way. Each control of New week is pressed in five ways.
+- That scrolling makes no move. Six kinds of swipe are tried from each slider with the clock running, and taps and drags are compared with the mouse. Touch is emulated, and no real phone has been tried. A touch that stops a gliding page was only tried by hand.
+- That each kind of alarm is in view all down the page, on two upright phones and one on its side, and neither moves the page nor hides its foot.
+- That a contrast theme loses no mark. test/contrast.mjs compares ten screens with and without forced colors, dark and light. It's a script because a page test can't force colors.
 - That a saved week comes back as it was, and that tabs keep to one week. If two tabs save within a few milliseconds, one move may be lost.
 - Everything that's drawn. Page tests read back the map and its markers, the list and its boxes, the warnings, the log, the chart, the figures, the report and the post-mortems. Others check that the list's headings and the caption fit, at six widths, that both boxes are in view on a phone, and that the map and all six sliders fit a window of 1366 by 768.
 - The balance. A scripted careful technician wins some weeks of each scenario outright, and neglect loses files in tax week.
@@ -117,6 +121,7 @@ Whole generated weeks are compared, after every tick and move, with a plain mode
 - The staff can't change a stripe that's unreadable. Restoring an outdated copy costs them one return's work.
 - The banner keeps naming new losses after a reload, and in other tabs. It names the closing audit's too, behind the report. A file that's restored and becomes unreadable again within one tick isn't a new loss.
 - A week is under way from its first move or tick, even if it goes back to Monday, and it's then given up only by pressing "Give up and start over" itself. Enter in the number or on a scenario starts a week only if none is under way.
+- For the advice, the staff have all of the office hours when the figure over the sliders says 100%. That counts the share of a job that has nothing to do for now.
 - There's one spare disk, and using it orders another, which takes 26 hours. Replacements never fail or get bad spots.
 
 ## The code
@@ -128,7 +133,7 @@ A week is saved as its moves, and played again on loading or going back. So a ch
 The page uses Stet's look, icons, data table, dialogs, tabs and shortcuts. It leaves these parts:
 
 - Tooltips would cover the narrow columns that they describe, so there's a caption under the map.
-- Toasts go away by themselves, and an alarm has to stay until it's dealt with, so there's a banner.
+- Toasts go away by themselves, and an alarm has to stay until it's dealt with, so there's a banner, and a strip on a phone.
 - extra/zoomable would pan the map's rows away from their disks, so on a phone the map only scrolls sideways.
 - extra/undo keeps a copy for each step, and only until a reload, while the saved moves already give every moment.
 - A post-mortem is a few sentences for each stripe, so it's a list and not a data table.

@@ -2,7 +2,7 @@
 import ./calendar
 import ./catalog { OfficeFile }
 import ./office
-import ./plan { Job }
+import ./plan { Job, all_shares }
 import ./stripe { Bay }
 import ./array { Disk }
 import ./tape
@@ -19,6 +19,7 @@ pub type Advice =
   | ease_off
   | start_check
   | start_backup
+  | fall_short
   | carry_on
 
 pub fn most_pressing(played: Week, returns_expected: Int) -> Advice {
@@ -44,6 +45,14 @@ pub fn most_pressing(played: Week, returns_expected: Int) -> Advice {
     returns_expected < office.returns_due and any job: Job { takes_office_hours(job, played) }
   }
 
+  // They're only given up on when they have the whole day, and no job is waiting to be given time.
+  claim if result == :fall_short {
+    returns_expected < office.returns_due and every job: Job {
+      not takes_office_hours(job, played)
+        and (played.queue(job).is_empty() or will_run(job, played))
+    }
+  }
+
   if played.is_over() { return :week_is_over }
   dead = bay_with(played, :dead)
   if dead is some(bay) and played.can_replace_disk() { return :replace(bay) }
@@ -56,9 +65,11 @@ pub fn most_pressing(played: Week, returns_expected: Int) -> Advice {
   unused = played.split_in_use(:night).left_over()
   has_night_left = played.now < calendar.tick_at(:friday, 7)
   if unused >= 3 and has_night_left { return :use_the_night(unused * 10) }
-  if returns_expected < office.returns_due { return :ease_off }
+  is_short = returns_expected < office.returns_due
+  if is_short and played.split_in_use(:day).left_over() < all_shares { return :ease_off }
   if is_neglected(played, :check) { return :start_check }
-  if is_neglected(played, :backup) { :start_backup } else { :carry_on }
+  if is_neglected(played, :backup) { return :start_backup }
+  if is_short { :fall_short } else { :carry_on }
 }
 
 fn bay_with(played: Week, disk: Disk) -> Bay? { Bay.of(try played.array.disks.find(disk)) }

@@ -12,6 +12,32 @@ test "the advice moves on as each thing is seen to" {
   expect most_pressing(played, 200) == :carry_on
 }
 
+test "with the whole day left to the staff, Check and Back up come before the bad news" {
+  var played = Week(:busy, 1)
+  played.make(:replace_disk(7))
+  played.make(:give(:day, :rebuild, 0))
+  played.make(:give(:night, :rebuild, 10))
+  expect most_pressing(played, 199) == :start_check
+  played.make(:give(:night, :check, 2))
+  expect most_pressing(played, 199) == :start_backup
+  played.make(:give(:night, :backup, 1))
+  expect most_pressing(played, 199) == :fall_short and most_pressing(played, 200) == :carry_on
+  played.make(:give(:day, each(Job.all), 1))
+  expect most_pressing(played, 199) == :ease_off
+}
+
+test "a share of the day that its job has no use for is already the staff's" {
+  var played = Week(:kind, 1)
+  played.make(:replace_disk(bay_with(played, :dead) else panic("a disk is dead")))
+  played.make(:give(:day, :rebuild, 10))
+  played.make(:give(:night, :rebuild, 1))
+  played.make(:give(:night, :check, 8))
+  played.make(:give(:night, :backup, 1))
+  expect most_pressing(played, 199) == :ease_off
+  while not played.queue(:rebuild).is_empty() { played.advance() }
+  expect most_pressing(played, 199) == :fall_short
+}
+
 test "after the wrong disk is pulled, the tape comes first and then the wait" {
   var played = Week(:busy, 1)
   played.make(:replace_disk(3))
