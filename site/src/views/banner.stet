@@ -52,7 +52,8 @@ fn advice_text(pressing: Advice) -> Text {
     :start_check => "Bad spots stay hidden until they're read. Give Check some time, before a failure finds them for you."
     :start_backup =>
       "Only the tape can bring back a stripe that has lost too much. Give Back up some time."
-    :fall_short => "At this pace the staff will miss Friday's deadline, even with all of the office hours."
+    :fall_short =>
+      "At this pace the staff will miss Friday's deadline, even with all of the office hours."
     :carry_on => "Every job that has work gets some time, and the staff are on course."
   }
 }
