@@ -1,8 +1,8 @@
-import json
 import random
-import test_tabs { BrowserTab, css, open_blank_tab, open_tab, role, wait }
+import test_tabs { BrowserTab, css, open_tab, role, wait }
 import ./playing { begin_week, resume }
-import ./rules/record { Record, TimedMove }
+import ./rules/calendar { deadline }
+import ./weeks { tax_week, time, week_from_hell }
 
 with test_tabs
 
@@ -49,16 +49,10 @@ test "on a laptop, the map and all six sliders fit without scrolling" {
   set_time_limit(2m)
 
   // The second week has a long subtitle, and a long alarm in its banner.
-  pulling: List<TimedMove> = [TimedMove { tick: 300, move: :replace_disk(2) }]
-  troubled = Record {
-    scenario: :cursed,
-    number: 9999,
-    moves: pulling,
-    now: 300,
-    times_gone_back: 12,
-  }
+  troubled =
+    week_from_hell(number: 9999).until(time(:wednesday, 10, 0)).replace_disk(3).having_gone_back(12)
 
-  tab = resume(each(Record { now: 1 }, troubled))
+  tab = resume(each(tax_week().until(time(:monday, 8, 10)), troubled))
   for width in [1366, 1349] {
     tab.resize(width, 768)
     boxes = tab.bounding_boxes(css(".map, .slider"))
@@ -69,7 +63,7 @@ test "on a laptop, the map and all six sliders fit without scrolling" {
 }
 
 test "on a laptop, the header's buttons share a line with the clock" {
-  tab = resume(Record { now: 300, times_gone_back: 1 })
+  tab = resume(tax_week().until(time(:wednesday, 10, 0)).having_gone_back(1))
   for width in [1600, 1541, 1366, 1280] {
     tab.resize(width, 768)
     (clock, extras) = (tab.bounding_box(css(".clock")), tab.bounding_box(css(".extras")))
@@ -78,7 +72,7 @@ test "on a laptop, the header's buttons share a line with the clock" {
 }
 
 test "on a phone, the clock's buttons leave room for the longest day's name" {
-  tab = resume(Record { now: 300 })
+  tab = resume(tax_week().until(time(:wednesday, 10, 0)))
   tab.resize(360, 740)
   expect tab.has_text(role(:timer), "Wednesday") and not tab.overflows_horizontally(css(".time"))
 }
@@ -111,7 +105,7 @@ test "a save that's damaged gives a new week" {
 }
 
 test "when two tabs are both run, one clock stops, and the other tab follows" {
-  first = resume(Record { now: 1 })
+  first = resume(tax_week().until(time(:monday, 8, 10)))
   second = open_tab("/")
   first.click("Run")
   wait(200ms)
@@ -123,7 +117,7 @@ test "when two tabs are both run, one clock stops, and the other tab follows" {
 }
 
 test "a tab doesn't go on reporting a week that another has started over" {
-  first = resume(Record { now: 630 })
+  first = resume(tax_week().until(deadline))
   second = open_tab("/")
   for tab in [first, second] { tab.click("See the report") }
   second.click("Same week again")
@@ -131,7 +125,7 @@ test "a tab doesn't go on reporting a week that another has started over" {
 }
 
 test "a save that's damaged from outside doesn't end the week that's on the screen" {
-  tab = resume(Record { now: 6 })
+  tab = resume(tax_week().until(time(:monday, 9, 0)))
   tab.store(:local, "week", "not JSON")
   tab.click("Replace disk 8")
   tab.reload()
@@ -182,10 +176,9 @@ fn carry_out(tab: BrowserTab, deed: Deed) {
 test "a week that's played from two tabs comes out as it would have from one" {
   set_time_limit(2m)
   var rng = random.new(each(1..=8))
-  tabs = [resume(Record { now: 1 }), open_tab("/")]
-  alone = open_blank_tab(browser: "another")
-  alone.store(:local, "week", json.encode(Record { now: 1 }))
-  alone.visit("/")
+  begun = tax_week().until(time(:monday, 8, 10))
+  tabs = [resume(begun), open_tab("/")]
+  alone = resume(begun, browser: "another")
   for _ in 0..8 {
     deed = Deed.all[rng.below(Deed.all.size)]
     carry_out(tabs[rng.below(2)], deed)

@@ -1,10 +1,8 @@
-// Steps that the page tests share.
+// Steps that the page tests share. To describe a week for one to resume, see weeks.tests.
 import json
 import test_tabs { BrowserTab, css, open_blank_tab, open_tab, wait }
-import ./rules/calendar { Day, Shift }
-import ./rules/plan { Job, Shares }
-import ./rules/record { Record, TimedMove }
-import ./rules/scenario { Scenario, WeekNumber }
+import ./rules/record { Record }
+import ./weeks { WeekSoFar }
 
 // This is tax week number 1, in which disk 8 is the dead one.
 pub fn begin_week() -> BrowserTab {
@@ -13,20 +11,29 @@ pub fn begin_week() -> BrowserTab {
   tab
 }
 
-// Opens the page on a week that's already under way.
-pub fn resume(saved: Record) -> BrowserTab { load(open_blank_tab(), saved) }
+// Opens the page on a week that's already under way. Another browser has storage of its own.
+pub fn resume(so_far: WeekSoFar, browser: Str = "tab") -> BrowserTab {
+  load(open_blank_tab(browser: browser), json.encode(so_far.saved))
+}
 
-pub fn resume_on_phone(saved: Record) -> BrowserTab {
+pub fn resume_on_phone(so_far: WeekSoFar) -> BrowserTab {
   tab = open_blank_tab()
   tab.add_touch_screen()
   tab.resize(390, 800)
-  load(tab, saved)
+  load(tab, json.encode(so_far.saved))
 }
 
-fn load(tab: BrowserTab, saved: Record) -> BrowserTab {
-  tab.store(:local, "week", json.encode(saved))
+// This is for a test of the saved text itself.
+pub fn open_save(text: Str) -> BrowserTab { load(open_blank_tab(), text) }
+
+fn load(tab: BrowserTab, text: Str) -> BrowserTab {
+  tab.store(:local, "week", text)
   tab.visit("/")
   tab
+}
+
+pub fn saved_week(tab: BrowserTab) -> Record {
+  json.decode<Record>(tab.stored(:local, "week") else panic("a week is saved"))
 }
 
 // Runs the clock past every alarm, replacing dead disks on the way, until the report appears.
@@ -38,27 +45,6 @@ pub fn play_to_the_end(tab: BrowserTab) {
 
     tab.click("10×")
     wait(5s)
-  }
-}
-
-// The moves that set a shift's three sliders on Monday at 08:00. They're in tenths.
-pub fn sliders(shift: Shift, shares: [Shares; 3]) -> List<TimedMove> {
-  Job.all.map(job => TimedMove { tick: 0, move: :give(shift, job, shares[Int(job)]) })
-}
-
-pub fn time(day: Day, hour: Int, minute: Int) -> Int { calendar.tick_at(day, hour) + minute / 10 }
-
-// A week in which the sliders are left alone, and each disk is replaced at the moment that it dies.
-pub fn by_default(chosen: Scenario, number: WeekNumber, now: Int) -> Record {
-  var saved = Record { scenario: chosen, number }, played = saved.replay()
-  loop {
-    if played.array.disks.find(:dead) is some(bay) and played.can_replace_disk() {
-      played.make(:replace_disk(bay))
-      saved.moves.push(TimedMove { tick: played.now, move: :replace_disk(bay) })
-    }
-
-    if played.now == now { return Record { ..saved, now } }
-    played.advance()
   }
 }
 

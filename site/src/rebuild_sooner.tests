@@ -1,8 +1,8 @@
 // The "Rebuild sooner" box, from the list to the map. Every week here is tax week 1.
-import test_tabs { BrowserTab, css, open_blank_tab, open_tab, role, wait }
-import ./playing { begin_week, by_default, go_back_to, play_to_the_end, resume, time }
+import test_tabs { BrowserTab, css, open_tab, role, wait }
+import ./playing { begin_week, go_back_to, open_save, play_to_the_end, resume }
 import ./rules/catalog
-import ./rules/record { Record }
+import ./weeks { tax_week, time }
 
 with test_tabs
 
@@ -118,7 +118,7 @@ test "a tick waits for the dead disk to be replaced, and saves up no time meanwh
 
 test "a tick on Wednesday morning saves Holt Farms" {
   set_time_limit(2m)
-  tab = resume(by_default(:busy, 1, time(:wednesday, 4, 20)))
+  tab = resume(tax_week().replacing_disks_until(time(:wednesday, 4, 20)))
   tab.click("All (24)")
   tab.click("Rebuild Holt Farms sooner")
   tab.type("Rebuild, overnight", "10")
@@ -137,7 +137,7 @@ test "a tick on Wednesday morning saves Holt Farms" {
 
 test "with the same slider and no tick, Holt Farms is lost" {
   set_time_limit(2m)
-  tab = resume(by_default(:busy, 1, time(:wednesday, 4, 20)))
+  tab = resume(tax_week().replacing_disks_until(time(:wednesday, 4, 20)))
   tab.type("Rebuild, overnight", "10")
   play_to_the_end(tab)
   expect tab.texts(css(".lost-file button")).has("Holt Farms")
@@ -174,11 +174,9 @@ test "a tick is a move, for a reload, another tab and going back" {
 }
 
 test "a week that was saved before there was such a box opens with none ticked" {
-  tab = open_blank_tab()
   moves = `[{"tick":0,"move":{"replace_disk":7}},{"tick":0,"move":{"pin":[22,true]}}]`
   saved = `{"scenario":"busy","number":1,"now":6,"times_gone_back":0,"moves":` + moves + "}"
-  tab.store(:local, "week", saved)
-  tab.visit("/")
+  tab = open_save(saved)
   expect tab.texts(role(:timer)) == ["Monday 09:00"] and tab.is_checked("Back up Deeds first")
   expect hurried_files(tab).is_empty() and marker(tab, "rebuild") == "Returns 2019 2"
 }
@@ -187,7 +185,7 @@ test "any file can be ticked until the week is over, and the next week starts wi
   set_time_limit(2m)
 
   // By now some files are lost for good, and many have nothing that can be repaired.
-  tab = resume(Record { now: 629 })
+  tab = resume(tax_week().until(time(:friday, 16, 50)))
   expect hurried_files(tab).is_empty()
   for file in catalog.files { tab.click("Rebuild {file.name} sooner") }
   expect hurried_files(tab).size == 24

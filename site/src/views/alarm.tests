@@ -1,6 +1,6 @@
 import test_tabs { BrowserTab, css, role, wait }
-import ../playing { by_default, resume_on_phone, scroll_to, sliders, time }
-import ../rules/record { Record, TimedMove }
+import ../playing { resume_on_phone, scroll_to }
+import ../weeks { WeekSoFar, tax_week, time }
 
 with test_tabs
 
@@ -27,7 +27,7 @@ fn expect_stop(tab: BrowserTab, moment: Str, words: Str) {
 
 test "a phone shows why the clock stopped, at the sliders and at the foot of the page" {
   set_time_limit(2m)
-  tab = resume_on_phone(by_default(:busy, 1, time(:tuesday, 16, 0)))
+  tab = resume_on_phone(tax_week().replacing_disks_until(time(:tuesday, 16, 0)))
   scroll_to(tab, css(".planner"), 100.0)
   expect_stop(tab, "Tuesday 16:40", "Disk 4 has started clicking.")
   expect_stop(tab, "Wednesday 06:20", "Disk 4 has failed.")
@@ -35,26 +35,30 @@ test "a phone shows why the clock stopped, at the sliders and at the foot of the
   expect_stop(tab, "Wednesday 17:20", "Lost for good: Finch Florist.")
 }
 
-fn replacing(bay: Int, tick: Int) -> List<TimedMove> {
-  [TimedMove { tick, move: :replace_disk(bay) }]
+// A week that's a tick short of each kind of alarm, with the words that mustn't be left out.
+fn brinks() -> List<(WeekSoFar, List<Text>)> {
+  clicking = tax_week().replace_disk(8).until(time(:tuesday, 16, 30))
+  delivery = tax_week().replace_disk(1).until(time(:tuesday, 9, 50))
+  bad_spot = tax_week(number: 2).replace_disk(2).until(time(:tuesday, 4, 10))
+  [
+    (clicking, ["Disk 4 has started clicking."]),
+    (delivery, ["The courier has brought a spare disk."]),
+    (bad_spot, ["but on tape: Party photos."]),
+    (brink_of_everything(), ["Disk 4 has failed.", "Lost for good"]),
+  ]
 }
 
-// A week that's a tick short of each kind of alarm, with the words that mustn't be left out.
-fn brinks() -> List<(Record, List<Text>)> {
-  idle = sliders(:day, [0, 0, 0]) + sliders(:night, [0, 0, 0])
-  [
-    (by_default(:busy, 1, 195), ["Disk 4 has started clicking."]),
-    (Record { moves: replacing(0, 0), now: 155 }, ["The courier has brought a spare disk."]),
-    (Record { number: 2, moves: replacing(1, 0), now: 121 }, ["but on tape: Party photos."]),
-    (Record { moves: idle + replacing(7, 122), now: 277 }, ["Disk 4 has failed.", "Lost for good"]),
-  ]
+// In the next tick, disk 4 fails and takes files, and the second spare comes.
+fn brink_of_everything() -> WeekSoFar {
+  idle = tax_week().sliders(:day, [0, 0, 0]).sliders(:night, [0, 0, 0])
+  idle.until(time(:tuesday, 4, 20)).replace_disk(8).until(time(:wednesday, 6, 10))
 }
 
 test "on any phone, each kind of alarm is in view all down the page, and moves and hides nothing" {
   set_time_limit(2m)
   (width, height) = each((390, 800), (320, 568), (844, 390))
-  (saved, musts) = brinks()[each(0..4)]
-  tab = resume_on_phone(saved)
+  (brink, musts) = brinks()[each(0..4)]
+  tab = resume_on_phone(brink)
   tab.resize(width, height)
   tab.press("p")
   scroll_to(tab, css(".log"), -1000.0)
@@ -76,7 +80,7 @@ test "on any phone, each kind of alarm is in view all down the page, and moves a
 }
 
 test "the strip leads with a failure and the files lost for good, and a laptop has no strip" {
-  tab = resume_on_phone(brinks()[3].0)
+  tab = resume_on_phone(brink_of_everything())
   tab.tap("Run")
   wait(600ms)
   expect tab.texts(css(".alarm-strip")) == [

@@ -1,10 +1,9 @@
 import test_tabs { BrowserTab, css, role, wait }
-import ../playing { begin_week, by_default, resume, sliders, time }
-import ../rules/calendar
+import ../playing { begin_week, resume }
+import ../rules/calendar { deadline }
 import ../rules/catalog
 import ../rules/journal { Fate }
-import ../rules/record { Record, TimedMove }
-import ../rules/scenario { Scenario }
+import ../weeks { WeekSoFar, kind_week, tax_week, time, week_from_hell }
 import ./wording
 
 with test_tabs
@@ -47,7 +46,7 @@ test "the tally counts the files at risk, the files lost and the returns" {
 
 test "a failure that takes files names each group in one sentence" {
   // Disk 4 dies at 06:20 on Wednesday, and disk 8 was never replaced.
-  tab = resume(Record { now: 277 })
+  tab = resume(tax_week().until(time(:wednesday, 6, 10)))
   tab.click("Run")
   wait(2s)
   expect tab.texts(css(".banner b")) == [
@@ -59,23 +58,18 @@ test "a failure that takes files names each group in one sentence" {
 }
 
 test "the clock stops for a delivery only if a disk needs it" {
-  pulled = each(0, 7)
-  tab = resume(Record { moves: [TimedMove { tick: 0, move: :replace_disk(pulled) }], now: 155 })
+  pulled = each(1, 8)
+  tab = resume(tax_week().replace_disk(pulled).until(time(:tuesday, 9, 50)))
   tab.click("Run")
   wait(1100ms)
-  expect tab.texts(role(:timer)) == [if pulled == 7 { "Tuesday 10:10" } else { "Tuesday 10:00" }]
-  expect tab.is_visible("Replace disk 8") == (pulled != 7)
+  expect tab.texts(role(:timer)) == [if pulled == 8 { "Tuesday 10:10" } else { "Tuesday 10:00" }]
+  expect tab.is_visible("Replace disk 8") == (pulled != 8)
 }
 
 test "the clock stops for a delivery if a disk is clicking, and says how many files need that disk" {
   // Disk 4 starts to click at 16:40 on Tuesday, and nothing has been rebuilt.
-  moves: List<TimedMove> = [
-    TimedMove { tick: 0, move: :give(:day, :rebuild, 0) },
-    TimedMove { tick: 0, move: :give(:night, :rebuild, 0) },
-    TimedMove { tick: 50, move: :replace_disk(7) },
-  ]
-
-  tab = resume(Record { moves, now: 205 })
+  idle = tax_week().slider(:day, :rebuild, 0).slider(:night, :rebuild, 0)
+  tab = resume(idle.until(time(:monday, 16, 20)).replace_disk(8).until(time(:tuesday, 18, 10)))
   tab.click("Run")
   wait(1100ms)
   expect tab.texts(role(:timer)) == ["Tuesday 18:20"]
@@ -90,19 +84,15 @@ test "the clock stops for a delivery if a disk is clicking, and says how many fi
 }
 
 test "if no file is known to depend on a clicking disk, the banner warns of hidden bad spots" {
-  expect resume(by_default(:busy, 1, time(:wednesday, 4, 20))).texts(css(".advice")) == [
-    "Disk 4 won't last a day. No file is known to depend on it, but a hidden bad spot could "
-      + "change that. Rebuild, check and back up while it still works.",
-  ]
+  expect resume(tax_week().replacing_disks_until(time(:wednesday, 4, 20))).texts(css(".advice"))
+    == [
+      "Disk 4 won't last a day. No file is known to depend on it, but a hidden bad spot could "
+        + "change that. Rebuild, check and back up while it still works.",
+    ]
 }
 
 test "with no spare left, the banner names the dead disk and when the next is due" {
-  moves: List<TimedMove> = [
-    TimedMove { tick: 0, move: :replace_disk(3) },
-    TimedMove { tick: 0, move: :give(:day, :backup, 1) },
-  ]
-
-  expect resume(Record { moves }).texts(css(".advice"))
+  expect resume(tax_week().replace_disk(4).slider(:day, :backup, 1)).texts(css(".advice"))
     == ["Disk 8 is dead, and the next spare is due Tue 10:00. Until then, back up what's at risk."]
 }
 
@@ -121,7 +111,7 @@ test "a pull that takes files stops the clock, and the banner tells of both grou
 
 test "the clock stops once for a file that a bad spot leaves waiting for the tape" {
   set_time_limit(2m)
-  tab = resume(Record { number: 2, moves: [TimedMove { tick: 0, move: :replace_disk(1) }] })
+  tab = resume(tax_week(number: 2).replace_disk(2))
   tab.click("10×")
   wait(7s)
   expect tab.texts(role(:timer)) == ["Tuesday 04:20"]
@@ -136,9 +126,8 @@ test "the clock stops once for a file that a bad spot leaves waiting for the tap
 }
 
 test "the clock runs on past a file that's restored in the tick in which it became unreadable" {
-  replacing: List<TimedMove> = [TimedMove { tick: 0, move: :replace_disk(4) }]
-  moves = replacing + sliders(:night, [4, 2, 4])
-  tab = resume(Record { scenario: :kind, number: 20, moves, now: calendar.tick_at(:thursday, 0) })
+  planned = kind_week(number: 20).replace_disk(5).sliders(:night, [4, 2, 4])
+  tab = resume(planned.until(time(:thursday, 0, 0)))
   tab.click("Run")
   wait(1600ms)
   expect tab.texts(role(:timer)) == ["Thursday 00:30"] and tab.is_visible("Pause")
@@ -170,16 +159,16 @@ fn expect_losses_named(tab: BrowserTab, before: [Fate], after: [Fate]) -> Bool {
 
 test "each tick that changes a file's fate stops the clock and names it, if it's left worse off" {
   set_time_limit(2m)
-  (scenario, number) = each((Scenario.cursed, 1), (Scenario.cursed, 2), (Scenario.busy, 2))
-  saved = Record { scenario, number, moves: sliders(:night, [3, 3, 4]) }
-  var played = saved.replay(), tried = 0
+  chosen = each(week_from_hell(), week_from_hell(number: 2), tax_week(number: 2))
+  planned = chosen.sliders(:night, [3, 3, 4])
+  var played = planned.played(), tried = 0
   while not played.is_over() and tried < 6 {
     (before, seen) = (played.fates, played.journal.size)
     played.advance()
     events = played.journal[seen..].map(entry => entry.event)
     if not events.any(event => event is :file_became(..)) { continue }
 
-    tab = resume(Record { ..saved, now: played.now - 1 })
+    tab = resume(planned.until(played.now - 1))
     tab.click("Run")
     wait(600ms)
     has_losses = expect_losses_named(tab, before, played.fates)
@@ -196,52 +185,50 @@ test "each pull stops the clock exactly if it leaves a file worse off, and the b
   set_time_limit(2m)
 
   // Disk 8's replacement is still blank, or has been rebuilt, and the next spare has just come.
-  replacing: List<TimedMove> = [TimedMove { tick: 0, move: :replace_disk(7) }]
-  (rebuild, bay, has_losses) = each((0, 0, true), (0, 7, false), (0, 3, true), (6, 2, false))
-  plan = sliders(:night, [rebuild, 0, 4]) + sliders(:day, [rebuild, 0, 0])
-  saved = Record { moves: replacing + plan, now: 156 }
-  var played = saved.replay()
-  before = played.fates
-  played.make(:replace_disk(bay))
+  (rebuild, disk, has_losses) = each((0, 1, true), (0, 8, false), (0, 4, true), (6, 3, false))
+  so_far = tax_week()
+    .replace_disk(8)
+    .sliders(:night, [rebuild, 0, 4])
+    .sliders(:day, [rebuild, 0, 0])
+    .until(time(:tuesday, 10, 0))
+  (before, after) = (so_far.played().fates, so_far.replace_disk(disk).played().fates)
 
-  tab = resume(saved)
+  tab = resume(so_far)
   tab.click("Run")
-  tab.click(css(".caddy[aria-label^='Disk {bay + 1}']"))
+  tab.click(css(".caddy[aria-label^='Disk {disk}']"))
   tab.click("Pull it")
-  expect expect_losses_named(tab, before, played.fates) == has_losses
+  expect expect_losses_named(tab, before, after) == has_losses
   expect tab.is_visible("Pause") != has_losses
 }
 
 test "the banner goes on naming a loss until the clock is run again, whatever else is done" {
   // Disk 4 dies at 06:20 on Wednesday, and then disk 1 is pulled too.
-  saved = Record { moves: [TimedMove { tick: 0, move: :give(:night, :backup, 1) }], now: 277 }
-  var played = saved.replay()
-  before = played.fates
-  played.advance()
-  failed = played.fates
-  played.make(:replace_disk(0))
+  brink = tax_week().slider(:night, :backup, 1).until(time(:wednesday, 6, 10))
+  failure = brink.until(time(:wednesday, 6, 20))
+  (before, failed) = (brink.played().fates, failure.played().fates)
+  pulled = failure.replace_disk(1).played().fates
 
-  tab = resume(saved)
+  tab = resume(brink)
   tab.click("Run")
   wait(600ms)
   tab.type("Check, overnight", "2")
   expect expect_losses_named(tab, before, failed)
   tab.click("Disk 1: Aging")
   tab.click("Pull it")
-  expect expect_losses_named(tab, before, played.fates)
+  expect expect_losses_named(tab, before, pulled)
   tab.reload()
-  expect expect_losses_named(tab, before, played.fates)
+  expect expect_losses_named(tab, before, pulled)
   tab.click("Run")
-  expect not expect_losses_named(tab, played.fates, played.fates)
+  expect not expect_losses_named(tab, pulled, pulled)
 }
 
 test "the last tick opens the report, even if the closing audit finds a file lost" {
-  saved = Record { now: 629 }
-  tab = resume(saved)
+  brink = tax_week().until(time(:friday, 16, 50))
+  tab = resume(brink)
   tab.click("Run")
   wait(600ms)
   tab.click("Look at the array")
-  expect expect_losses_named(tab, saved.replay().fates, Record { now: 630 }.replay().fates)
+  expect expect_losses_named(tab, brink.played().fates, brink.until(deadline).played().fates)
   expect tab.is_visible("See the report")
 }
 
@@ -249,10 +236,9 @@ const beyond_help =
   "At this pace the staff will miss Friday's deadline, even with all of the office hours."
 
 // The staff have had all of the office hours since Monday, and disk 4 is replaced when it fails.
-fn hands_off_by_day(now: Int) -> Record {
-  first: List<TimedMove> = [TimedMove { tick: 0, move: :replace_disk(7) }]
-  second: List<TimedMove> = [TimedMove { tick: time(:wednesday, 6, 20), move: :replace_disk(3) }]
-  Record { moves: first + sliders(:day, [0, 0, 0]) + sliders(:night, [1, 8, 1]) + second, now }
+fn hands_off_by_day(now: Int) -> WeekSoFar {
+  planned = tax_week().replace_disk(8).sliders(:day, [0, 0, 0]).sliders(:night, [1, 8, 1])
+  planned.until(time(:wednesday, 6, 20)).replace_disk(4).until(now)
 }
 
 test "staff who have all of the office hours, and are still behind, aren't to be left more" {

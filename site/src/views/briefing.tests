@@ -1,8 +1,8 @@
 import test_tabs { css, open_tab, role, wait }
-import ../playing { begin_week, by_default, play_to_the_end, resume, time }
-import ../rules/record { Record, TimedMove }
+import ../playing { begin_week, play_to_the_end, resume }
+import ../rules/calendar { deadline }
 import ../rules/scenario { Scenario }
-import ../rules/week { Move }
+import ../weeks { tax_week, time }
 
 with test_tabs
 
@@ -63,11 +63,16 @@ test "pressing Enter twice on New week doesn't end this one" {
 
 test "whatever has been done in an unfinished week, ending it takes a choice that says so" {
   set_time_limit(2m)
-  move: Move? = each(none, :replace_disk(7), :give(:night, :check, 4), :pin(4, true))
-  now = each(0, 1, 629, 630)
-  moves: List<TimedMove> = if move is some(made) { [TimedMove { tick: 0, move: made }] } else { [] }
-  has_work_to_lose = now < 630 and (now > 0 or move is not none)
-  tab = resume(Record { moves, now })
+  fresh = tax_week()
+  begun = each(
+    fresh,
+    fresh.replace_disk(8),
+    fresh.slider(:night, :check, 4),
+    fresh.back_up_first("Payroll"),
+  )
+  now = each(time(:monday, 8, 0), time(:monday, 8, 10), time(:friday, 16, 50), deadline)
+  has_work_to_lose = now < deadline and (now > time(:monday, 8, 0) or begun != fresh)
+  tab = resume(begun.until(now))
   if tab.count(css("dialog")) == 0 { tab.click("New week") }
   expect tab.is_visible("Give up and start over") == has_work_to_lose
   expect tab.is_visible("Start the week") != has_work_to_lose
@@ -79,7 +84,7 @@ test "whatever has been done in an unfinished week, ending it takes a choice tha
 }
 
 test "Enter on a scenario or in the number keeps the week, and on Give up it doesn't" {
-  tab = resume(by_default(:busy, 1, time(:monday, 12, 0)))
+  tab = resume(tax_week().replacing_disks_until(time(:monday, 12, 0)))
   tab.click("New week")
   for field in ["A kind week", "Week number"] {
     tab.click(field)
@@ -118,9 +123,13 @@ test "Enter in the number starts a week on a first visit, and once a week is ove
 
 test "of all the ways to press anything in New week, only those on Give up end a week under way" {
   set_time_limit(2m)
-  saved = each(by_default(:busy, 1, 0), Record { now: 629 }, Record { times_gone_back: 1 })
+  under_way = each(
+    tax_week().replace_disk(8),
+    tax_week().until(time(:friday, 16, 50)),
+    tax_week().having_gone_back(1),
+  )
   way = each("click", "enter", "space", "shift+enter", "ctrl+enter")
-  tab = resume(saved)
+  tab = resume(under_way)
   before = tab.stored(:local, "week")
   controls = Scenario.all.map(choice => choice.title[..])
     + ["Week number", "Shuffle", "Keep playing", "Give up and start over"]

@@ -1,7 +1,7 @@
 import test_tabs { BrowserTab, css, role, wait }
-import ../rules/catalog
-import ../rules/record { Record, TimedMove }
 import ../playing { begin_week, resume }
+import ../rules/catalog
+import ../weeks { tax_week, time }
 
 with test_tabs
 
@@ -85,13 +85,13 @@ fn expected_state(played: Week, file: OfficeFile) -> Str {
 test "every row gives its file's state, whichever that is" {
   // One week is partway through its rebuild, and the other has lost a second disk.
   is_rebuilding = each(true, false)
-  saved = if is_rebuilding {
-    Record { moves: [TimedMove { tick: 0, move: :replace_disk(7) }], now: 100 }
+  so_far = if is_rebuilding {
+    tax_week().replace_disk(8).until(time(:tuesday, 0, 40))
   } else {
-    Record { now: 278 }
+    tax_week().until(time(:wednesday, 6, 20))
   }
 
-  (tab, played) = (resume(saved), saved.replay())
+  (tab, played) = (resume(so_far), so_far.played())
   tab.click("All (24)")
   (names, badges) = (listed(tab), tab.texts(css("td .badge")))
   for file in catalog.files {
@@ -106,7 +106,7 @@ test "every row gives its file's state, whichever that is" {
 }
 
 test "an outdated copy counts as on tape, and is pointed out" {
-  played = Week(:busy, 1)
+  played = tax_week().played()
   stale = catalog.files.filter(file => played.tape.backups[file.start] == :outdated)
   tab = begin_week()
   tab.click("All (24)")
@@ -121,12 +121,7 @@ test "an outdated copy counts as on tape, and is pointed out" {
 test "a file that waits for the tape is at risk while one failure would lose it for good" {
   // The first two stripes of Payroll get to tape, and pulling disk 1 makes the second unreadable.
   // Its third and fifth have no copy and nothing to spare. Returns 2019 is all on tape.
-  moves: List<TimedMove> = [
-    TimedMove { tick: 0, move: :give(:day, :backup, 10) },
-    TimedMove { tick: 3, move: :replace_disk(0) },
-  ]
-
-  tab = resume(Record { moves, now: 3 })
+  tab = resume(tax_week().slider(:day, :backup, 10).until(time(:monday, 8, 30)).replace_disk(1))
   expect listed(tab).has("Payroll") and not listed(tab).has("Returns 2019")
   expect tab.texts(css(".tally dd"))[0] == "21" and listed(tab).size == 21
 
@@ -136,7 +131,7 @@ test "a file that waits for the tape is at risk while one failure would lose it 
 }
 
 test "sorting by what's on tape puts a half-copied file before one that's all there" {
-  tab = resume(Record { moves: [TimedMove { tick: 0, move: :give(:day, :backup, 10) }], now: 40 })
+  tab = resume(tax_week().slider(:day, :backup, 10).until(time(:monday, 14, 40)))
   tab.click("All (24)")
   tab.click("On tape")
   copies = tab.texts(css(".copied"))
@@ -144,7 +139,7 @@ test "sorting by what's on tape puts a half-copied file before one that's all th
 }
 
 test "the headings have no numbers, and the files are in order of state and then of name" {
-  tab = resume(Record { now: 278 })
+  tab = resume(tax_week().until(time(:wednesday, 6, 20)))
   tab.click("All (24)")
   expect tab.texts(css("th"))
     == ["File", "State", "Lost with disk", "On tape", "Back up first", "Rebuild sooner"]
@@ -172,8 +167,10 @@ test "each column that sorts does so by what its cells say" {
   set_time_limit(2m)
 
   // The tape is partway through its work, and then a second disk has failed.
-  moves: List<TimedMove> = [TimedMove { tick: 0, move: :give(:day, :backup, 2) }]
-  tab = resume(Record { number: each(1, 2), moves, now: each(60, 200, 340) })
+  planned = tax_week(number: each(1, 2)).slider(:day, :backup, 2)
+  tab = resume(
+    planned.until(each(time(:monday, 18, 0), time(:tuesday, 17, 20), time(:wednesday, 16, 40)))
+  )
   tab.click("All (24)")
   tab.click("On tape")
   shares = tab.texts(css(".copied")).map(share_shown)
@@ -198,7 +195,7 @@ fn expect_headings_fit(tab: BrowserTab) {
 }
 
 test "every heading fits at 1280 pixels, after a pull has put most files at risk" {
-  tab = resume(Record { moves: [TimedMove { tick: 0, move: :replace_disk(2) }] })
+  tab = resume(tax_week().replace_disk(3))
   tab.resize(1280, 800)
   expect tab.is_visible("At risk (18)")
   expect_headings_fit(tab)
@@ -208,12 +205,7 @@ test "every heading fits in each listing, at the narrow end of each layout" {
   set_time_limit(2m)
 
   // These rows are as wide as any: "Needs the tape", six disks, and copies that are outdated.
-  moves: List<TimedMove> = [
-    TimedMove { tick: 0, move: :give(:day, :backup, 10) },
-    TimedMove { tick: 3, move: :replace_disk(0) },
-  ]
-
-  tab = resume(Record { moves, now: 3 })
+  tab = resume(tax_week().slider(:day, :backup, 10).until(time(:monday, 8, 30)).replace_disk(1))
   for width in [1600, 1280, 1241, 901, 701, 360] {
     tab.resize(width, 800)
     for place in 1..=3 {
@@ -224,7 +216,7 @@ test "every heading fits in each listing, at the narrow end of each layout" {
 }
 
 test "both boxes are in view on a phone, in every row" {
-  tab = resume(Record { now: 278 })
+  tab = resume(tax_week().until(time(:wednesday, 6, 20)))
   tab.click("All (24)")
   for width in [390, 360, 320] {
     tab.resize(width, 740)

@@ -1,8 +1,7 @@
-import json
-import test_tabs { BrowserTab, css, open_blank_tab, open_tab, role, wait }
-import ../playing { begin_week, by_default, go_back_to, play_to_the_end, resume, time }
+import test_tabs { BrowserTab, css, open_tab, role, wait }
+import ../playing { begin_week, go_back_to, open_save, play_to_the_end, resume, saved_week }
 import ../rules/calendar { deadline }
-import ../rules/record { Record, TimedMove }
+import ../weeks { tax_week, time }
 
 with test_tabs
 
@@ -42,7 +41,7 @@ test "going back to the moment of a pull undoes it, and keeps the earlier moves"
 }
 
 test "the clock waits for the choice, goes on if it's canceled, and stops if it's confirmed" {
-  tab = resume(Record { now: 6 })
+  tab = resume(tax_week().until(time(:monday, 9, 0)))
   tab.click("Run")
   tab.click("Go back")
   tab.type("Moment to go back to", "0")
@@ -52,7 +51,7 @@ test "the clock waits for the choice, goes on if it's canceled, and stops if it'
   wait(600ms)
   expect tab.texts(role(:timer)) == ["Monday 09:10"]
 
-  go_back_to(tab, 2)
+  go_back_to(tab, time(:monday, 8, 20))
   wait(1m)
   expect tab.texts(role(:timer)) == ["Monday 08:20"] and tab.is_visible("Run")
 }
@@ -62,14 +61,12 @@ test "after going back from Friday, the console is as if the week had been playe
 
   // Disk 4 starts to click, disk 4 fails, and the rebuild finds Holt Farms lost.
   moment = each(time(:tuesday, 16, 40), time(:wednesday, 6, 20), time(:thursday, 6, 40))
-  played = open_blank_tab(browser: "another")
-  played.store(:local, "week", json.encode(by_default(:busy, 1, moment - 1)))
-  played.visit("/")
+  played = resume(tax_week().replacing_disks_until(moment - 1), browser: "another")
   played.click("Run")
   wait(600ms)
   expect played.count(css(".banner b")) == 1
 
-  tab = resume(by_default(:busy, 1, deadline))
+  tab = resume(tax_week().replacing_disks_until(deadline))
   tab.click("See the report")
   tab.click(css(".report button", text: "Go back"))
   tab.type("Moment to go back to", "{moment}")
@@ -82,16 +79,15 @@ test "after going back from Friday, the console is as if the week had been playe
 }
 
 test "another tab follows, and drops a choice that was about the old week" {
-  first = resume(Record { moves: [TimedMove { tick: 4, move: :replace_disk(7) }], now: 9 })
+  first = resume(tax_week().until(time(:monday, 8, 40)).replace_disk(8).until(time(:monday, 9, 30)))
   second = open_tab("/")
   second.click("Go back")
-  go_back_to(first, 4)
+  go_back_to(first, time(:monday, 8, 40))
   expect second.count(css("dialog")) == 0 and console(second) == console(first)
   expect second.is_visible("Disk 8: Dead")
 
-  go_back_to(second, 3)
-  expect json.decode<Record>(first.stored(:local, "week") else "")
-    == Record { now: 3, times_gone_back: 2 }
+  go_back_to(second, time(:monday, 8, 30))
+  expect saved_week(first) == tax_week().until(time(:monday, 8, 30)).having_gone_back(2).saved
   expect first.texts(css("hgroup p")) == ["Practice, went back twice · Tax week, no. 1"]
 }
 
@@ -111,7 +107,7 @@ test "a practice week earns its stars but not a best, and starting afresh ends t
   tab.click("Run")
   wait(3100ms)
   expect tab.texts(role(:timer)) == ["Monday 09:00"]
-  go_back_to(tab, 0)
+  go_back_to(tab, time(:monday, 8, 0))
   tab.reload()
   expect tab.is_visible("Disk 8: Dead") and tab.count(css("dialog")) == 0
   expect tab.texts(css(".practice")) == ["Practice, went back once"]
@@ -124,12 +120,12 @@ test "a practice week earns its stars but not a best, and starting afresh ends t
   tab.click("Same week again")
   play_to_the_end(tab)
   expect tab.count(css(".practice")) == 0 and best_stars() == ["★★☆"]
-  go_back_to(tab, 0)
+  go_back_to(tab, time(:monday, 8, 0))
   expect best_stars() == ["★★☆"]
 }
 
 test "a practice week that's back at Monday is under way, and any new week isn't practice" {
-  tab = resume(Record { times_gone_back: 3 })
+  tab = resume(tax_week().having_gone_back(3))
   tab.click("New week")
   tab.click(each("Tax week", "A kind week"))
   tab.click("Give up and start over")
@@ -137,9 +133,7 @@ test "a practice week that's back at Monday is under way, and any new week isn't
 }
 
 test "a week that was saved before there was any going back isn't practice" {
-  tab = open_blank_tab()
-  tab.store(:local, "week", `{"scenario":"busy","number":1,"now":6,"moves":[]}`)
-  tab.visit("/")
+  tab = open_save(`{"scenario":"busy","number":1,"now":6,"moves":[]}`)
   expect tab.texts(role(:timer)) == ["Monday 09:00"]
   expect tab.texts(css("hgroup p")) == ["Hartley & Voss · Tax week, no. 1"]
 }

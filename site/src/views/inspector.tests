@@ -1,6 +1,6 @@
 import test_tabs { css }
 import ../playing { begin_week, resume }
-import ../rules/record { Record, TimedMove }
+import ../weeks { tax_week, time }
 
 with test_tabs
 
@@ -31,12 +31,8 @@ test "a stripe on the map opens, and one that has lost too much can't be worked 
 
 test "each stripe says when it was read, and what the tape has of it" {
   // Backing up a stripe takes two ticks at six shares, so only the first has been done.
-  moves: List<TimedMove> = [
-    TimedMove { tick: 0, move: :pin(13, true) },
-    TimedMove { tick: 0, move: :give(:day, :backup, 6) },
-  ]
-
-  tab = resume(Record { moves, now: 3 })
+  planned = tax_week().back_up_first("Templates").slider(:day, :backup, 6)
+  tab = resume(planned.until(time(:monday, 8, 30)))
   tab.click(css("[data-stripe='56']"))
   expect tab.texts(css(".copies"))
     == ["It was last read on Mon 08:20. The copy on tape is up to date."]

@@ -1,8 +1,8 @@
 import test_tabs { css, wait }
-import ../playing { begin_week, resume, sliders }
-import ../rules/calendar
+import ../playing { begin_week, resume }
+import ../rules/calendar { deadline }
 import ../rules/plan { Shares }
-import ../rules/record { Record, TimedMove }
+import ../weeks { WeekSoFar, kind_week, time }
 
 with test_tabs
 
@@ -19,36 +19,34 @@ test "the forecast and the staff's mood follow the sliders" {
 }
 
 // Kind week 1, with disk 8 replaced, the nights at 40 / 20 / 40, and these office hours.
-fn kind_week(by_day: [Shares; 3], now: Int) -> Record {
-  replacing: List<TimedMove> = [TimedMove { tick: 0, move: :replace_disk(7) }]
-  moves = replacing + sliders(:night, [4, 2, 4]) + sliders(:day, by_day)
-  Record { scenario: :kind, moves, now }
+fn with_office_hours(by_day: [Shares; 3]) -> WeekSoFar {
+  kind_week().replace_disk(8).sliders(:night, [4, 2, 4]).sliders(:day, by_day)
 }
 
-fn filed_by_friday(saved: Record) -> Int {
-  Record { ..saved, now: calendar.deadline }.replay().books.returns_filed()
+fn filed_by_friday(so_far: WeekSoFar) -> Int {
+  so_far.until(deadline).played().books.returns_filed()
 }
 
 test "a backup that will have edits to copy again is forecast to cost the last few returns" {
-  saved = kind_week([1, 0, 4], calendar.tick_at(:tuesday, 12))
-  tab = resume(saved)
+  so_far = with_office_hours([1, 0, 4]).until(time(:tuesday, 12, 0))
+  tab = resume(so_far)
   expect tab.texts(css(".forecast")) == ["On course for 196 of 200 returns"]
   expect tab.texts(css(".advice"))[0].starts_with("At this pace the staff will miss")
-  expect filed_by_friday(saved) == 197
+  expect filed_by_friday(so_far) == 197
 }
 
 test "a backup that has all of the office hours is forecast to stop the staff for each edit" {
-  saved = kind_week([0, 0, 10], 0)
-  expect resume(saved).texts(css(".forecast")) == ["On course for 167 of 200 returns"]
-  expect filed_by_friday(saved) == 166
+  so_far = with_office_hours([0, 0, 10])
+  expect resume(so_far).texts(css(".forecast")) == ["On course for 167 of 200 returns"]
+  expect filed_by_friday(so_far) == 166
 }
 
 test "the staff are forecast to speed up as the rebuild goes on" {
-  saved = kind_week([1, 1, 1], 0)
-  tab = resume(saved)
+  so_far = with_office_hours([1, 1, 1])
+  tab = resume(so_far)
   expect tab.texts(css(".forecast")) == ["On course for all 200 returns"]
   expect tab.texts(css(".advice"))[0].ends_with("the staff are on course.")
-  expect filed_by_friday(saved) == 200
+  expect filed_by_friday(so_far) == 200
 }
 
 test "the chart draws the work that was done, what's expected, and the files at risk" {

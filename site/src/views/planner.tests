@@ -1,6 +1,6 @@
 import test_tabs { css, wait }
 import ../playing { begin_week, resume }
-import ../rules/record { Record, TimedMove }
+import ../weeks { tax_week, time }
 
 with test_tabs
 
@@ -33,9 +33,9 @@ test "each job says when it will be done" {
 }
 
 test "a job that runs only overnight stops running once the last night is over" {
-  // Tick 570 is 07:00 on Friday.
-  now = each(569, 570)
-  tab = resume(Record { moves: [TimedMove { tick: 0, move: :give(:night, :check, 1) }], now })
+  is_night = each(true, false)
+  now = if is_night { time(:friday, 6, 50) } else { time(:friday, 7, 0) }
+  tab = resume(tax_week().slider(:night, :check, 1).until(now))
   expect tab.texts(css(".outlook"))[1]
-    == if now == 569 { "a full pass, not done by the deadline" } else { "a full pass, not running" }
+    == if is_night { "a full pass, not done by the deadline" } else { "a full pass, not running" }
 }

@@ -1,7 +1,7 @@
 import test_tabs { BrowserTab, css, open_tab, role, wait }
-import ../playing { by_default, go_back_to, inspect, play_to_the_end, resume, sliders, time }
+import ../playing { go_back_to, inspect, play_to_the_end, resume }
 import ../rules/calendar { deadline }
-import ../rules/record { Record, TimedMove }
+import ../weeks { tax_week, time, week_from_hell }
 
 with test_tabs
 
@@ -27,7 +27,7 @@ fn offer(tab: BrowserTab) -> Text {
 
 test "a file that the rebuild finds lost had passed saving a day before" {
   set_time_limit(2m)
-  tab = resume(by_default(:busy, 1, time(:thursday, 6, 40)))
+  tab = resume(tax_week().replacing_disks_until(time(:thursday, 6, 40)))
   open_from_inspector(tab, "Holt Farms")
   expect story(tab) == [
     "Stripe 1",
@@ -43,7 +43,7 @@ test "a file that the rebuild finds lost had passed saving a day before" {
 }
 
 test "only a file that's lost for good has a post-mortem" {
-  tab = resume(Record { moves: [TimedMove { tick: 0, move: :replace_disk(3) }] })
+  tab = resume(tax_week().replace_disk(4))
   name = each("Payroll", "Returns 2019", "Old mail")
   inspect(tab, name)
   expect tab.is_visible("Post-mortem") == (name == "Payroll")
@@ -51,7 +51,7 @@ test "only a file that's lost for good has a post-mortem" {
 
 test "each lost file's name in the report opens its post-mortem, which closes onto the report" {
   set_time_limit(2m)
-  tab = resume(by_default(:busy, 1, deadline))
+  tab = resume(tax_week().replacing_disks_until(deadline))
   open_from_report(tab, "Elm St Rentals")
   expect story(tab) == [
     "Stripe 1",
@@ -74,7 +74,9 @@ test "each lost file's name in the report opens its post-mortem, which closes on
 test "a rebuilt piece isn't listed, and the audit's find moves the time of passing saving" {
   set_time_limit(2m)
   is_over = each(false, true)
-  tab = resume(by_default(:cursed, 1, if is_over { deadline } else { time(:thursday, 21, 30) }))
+  tab = resume(
+    week_from_hell().replacing_disks_until(if is_over { deadline } else { time(:thursday, 21, 30) })
+  )
   open_from_inspector(tab, "Deeds")
   expect story(tab)
     == if is_over {
@@ -103,12 +105,12 @@ test "after going back from Friday, a post-mortem is as it first was" {
   (number, name, lost_at) =
     each((1, "Deeds", time(:thursday, 21, 30)), (3, "Signed forms", time(:thursday, 17, 20)))
 
-  tab = resume(by_default(:cursed, number, lost_at))
+  tab = resume(week_from_hell(number: number).replacing_disks_until(lost_at))
   open_from_inspector(tab, name)
   first = (story(tab), offer(tab))
   tab.close()
 
-  later = resume(by_default(:cursed, number, deadline))
+  later = resume(week_from_hell(number: number).replacing_disks_until(deadline))
   open_from_report(later, name)
   expect story(later) != first.0
   later.click("Close")
@@ -120,7 +122,10 @@ test "after going back from Friday, a post-mortem is as it first was" {
 test "a spot that went unread with its disk is told only once the week is over" {
   set_time_limit(2m)
   is_over = each(false, true)
-  tab = resume(by_default(:cursed, 3, if is_over { deadline } else { time(:thursday, 17, 20) }))
+  tab = resume(
+    week_from_hell(number: 3)
+      .replacing_disks_until(if is_over { deadline } else { time(:thursday, 17, 20) })
+  )
   open_from_inspector(tab, "Signed forms")
   expect story(tab)[..4] == [
     "Stripe 1",
@@ -137,8 +142,7 @@ test "a spot that went unread with its disk is told only once the week is over" 
 }
 
 test "a pull is blamed on the technician, in each stripe that it took" {
-  pulling: List<TimedMove> = [TimedMove { tick: 3, move: :replace_disk(0) }]
-  tab = resume(Record { moves: sliders(:day, [0, 0, 10]) + pulling, now: 3 })
+  tab = resume(tax_week().sliders(:day, [0, 0, 10]).until(time(:monday, 8, 30)).replace_disk(1))
   open_from_inspector(tab, "Old mail")
   expect story(tab) == [1, 3, 4].flat_map(number => [
     "Stripe {number}",
@@ -152,7 +156,7 @@ test "a pull is blamed on the technician, in each stripe that it took" {
 }
 
 test "a post-mortem closes when another tab starts the week over" {
-  tab = resume(Record { moves: [TimedMove { tick: 0, move: :replace_disk(3) }] })
+  tab = resume(tax_week().replace_disk(4))
   open_from_inspector(tab, "Payroll")
   other = open_tab("/")
   other.click("New week")
@@ -171,7 +175,7 @@ fn expect_wednesday_morning(tab: BrowserTab) {
 
 test "trying again from the report saves Holt Farms" {
   set_time_limit(2m)
-  tab = resume(by_default(:busy, 1, deadline))
+  tab = resume(tax_week().replacing_disks_until(deadline))
   open_from_report(tab, "Holt Farms")
   tab.click("Try again")
   expect tab.texts(css(".moment, dialog dd")) == ["Wednesday 04:20", "0", "0", "92 of 200"]

@@ -1,9 +1,11 @@
 import test_tabs { css, role, wait }
 import ../playing { begin_week, resume }
+import ../rules/calendar { deadline }
 import ../rules/catalog { OfficeFile }
 import ../rules/journal { Fate }
-import ../rules/record { Record, TimedMove }
+import ../rules/scenario { WeekNumber }
 import ../rules/week { Week }
+import ../weeks { WeekSoFar, tax_week, time }
 import ./wording
 
 with test_tabs
@@ -59,7 +61,7 @@ test "pointing at a stripe counts its pieces" {
 }
 
 test "the caption leaves out a file that's all on tape and waiting, and one that's past saving" {
-  tab = resume(Record { moves: [TimedMove { tick: 0, move: :replace_disk(3) }] })
+  tab = resume(tax_week().replace_disk(4))
 
   // Returns 2019 and Deeds are both unreadable now, and both have a stripe that rests on disk 5.
   tab.hover("Disk 5: Aging")
@@ -70,28 +72,21 @@ test "the caption leaves out a file that's all on tape and waiting, and one that
 }
 
 // The names of the files that pulling this disk really would make unreadable.
-fn taken_by_pulling(saved: Record, bay: Bay) -> List<Text> {
-  var played = saved.replay()
-  played.make(:replace_disk(bay))
+fn taken_by_pulling(so_far: WeekSoFar, disk: Int) -> List<Text> {
+  played = so_far.replace_disk(disk).played()
   catalog.files.filter(file => played.fates[file.id] != :readable).map(file => file.name)
 }
 
 test "the warning still names the last file that depends on a disk, and then goes" {
   // The rebuild waits for the second spare to come, so that there's one to pull disk 1 for.
-  moves: List<TimedMove> = [
-    TimedMove { tick: 0, move: :replace_disk(7) },
-    TimedMove { tick: 0, move: :give(:day, :rebuild, 0) },
-    TimedMove { tick: 0, move: :give(:night, :rebuild, 0) },
-    TimedMove { tick: 156, move: :give(:day, :rebuild, 10) },
-  ]
-
+  idle = tax_week().replace_disk(8).slider(:day, :rebuild, 0).slider(:night, :rebuild, 0)
+  var so_far = idle.until(time(:tuesday, 10, 0)).slider(:day, :rebuild, 10)
   left = each(1, 0)
-  var saved = Record { moves, now: 156 }
-  while taken_by_pulling(saved, 0).size > left { saved.now += 1 }
-  taken = taken_by_pulling(saved, 0)
+  while taken_by_pulling(so_far, 1).size > left { so_far = so_far.until(so_far.saved.now + 1) }
+  taken = taken_by_pulling(so_far, 1)
   expect taken.size == left
 
-  tab = resume(saved)
+  tab = resume(so_far)
   tab.hover("Disk 1: Aging")
   caption = tab.texts(css(".explanation"))
   tab.click("Disk 1: Aging")
@@ -107,7 +102,7 @@ test "the warning still names the last file that depends on a disk, and then goe
 }
 
 test "a disk that clicks still works, so pulling it asks first" {
-  tab = resume(Record { now: 200 })
+  tab = resume(tax_week().until(time(:tuesday, 17, 20)))
   tab.click("Disk 4: Clicking")
   expect tab.is_visible("Pull disk 4 while it still works?")
   tab.click("Leave it in")
@@ -123,15 +118,15 @@ test "a new disk doesn't count as rebuilt the stripes that never can be" {
 }
 
 test "a dead disk's caption doesn't offer to replace it once the week is over" {
-  tab = resume(Record { now: 630 })
+  tab = resume(tax_week().until(deadline))
   tab.hover("Disk 8: Dead")
   expect tab.texts(css(".explanation")) == ["Disk 8 is dead."]
 }
 
 test "the caption offers to replace a dead disk exactly when a press does" {
   // The spare is on the shelf, or has gone into another bay, or has come again since.
-  moves: List<TimedMove> = each([], [TimedMove { tick: 0, move: :replace_disk(0) }])
-  tab = resume(Record { moves, now: each(1, 156, 630) })
+  begun = each(tax_week(), tax_week().replace_disk(1))
+  tab = resume(begun.until(each(time(:monday, 8, 10), time(:tuesday, 10, 0), deadline)))
   tab.hover("Disk 8: Dead")
   is_offered = tab.has_text(css(".explanation"), "Press it to replace it.")
   tab.click("Disk 8: Dead")
@@ -150,7 +145,7 @@ test "the warning tells the files that would be lost for good from those that ar
 }
 
 test "a file that already waits for the tape is named only if it would be lost for good" {
-  tab = resume(Record { moves: [TimedMove { tick: 0, move: :give(:day, :backup, 10) }], now: 3 })
+  tab = resume(tax_week().slider(:day, :backup, 10).until(time(:monday, 8, 30)))
   tab.click("Disk 1: Aging")
   expect tab.texts(css("dialog .alert")) == [
     "Old mail and Deeds would be lost for good.",
@@ -167,9 +162,9 @@ test "a file that already waits for the tape is named only if it would be lost f
 }
 
 // The files that really would come to this fate if the disk went.
-fn files_becoming(fate: Fate, played: Week, bay: Bay) -> List<OfficeFile> {
+fn files_becoming(fate: Fate, played: Week, disk: Int) -> List<OfficeFile> {
   var array = played.array
-  array.lose_disk(bay)
+  array.lose_disk(disk - 1)
   catalog.files.filter(file => {
     played.fates[file.id] != fate and journal.fate_of(file, array.stripes, played.tape) == fate
   })
@@ -181,71 +176,72 @@ fn group_in(warning: Str, words: Str) -> Text? {
   sentence.cut_text(" would ").0.trim()
 }
 
-fn expect_groups(warning: Str, played: Week, bay: Bay, most: Int) {
+fn expect_groups(warning: Str, played: Week, disk: Int, most: Int) {
   for (fate, words) in [(Fate.gone, "lost for good"), (Fate.on_tape, "on tape")] {
-    files = files_becoming(fate, played, bay)
+    files = files_becoming(fate, played, disk)
     expect group_in(warning, words)
       == if files.is_empty() { none } else { some(wording.names_of(files, most: most)) }
   }
 }
 
 // The tape works for a while, and then the wrong disk is pulled. Nothing is restored.
-fn troubled_moves(pulled: Bay, copying_until: Int) -> List<TimedMove> {
-  [
-    TimedMove { tick: 0, move: :give(:day, :backup, 10) },
-    TimedMove { tick: copying_until, move: :give(:day, :backup, 0) },
-    TimedMove { tick: copying_until, move: :replace_disk(pulled) },
-  ]
+fn troubled(number: WeekNumber, pulled: Int, copying_until: Int) -> WeekSoFar {
+  copied = tax_week(number: number).slider(:day, :backup, 10).until(copying_until)
+  copied.slider(:day, :backup, 0).replace_disk(pulled)
 }
 
 test "each disk's warning and caption name just the files that it would take, by their fate" {
   set_time_limit(2m)
 
   // The next spare has just come. In the last of these weeks, a second disk has failed by then.
-  (number, pulled, copying_until) = each((1, 0, 3), (2, 4, 20), (1, 2, 60), (1, 1, 130))
-  saved = Record { number, moves: troubled_moves(pulled, copying_until), now: copying_until + 156 }
-  (tab, played) = (resume(saved), saved.replay())
+  (number, pulled, pulled_at, spare_due) = each(
+    (1, 1, time(:monday, 8, 30), time(:tuesday, 10, 30)),
+    (2, 5, time(:monday, 11, 20), time(:tuesday, 13, 20)),
+    (1, 3, time(:monday, 18, 0), time(:tuesday, 20, 0)),
+    (1, 2, time(:tuesday, 5, 40), time(:wednesday, 7, 40)),
+  )
+
+  so_far = troubled(number, pulled, pulled_at).until(spare_due)
+  (tab, played) = (resume(so_far), so_far.played())
   expect played.fates.has(:on_tape)
-  for bay, disk in played.array.disks {
-    if disk == :dead { continue }
-    caddy = css(".caddy[aria-label^='Disk {bay + 1}']")
+  for disk in 1..=8 {
+    if played.array.disks[disk - 1] == :dead { continue }
+    caddy = css(".caddy[aria-label^='Disk {disk}']")
     tab.hover(caddy)
-    caption = tab.texts(css(".explanation"))[0].strip_prefix("If disk {bay + 1} failed now, ")
-    expect_groups(caption else "", played, bay, 5)
+    caption = tab.texts(css(".explanation"))[0].strip_prefix("If disk {disk} failed now, ")
+    expect_groups(caption else "", played, disk, 5)
     tab.click(caddy)
-    expect_groups(tab.texts(css("dialog .alert")).join(" "), played, bay, catalog.files.size)
+    expect_groups(tab.texts(css("dialog .alert")).join(" "), played, disk, catalog.files.size)
     tab.click("Leave it in")
   }
 }
 
 test "the banner counts just the files whose fate a clicking disk would change" {
   // Disk 4 clicks, and no disk is dead. Back up gets some time, so that a restore isn't advised.
-  copying_until = each(3, 20, 40)
-  var moves = troubled_moves(0, copying_until)
-  moves.push(TimedMove { tick: 200, move: :replace_disk(7) })
-  moves.push(TimedMove { tick: 200, move: :give(:day, :backup, 1) })
-  saved = Record { moves, now: 200 }
-  count = [Fate.gone, :on_tape].sum(fate => files_becoming(fate, saved.replay(), 3).size)
-  expect resume(saved).has_text(css(".advice"), "is known to be vital to {count} files.")
+  copying_until = each(time(:monday, 8, 30), time(:monday, 11, 20), time(:monday, 14, 40))
+  clicking = troubled(1, 1, copying_until).until(time(:tuesday, 17, 20))
+  so_far = clicking.replace_disk(8).slider(:day, :backup, 1)
+  count = [Fate.gone, :on_tape].sum(fate => files_becoming(fate, so_far.played(), 4).size)
+  expect resume(so_far).has_text(css(".advice"), "is known to be vital to {count} files.")
 }
 
 test "the warning says which dead disks are waiting for the spare, whatever else it says" {
   // Disk 4 dies on Wednesday morning, and the spare that went into bay 8 is made good on Tuesday.
-  replacing: List<TimedMove> = [TimedMove { tick: 0, move: :replace_disk(7) }]
-  (saved, wanted) = each<(Record, Text?)>(
-    (Record { now: 300 }, some("Disks 4 and 8 are dead, and are waiting for that spare.")),
-    (Record { moves: replacing, now: 300 }, some("Disk 4 is dead, and is waiting for that spare.")),
-    (Record { moves: replacing, now: 200 }, none),
+  (replaced, wednesday) = (tax_week().replace_disk(8), time(:wednesday, 10, 0))
+  (so_far, wanted) = each<(WeekSoFar, Text?)>(
+    (tax_week().until(wednesday), some("Disks 4 and 8 are dead, and are waiting for that spare.")),
+    (replaced.until(wednesday), some("Disk 4 is dead, and is waiting for that spare.")),
+    (replaced.until(time(:tuesday, 17, 20)), none),
   )
 
-  tab = resume(saved)
+  tab = resume(so_far)
   tab.click("Disk 1: Aging")
   expect tab.texts(css("dialog p")).first_where(it => it.contains("dead")) == wanted
 }
 
 test "a caption with both groups stays inside the rack, and doesn't make it grow" {
   set_time_limit(2m)
-  tab = resume(Record { moves: troubled_moves(0, 3), now: 3 })
+  tab = resume(troubled(1, 1, time(:monday, 8, 30)))
   for width in [1280, 1121, 861, 701, 501, 360] {
     tab.resize(width, 900)
     tab.hover(css("h1"))

@@ -1,6 +1,6 @@
 import test_tabs { css, open_tab, role, wait }
-import ../playing { begin_week, by_default, play_to_the_end, resume }
-import ../rules/record { Record }
+import ../playing { begin_week, play_to_the_end, resume }
+import ../weeks { kind_week, tax_week, time }
 
 with test_tabs
 
@@ -49,7 +49,7 @@ test "a neglected week's report names the files that the list does" {
 }
 
 test "the report counts apart the bad spots that only the audit found" {
-  tab = resume(Record { scenario: :kind, now: 629 })
+  tab = resume(kind_week().until(time(:friday, 16, 50)))
   known = tab.count(css(".map .piece-bad_spot"))
   logged = tab.texts(css(".log .what")).count(text => text.contains("found a bad spot"))
   tab.click("Run")
@@ -63,7 +63,7 @@ test "the report counts apart the bad spots that only the audit found" {
 
 test "the chart ends at the files that the audit leaves at risk, against a scale" {
   set_time_limit(2m)
-  tab = resume(by_default(:busy, 1, 629))
+  tab = resume(tax_week().replacing_disks_until(time(:friday, 16, 50)))
   expect tab.count(css(".left-at-risk")) == 0
   tab.click("Run")
   wait(600ms)

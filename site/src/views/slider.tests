@@ -1,18 +1,15 @@
-import json
 import random
 import test_tabs { BrowserTab, css, wait }
-import ../playing { by_default, resume_on_phone, scroll_to, sliders }
+import ../playing { resume_on_phone, saved_week, scroll_to }
 import ../rules/calendar { Shift }
 import ../rules/plan { Job }
-import ../rules/record { Record }
+import ../weeks { WeekSoFar, tax_week, time }
 
 with test_tabs
 
 const as_planned: List<Text> = ["10%", "30%", "0%", "30%", "0%", "40%"]
 
-fn planned_week() -> Record {
-  Record { moves: by_default(:busy, 1, 0).moves + sliders(:night, [3, 3, 4]) }
-}
+fn planned_week() -> WeekSoFar { tax_week().replace_disk(8).sliders(:night, [3, 3, 4]) }
 
 // How far along a slider its knob is at this percentage. The knob is 14 pixels wide.
 fn place_of(tab: BrowserTab, slider: Str, percent: Int) -> F64 {
@@ -56,10 +53,6 @@ test "a sideways drag sets a slider as it goes, and so does a tap on its track" 
   expect tab.value(slider) == "10"
 }
 
-fn saved_week(tab: BrowserTab) -> Record {
-  json.decode<Record>(tab.stored(:local, "week") else panic("a week is saved"))
-}
-
 // Straight, slanting, nearly diagonal, after a wobble, and with a turn at the end.
 const swipes: List<List<(F64, F64)>> = [
   [(0.0, -200.0)],
@@ -86,11 +79,11 @@ test "no swipe that scrolls makes a move or leaves a knob astray, from anywhere 
       expect tab.value(slider) == before
       tab.finger_up()
       expect (tab.bounding_box(slider).y - 400.0).abs() > 40.0
-      expect tab.value(slider) == before and saved_week(tab).moves == planned_week().moves
+      expect tab.value(slider) == before and saved_week(tab).moves == planned_week().saved.moves
     }
   }
 
-  expect saved_week(tab).now >= 6
+  expect saved_week(tab).now >= time(:monday, 9, 0)
 }
 
 test "a second finger that lands on a slider during a scroll makes no move" {
@@ -99,11 +92,11 @@ test "a second finger that lands on a slider during a scroll makes no move" {
   stroke(tab, "Check, office hours", 100, [(0.0, -100.0)])
   tab.finger_down(slider, place_of(tab, slider, 100), 10.0, finger: 2)
   for finger in [1, 2] { tab.finger_up(finger: finger) }
-  expect saved_week(tab) == planned_week()
+  expect saved_week(tab) == planned_week().saved
 }
 
 test "a swipe from the slider in Go back leaves its moment alone" {
-  tab = resume_on_phone(Record { now: 100 })
+  tab = resume_on_phone(tax_week().until(time(:tuesday, 0, 40)))
   tab.resize(390, 360)
   tab.click("Go back")
   slider = "Moment to go back to"

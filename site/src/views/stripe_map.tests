@@ -1,6 +1,6 @@
 import test_tabs { BrowserTab, css, wait }
 import ../playing { begin_week, resume }
-import ../rules/record { Record, TimedMove }
+import ../weeks { tax_week, time }
 
 with test_tabs
 
@@ -10,19 +10,15 @@ fn has(tab: BrowserTab, at: Int, selector: Str) -> Bool {
 
 test "each column shows its own stripe, just after a second disk has failed" {
   set_time_limit(2m)
-  moves: List<TimedMove> = [
-    TimedMove { tick: 0, move: :replace_disk(7) },
-    TimedMove { tick: 0, move: :give(:night, :backup, 6) },
-  ]
-
-  saved = Record { moves, now: 278 }
-  (tab, played) = (resume(saved), saved.replay())
+  so_far = tax_week().replace_disk(8).slider(:night, :backup, 6).until(time(:wednesday, 6, 20))
+  (tab, played) = (resume(so_far), so_far.played())
+  a_day_ago = time(:tuesday, 6, 20)
   numbers = tab.texts(css(".protection"))
   for at, held in played.array.stripes {
     sound = held.pieces.count(piece => piece == :sound)
     expect numbers[at] == if sound < 4 { "×" } else { "{sound - 4}" }
     expect has(tab, at, ".exposed") == (sound == 4) and has(tab, at, ".unreadable") == (sound < 4)
-    expect has(tab, at, ".trusted") == (played.last_read[at] is some(tick) and tick > 278 - 144)
+    expect has(tab, at, ".trusted") == (played.last_read[at] is some(tick) and tick > a_day_ago)
     expect has(tab, at, " .tape-{played.tape.backups[at].name}")
     for bay, piece in held.pieces {
       expect has(tab, at, " .piece-{piece.name}:nth-child({bay + 2})")
@@ -47,7 +43,7 @@ test "the wrench is under the first exposed stripe, and moves on once that's reb
 }
 
 test "only a file that's lost for good is struck out, and one on tape has a mark of its own" {
-  tab = resume(Record { moves: [TimedMove { tick: 0, move: :replace_disk(3) }] })
+  tab = resume(tax_week().replace_disk(4))
   expect tab.texts(css(".map .name-gone")) == ["Payroll", "Templates", "Deeds"]
   expect tab.texts(css(".map .name-on_tape")) == ["Returns 2019"]
   expect tab.count(css(".map .name-at_risk")) > 0
