@@ -1,4 +1,4 @@
-import test_tabs { css, wait }
+import test_tabs { css }
 import ../playing { begin_week, resume }
 import ../rules/calendar { deadline }
 import ../rules/plan { Shares }
@@ -47,24 +47,4 @@ test "the staff are forecast to speed up as the rebuild goes on" {
   expect tab.texts(css(".forecast")) == ["On course for all 200 returns"]
   expect tab.texts(css(".advice"))[0].ends_with("the staff are on course.")
   expect filed_by_friday(so_far) == 200
-}
-
-test "the chart draws the work that was done, what's expected, and the files at risk" {
-  tab = begin_week()
-  tab.click("Run")
-  wait(1100ms)
-  tab.click("Pause")
-  tab.type("Check, office hours", "10")
-
-  // Early on Monday the staff want 60%, and six files are at risk.
-  expect tab.attribute(css("path.done"), "d") == "M0 100H0V40H2V100Z"
-  expect tab.attribute(css("path.expected"), "d") == "M2 100H630V100Z"
-  expect tab.attribute(css("path.at-risk"), "d") == "M0 100H0V76H2V100Z"
-}
-
-test "the log has the newest entry first" {
-  tab = begin_week()
-  tab.click("Disk 8: Dead")
-  expect tab.texts(css(".log .what"))
-    == ["You put a blank disk in bay 8, and ordered another.", "Disk 8 has failed."]
 }

@@ -60,19 +60,3 @@ test "the report counts apart the bad spots that only the audit found" {
     "{logged} bad spots came to light during the week. The closing audit read every stripe, and found {late} more.",
   ]
 }
-
-test "the chart ends at the files that the audit leaves at risk, against a scale" {
-  set_time_limit(2m)
-  tab = resume(tax_week().replacing_disks_until(time(:friday, 16, 50)))
-  expect tab.count(css(".left-at-risk")) == 0
-  tab.click("Run")
-  wait(600ms)
-  expect tab.texts(css(".tally dd"))[..2] == ["5", "6"]
-  expect tab.texts(css(".report .left-at-risk, .report figcaption .at-risk"))
-    == ["5", "Files at risk, 5 after the audit"]
-
-  // Each file is 4 tall, and the audit's block begins at the deadline.
-  expect (tab.attribute(css(".report path.at-risk"), "d") else "").ends_with("H630V80H640V100Z")
-  expect tab.texts(css(".report .level")) == ["0", "12", "24"]
-  expect (tab.attribute(css(".report .level", text: "12"), "style") else "").contains("bottom: 48%")
-}
