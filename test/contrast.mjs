@@ -2,18 +2,12 @@
 // A contrast theme forces the page's colors, and the marks have to come through that.
 import assert from "node:assert/strict";
 import { withTab } from "./support/chromium.mjs";
+import { readByKey } from "./support/key.mjs";
+import { replaceDisk, slider, time } from "./support/weeks.mjs";
 
-const replacing = [{ tick: 0, move: { replace_disk: 7 } }];
-const tuesdayEvening = { moves: replacing, now: 207 };
-const secondFailure = { moves: replacing, now: 278 };
-
-// Runs in the page. Gives the key's words for each match, or "nothing" if it's like none of them.
-function readByKey(selector) {
-  const paint = mark => ["backgroundColor", "backgroundImage", "boxShadow"].map(it => getComputedStyle(mark)[it]).join();
-  const key = [...document.querySelectorAll(".key :is(.piece, .tape)")];
-  return [...document.querySelectorAll(selector)].map(mark =>
-    key.filter(it => paint(it) === paint(mark)).map(it => it.parentNode.textContent).join(" or ") || "nothing");
-}
+const diskFourFails = time("wednesday", 6, 20);
+const tuesdayEvening = { moves: [replaceDisk(8)], now: time("tuesday", 18, 30) };
+const secondFailure = { moves: [replaceDisk(8)], now: diskFourFails };
 
 async function theMapReadsByItsKey(tab, scheme) {
   await tab.setTheme(scheme, { isForced: true });
@@ -69,8 +63,8 @@ async function pictureOf(tab, selector) {
   return (await tab.send("Page.captureScreenshot", { clip })).data;
 }
 
-const busyPlan = ["check", "backup"].map(job => ({ tick: 278, move: { give: ["night", job, 2] } }));
-const troubled = { moves: busyPlan, now: 278 };
+const busyPlan = ["check", "backup"].map(job => slider("night", job, 2, diskFourFails));
+const troubled = { moves: busyPlan, now: diskFourFails };
 const lostFile = "[aria-label^='Payroll, stripe 1']";
 
 // Each screen is a saved week, and the clicks that lead to it.
@@ -84,7 +78,7 @@ const screens = {
   "a pull": [troubled, ".caddy"],
   "going back": [troubled, ".go-back"],
   "the help": [troubled, "[aria-label=Help]"],
-  "the report": [{ scenario: "kind", now: 630 }, ".banner button"],
+  "the report": [{ scenario: "kind", now: time("friday", 17, 0) }, ".banner button"],
 };
 
 async function noMarkIsLost(tab, scheme, screen, [week, ...clicks]) {

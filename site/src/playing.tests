@@ -1,6 +1,7 @@
 // Steps that the page tests share. To describe a week for one to resume, see weeks.tests.
 import json
 import test_tabs { BrowserTab, css, open_blank_tab, open_tab, wait }
+import ./rules/catalog
 import ./rules/record { Record }
 import ./weeks { WeekSoFar }
 
@@ -46,6 +47,27 @@ pub fn play_to_the_end(tab: BrowserTab) {
     tab.click("10×")
     wait(5s)
   }
+}
+
+// Runs the clock past every alarm, and makes no move.
+pub fn run_to_the_end(tab: BrowserTab) {
+  while not tab.is_visible("Same week again") {
+    tab.click("10×")
+    wait(5s)
+  }
+}
+
+// Such as "Deeds 1".
+pub fn stripe_named(at: Int) -> Text {
+  file = catalog.file_of(at)
+  "{file.name} {at - file.start + 1}"
+}
+
+// The stripe that a job's marker is under.
+pub fn marker(tab: BrowserTab, job: Str) -> Text? {
+  column = css(".column:has(.job-{job})")
+  if tab.count(column) == 0 { return none }
+  stripe_named(try (try tab.attribute(column, "data-stripe")).to_int())
 }
 
 pub fn inspect(tab: BrowserTab, name: Str) {

@@ -1,6 +1,8 @@
 // The "Rebuild sooner" box, from the list to the map. Every week here is tax week 1.
 import test_tabs { BrowserTab, css, open_tab, role, wait }
-import ./playing { begin_week, go_back_to, open_save, play_to_the_end, resume }
+import ./playing {
+  begin_week, go_back_to, marker, open_save, play_to_the_end, resume, run_to_the_end, stripe_named,
+}
 import ./rules/catalog
 import ./weeks { tax_week, time }
 
@@ -10,19 +12,6 @@ fn monday() -> BrowserTab {
   tab = begin_week()
   tab.click("Replace disk 8")
   tab
-}
-
-// Such as "Deeds 1".
-fn name_of(at: Int) -> Text {
-  file = catalog.file_of(at)
-  "{file.name} {at - file.start + 1}"
-}
-
-// The stripe that a job's marker is under.
-fn marker(tab: BrowserTab, job: Str) -> Text? {
-  column = css(".column:has(.job-{job})")
-  if tab.count(column) == 0 { return none }
-  name_of(try (try tab.attribute(column, "data-stripe")).to_int())
 }
 
 // Runs the clock for so many ticks, and lists each stripe whose number on the map goes up.
@@ -35,7 +24,7 @@ fn run_for(tab: BrowserTab, ticks: Int) -> List<Text> {
     if tab.is_visible("Pause") { tab.click("Pause") }
     for at, number in tab.texts(css(".protection")) {
       if (number.to_int() else -1) > (before[at].to_int() else -1) {
-        rebuilt.push("{tab.texts(css(".time b"))[0]} {name_of(at)}")
+        rebuilt.push("{tab.texts(css(".time b"))[0]} {stripe_named(at)}")
       }
     }
   }
@@ -179,6 +168,30 @@ test "a week that was saved before there was such a box opens with none ticked" 
   tab = open_save(saved)
   expect tab.texts(role(:timer)) == ["Monday 09:00"] and tab.is_checked("Back up Deeds first")
   expect hurried_files(tab).is_empty() and marker(tab, "rebuild") == "Returns 2019 2"
+}
+
+test "a week that was saved with both boxes ticked opens and plays out as it did" {
+  set_time_limit(2m)
+  tab = open_save(
+    [
+      `{"scenario":"busy","number":1,"now":18,"times_gone_back":0,"moves":[`,
+      `{"tick":0,"move":{"replace_disk":7}},`,
+      `{"tick":0,"move":{"hurry":[22,true]}},`,
+      `{"tick":0,"move":{"pin":[8,true]}},`,
+      `{"tick":0,"move":{"give":["day","backup",1]}}]}`,
+    ].join("")
+  )
+
+  expect tab.texts(role(:timer)) == ["Monday 11:00"] and hurried_files(tab) == ["Deeds"]
+  expect catalog.files.map(file => file.name).filter(name => tab.is_checked("Back up {name} first"))
+    == ["Old mail"]
+  expect marker(tab, "rebuild") == "Deeds 2" and marker(tab, "backup") == "Old mail 3"
+
+  run_to_the_end(tab)
+  expect tab.is_visible("The staff filed 198 of 200.")
+  expect tab.texts(css(".lost-file button"))
+    == ["Elm St Rentals", "Holt Farms", "Returns 2025", "Timesheets"]
+  expect tab.is_visible("Friday, 17:00. They're pricing the cloud.")
 }
 
 test "any file can be ticked until the week is over, and the next week starts with none" {

@@ -1,6 +1,6 @@
 // When the clock stops, and what the banner and a phone's strip say of it.
-import test_tabs { BrowserTab, css, role, wait }
-import ../playing { begin_week, resume, resume_on_phone, scroll_to }
+import test_tabs { BrowserTab, css, open_tab, role, wait }
+import ../playing { begin_week, go_back_to, resume, resume_on_phone, scroll_to }
 import ../rules/calendar { deadline }
 import ../rules/catalog
 import ../rules/journal { Fate }
@@ -179,6 +179,66 @@ test "the last tick opens the report, even if the closing audit finds a file los
   expect tab.is_visible("See the report")
 }
 
+// In the next tick, disk 4 fails and takes files, and the second spare comes.
+pub fn brink_of_everything() -> WeekSoFar {
+  idle = tax_week().sliders(:day, [0, 0, 0]).sliders(:night, [0, 0, 0])
+  idle.until(time(:tuesday, 4, 20)).replace_disk(8).until(time(:wednesday, 6, 10))
+}
+
+test "a reload keeps the files and drops the disks, and back on Monday there's no alarm" {
+  set_time_limit(2m)
+  tab = resume(brink_of_everything())
+  tab.click("Run")
+  wait(2s)
+  files =
+    "Lost for good: Payroll, General ledger, Templates, Signed forms, Trust accounts and 1 more. "
+      + "Unreadable, but on tape: Returns 2019. The clock has stopped."
+  expect tab.texts(role(:timer)) == ["Wednesday 06:20"]
+  expect tab.texts(css(".banner b"))
+    == ["Disk 4 has failed. The courier has brought a spare disk. {files}"]
+
+  tab.reload()
+  expect tab.texts(css(".banner b")) == [files]
+
+  go_back_to(tab, time(:monday, 8, 0))
+  expect tab.texts(css(".banner p"))
+    == ["Disk 8 is dead, and its pieces can't be rebuilt until it's replaced."]
+}
+
+test "another tab names the files but not the disks, and going back brings back both" {
+  set_time_limit(2m)
+  tab = resume(brink_of_everything())
+  other = open_tab("/")
+  tab.click("Run")
+  wait(600ms)
+  whole = tab.texts(css(".banner b"))[0]
+  files = whole.cut_text("spare disk. ").1 else panic("the courier is named")
+  expect other.texts(css(".banner b")) == [files]
+
+  tab.click("Run")
+  wait(600ms)
+  go_back_to(other, time(:wednesday, 6, 20))
+  expect other.texts(css(".banner b")) == [whole] and tab.texts(css(".banner b")) == [files]
+}
+
+test "the banner goes on telling of a delivery once the spare has been used" {
+  tab = resume(tax_week().replace_disk(1).until(time(:tuesday, 9, 50)))
+  tab.click("Run")
+  wait(600ms)
+  tab.click("Replace disk 8")
+  expect tab.texts(css(".banner b"))
+    == ["The courier has brought a spare disk. The clock has stopped."]
+}
+
+test "a spare that comes at the deadline isn't news, even with a disk dead" {
+  tab = resume(kind_week().until(time(:thursday, 15, 0)).replace_disk(1).until(deadline - 1))
+  tab.click("Run")
+  wait(600ms)
+  tab.click("Look at the array")
+  expect tab.texts(css(".log .what")).has("The courier has brought a spare disk.")
+  expect tab.is_visible("Disk 8: Dead") and not tab.has_text(css(".banner"), "courier")
+}
+
 // Whether the words are in a paragraph that's wholly in the window, and clear of the clock's bar.
 fn can_read(tab: BrowserTab, words: Str, window_height: F64 = 800.0) -> Bool {
   if tab.count(css("p"), showing: words) == 0 { return false }
@@ -221,12 +281,6 @@ fn brinks() -> List<(WeekSoFar, List<Text>)> {
     (bad_spot, ["but on tape: Party photos."]),
     (brink_of_everything(), ["Disk 4 has failed.", "Lost for good"]),
   ]
-}
-
-// In the next tick, disk 4 fails and takes files, and the second spare comes.
-fn brink_of_everything() -> WeekSoFar {
-  idle = tax_week().sliders(:day, [0, 0, 0]).sliders(:night, [0, 0, 0])
-  idle.until(time(:tuesday, 4, 20)).replace_disk(8).until(time(:wednesday, 6, 10))
 }
 
 test "on any phone, each kind of alarm is in view all down the page, and moves and hides nothing" {

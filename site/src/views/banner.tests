@@ -53,6 +53,18 @@ test "with no spare left, the banner names the dead disk and when the next is du
     == ["Disk 8 is dead, and the next spare is due Tue 10:00. Until then, back up what's at risk."]
 }
 
+test "the advice asks for Back up once the nights are full, and for Rebuild if it gets no time" {
+  tab = resume(tax_week().replace_disk(8).slider(:day, :check, 5))
+  tab.type("Check, office hours", "0")
+  for job in ["Rebuild", "Check"] { tab.type("{job}, overnight", "5") }
+  expect tab.texts(css(".advice"))
+    == ["Only the tape can bring back a stripe that has lost too much. Give Back up some time."]
+
+  for shift in ["office hours", "overnight"] { tab.type("Rebuild, {shift}", "0") }
+  expect tab.texts(css(".advice"))
+    == ["Stripes are waiting to be rebuilt, and Rebuild gets no time before the deadline."]
+}
+
 const beyond_help =
   "At this pace the staff will miss Friday's deadline, even with all of the office hours."
 

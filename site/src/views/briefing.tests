@@ -105,6 +105,18 @@ test "Enter on a scenario or in the number keeps the week, and on Give up it doe
   expect tab.texts(role(:timer)) == ["Monday 08:00"] and tab.count(css("dialog")) == 0
 }
 
+test "Enter on the week from hell leaves the dialog open over the week that's paused" {
+  tab = resume(tax_week().replace_disk(8))
+  tab.press("2")
+  wait(1s)
+  tab.click("Pause")
+  tab.click("New week")
+  tab.click("The week from hell")
+  tab.press("enter")
+  expect tab.count(css("dialog")) == 1
+    and tab.texts(css("hgroup p"))[0].ends_with("Tax week, no. 1")
+}
+
 test "Enter in the number starts a week on a first visit, and once a week is over" {
   set_time_limit(2m)
   tab = open_tab("/")

@@ -14,6 +14,15 @@ test "pointing at a stripe counts its pieces" {
   )
 }
 
+test "a disk that has the keyboard's focus is explained too" {
+  tab = resume(tax_week().replace_disk(8))
+  tab.focus("Disk 4: Aging")
+  expect tab.texts(css(".explanation")) == [
+    "If disk 4 failed now, Payroll, Templates and Deeds would be lost for good. "
+      + "Returns 2019 would become unreadable, but is on tape.",
+  ]
+}
+
 test "the caption leaves out a file that's all on tape and waiting, and one that's past saving" {
   tab = resume(tax_week().replace_disk(4))
 

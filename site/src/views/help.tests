@@ -1,5 +1,6 @@
 import test_tabs { css, role, wait }
-import ../playing { begin_week }
+import ../playing { begin_week, resume }
+import ../weeks { tax_week }
 
 with test_tabs
 
@@ -10,6 +11,14 @@ test "the keys run and pause the clock, even from a slider" {
   tab.press_in("Check, overnight", "p")
   wait(1s)
   expect tab.texts(role(:timer)) == ["Monday 09:00"]
+}
+
+test "2 runs the clock at 3×, even from a disk" {
+  tab = resume(tax_week().replace_disk(8))
+  tab.press_in("Disk 4: Aging", "2")
+  wait(1100ms)
+  expect tab.texts(css(".clock [aria-pressed=true]")) == ["3×"]
+  expect tab.texts(role(:timer)) == ["Monday 09:00"] and tab.is_visible("Pause")
 }
 
 test "the help holds the clock, and the keys do nothing behind it" {

@@ -1,5 +1,5 @@
 import test_tabs { css }
-import ../playing { begin_week, resume }
+import ../playing { begin_week, inspect, resume }
 import ../weeks { tax_week, time }
 
 with test_tabs
@@ -39,4 +39,13 @@ test "each stripe says when it was read, and what the tape has of it" {
   tab.click("Stripe 2")
   expect tab.texts(css(".copies"))
     == ["It hasn't been read this week, and may hide bad spots. There's no copy on tape."]
+}
+
+test "an outdated copy says what restoring it would cost" {
+  tab = resume(tax_week().replace_disk(8))
+  inspect(tab, "Birch Bakery")
+  tab.click("Stripe 1")
+  expect tab.texts(css(".copies"))[0].ends_with(
+    "The copy on tape is outdated, so restoring it would cost the staff a return's work."
+  )
 }

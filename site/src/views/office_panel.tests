@@ -2,7 +2,7 @@ import test_tabs { css }
 import ../playing { begin_week, resume }
 import ../rules/calendar { deadline }
 import ../rules/plan { Shares }
-import ../weeks { WeekSoFar, kind_week, time }
+import ../weeks { WeekSoFar, kind_week, tax_week, time }
 
 with test_tabs
 
@@ -16,6 +16,15 @@ test "the forecast and the staff's mood follow the sliders" {
   tab.type("Check, office hours", "9")
   expect tab.is_visible("On course for 26 of 200 returns")
   expect tab.is_visible("Nobody can work. Explain.")
+}
+
+test "Mrs. Hartley minds more as the check takes more of her day" {
+  tab = resume(tax_week().replace_disk(8))
+  tab.type("Check, office hours", "3")
+  expect tab.texts(css(".remark :is(q, small)")) == ["It's a little sticky today.", "Mrs. Hartley"]
+  tab.type("Check, office hours", "5")
+  expect tab.texts(css(".remark :is(q, small)"))
+    == ["Does this have to be this week?", "Mrs. Hartley"]
 }
 
 // Kind week 1, with disk 8 replaced, the nights at 40 / 20 / 40, and these office hours.

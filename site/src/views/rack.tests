@@ -1,5 +1,6 @@
 import test_tabs { css }
-import ../playing { begin_week }
+import ../playing { begin_week, resume }
+import ../weeks { kind_week, time }
 
 with test_tabs
 
@@ -17,4 +18,14 @@ test "a new disk doesn't count as rebuilt the stripes that never can be" {
   tab.click("Disk 4: Aging")
   tab.click("Pull it")
   expect tab.count(css(".column.unreadable")) > 0 and tab.is_visible("Disk 4: New, 0 of {held}")
+}
+
+test "a spare that can't come before the deadline is due next week" {
+  (moment, due) =
+    each((time(:thursday, 14, 50), "Fri 16:50"), (time(:thursday, 15, 0), "next week"))
+  tab = resume(kind_week().until(moment))
+  tab.click("Replace disk 8")
+  expect tab.is_visible("Next spare: {due}")
+  tab.click("Disk 1: Aging")
+  expect tab.is_visible("One is on order, and is due {due}.")
 }

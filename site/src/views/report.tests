@@ -1,5 +1,5 @@
 import test_tabs { css, open_tab, role, wait }
-import ../playing { begin_week, play_to_the_end, resume }
+import ../playing { begin_week, play_to_the_end, resume, run_to_the_end }
 import ../weeks { kind_week, tax_week, time }
 
 with test_tabs
@@ -25,6 +25,18 @@ test "a kind week that's well planned earns three stars" {
   tab.reload()
   tab.click("New week")
   expect tab.texts(css(".best")) == ["★★★"]
+}
+
+test "with the dead disk replaced and no other move, tax week earns one star and a kind week two" {
+  set_time_limit(2m)
+  (chosen, stars, verdict) = each(
+    (tax_week(), 1, "Mr. Voss would like a word."),
+    (kind_week(), 2, "You got through it, mostly."),
+  )
+
+  tab = resume(chosen.replace_disk(8))
+  run_to_the_end(tab)
+  expect tab.count(css(".met")) == stars and tab.is_visible("Friday, 17:00. {verdict}")
 }
 
 test "a neglected week's report names the files that the list does" {

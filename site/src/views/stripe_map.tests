@@ -1,5 +1,5 @@
 import test_tabs { BrowserTab, css, wait }
-import ../playing { begin_week, resume }
+import ../playing { begin_week, marker, resume }
 import ../weeks { tax_week, time }
 
 with test_tabs
@@ -40,6 +40,16 @@ test "the wrench is under the first exposed stripe, and moves on once that's reb
   wait(1100ms)
   expect has(tab, 10, " .head.job-rebuild") and tab.is_visible("Disk 8: New, 1 of 72")
   expect tab.texts(css(".protection"))[7..12] == ["1", "1", "1", "0", "1"]
+}
+
+test "jobs that run only overnight get their markers at 22:00, when the office empties" {
+  planned = tax_week().replace_disk(8).slider(:day, :rebuild, 0).slider(:night, :check, 4)
+  tab = resume(planned.until(time(:monday, 21, 50)))
+  expect tab.count(css(".head")) == 0 and not tab.is_visible("Everyone has gone home.")
+  tab.click("Run")
+  wait(600ms)
+  expect tab.texts(css(".time")) == ["Monday 22:00"] and tab.is_visible("Everyone has gone home.")
+  expect marker(tab, "check") == "Client list 1" and marker(tab, "rebuild") == "Returns 2019 2"
 }
 
 test "only a file that's lost for good is struck out, and one on tape has a mark of its own" {
