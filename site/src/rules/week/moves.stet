@@ -1,0 +1,108 @@
+// What the technician can do.
+part of week
+
+pub const courier_hours = 26
+
+pub type Move =
+  | replace_disk(Bay)
+  | give(shift: Shift, job: Job, shares: Shares)
+  | pin(file: catalog.FileId, is_pinned: Bool)
+  | hurry(file: catalog.FileId, is_hurried: Bool)
+
+pub fn Week.can_replace_disk(self) -> Bool { @spare_due is none and not @is_over() }
+
+pub fn Week.make(edit self, move: Move) {
+  // Nothing that the technician does protects a stripe by itself. That takes a rebuild or a
+  // restore.
+  claim gains_nothing(@array.stripes, old @array.stripes)
+
+  // If there's a spare, it goes into just the bay that was asked for. No other move touches the
+  // array.
+  claim if move is :replace_disk(bay) and old @can_replace_disk() {
+    @array.disks[bay] == :replacement
+      and not @can_replace_disk()
+      and every at in 0..@array.stripes.size {
+        stripe.loses_only(bay, :blank, @array.stripes[at], old @array.stripes[at])
+      }
+  } else {
+    @array == old @array
+  }
+
+  // No move makes or outdates a copy, and a pull takes only files that were listed as at risk.
+  claim @tape.backups == old @tape.backups
+  claim if old @declares_truly() { was_foretold(self, old self) }
+
+  // The warning before a pull names just the files whose fate it changes, under their new fates.
+  claim if move is :replace_disk(bay) and old @can_replace_disk() {
+    (old @losses_without(bay)).names_changes(old @fates, @fates)
+  }
+
+  // Those files join the new losses. The rest stay, though one may go from on tape to gone.
+  claim keeps_up_losses(self, old self)
+
+  // Hurrying a file marks or clears just its stripes, and no other move does.
+  claim if move is :hurry(id, is_hurried) and not old @is_over() {
+    every at: Int {
+      @hurried.has(at)
+        == if catalog.files[id].holds(at) { is_hurried } else { old @hurried.has(at) }
+    }
+  } else {
+    @hurried == old @hurried
+  }
+
+  // It changes nothing else. So the rebuild neither gains time nor loses any, and the tape's order
+  // stays.
+  claim if move is :hurry(..) { identical(self, Week { ..old self, hurried: @hurried }) }
+
+  if @is_over() { return }
+  match move {
+    :replace_disk(bay) => @replace_disk(bay)
+    :give(shift, job, shares) => @plan.set(shift, job, shares)
+    :pin(id, is_pinned) => {
+      file = catalog.files[id]
+      for at in file.start..file.end { @tape.set_pinned(at, is_pinned) }
+    }
+    :hurry(id, is_hurried) => @hurry(catalog.files[id], is_hurried)
+  }
+}
+
+spec fn keeps_up_losses(after: Week, before: Week) -> Bool {
+  every id, file in catalog.files {
+    (was, fate) = (before.fates[id], after.fates[id])
+    is_newly_gone = fate == :gone and was != :gone
+    is_newly_on_tape = fate == :on_tape and was != :on_tape
+    after.new_losses.gone.has(file) == (before.new_losses.gone.has(file) or is_newly_gone)
+      and after.new_losses.on_tape.has(file)
+        == ((before.new_losses.on_tape.has(file) or is_newly_on_tape) and not is_newly_gone)
+  }
+}
+
+fn Week.hurry(edit self, file: catalog.OfficeFile, is_hurried: Bool) {
+  claim every at: Int {
+    @hurried.has(at) == if file.holds(at) { is_hurried } else { old @hurried.has(at) }
+  }
+
+  for at in file.start..file.end {
+    if is_hurried { @hurried.add(at) } else { @hurried.swap_remove(at) }
+  }
+}
+
+fn Week.replace_disk(edit self, bay: Bay) {
+  claim if old @declares_truly() { was_foretold(self, old self) }
+  claim if old @can_replace_disk() { (old @losses_without(bay)).names_changes(old @fates, @fates) }
+
+  if not @can_replace_disk() { return }
+  fates_before = @fates
+  @array.replace_disk(bay)
+  for edit harms in @harms { harms.lose_disk(bay, :pulled, @now) }
+  @spare_due = @now + courier_hours * calendar.ticks_per_hour
+  @is_filling[bay] = true
+  @note(:disk_replaced(bay))
+  @note_fates()
+  @note_rebuilt_disks()
+  @new_losses = @new_losses.followed_by(losses.between(fates_before, @fates))
+  proof losses_were_foretold(bay, self, old self)
+  proof warning_came_true(bay, old @losses_without(bay), self, old self)
+}
+
+pub fn Week.acknowledge_losses(edit self) { @new_losses = Losses {} }
