@@ -4,11 +4,10 @@ import ./best
 import ./rules/catalog { FileId }
 import ./rules/forecast
 import ./rules/goals
-import ./rules/journal { Event }
 import ./rules/record { Record, Tick, TimedMove }
 import ./rules/scenario { Scenario, WeekNumber }
 import ./rules/stripe { Bay }
-import ./rules/week { Move }
+import ./rules/week { Move, Week }
 
 pub table Speed | label: Str | tick_time: Duration {
   slow          | "1×"       | 500ms
@@ -31,20 +30,23 @@ live saved = storage.slot("week", Record {}, on.outside_change: follow_other_tab
 
 // The week is kept here as well as in the slot, so that it goes on if the browser won't save it.
 pub var record = @saved.value
-pub var current = @record.replay()
+pub var current = reopened(@record)
 pub var speed = Speed.slow
 pub var is_running = false
 
 pub var overlay = if @record.has_begun() { Overlay.nothing } else { Overlay.briefing }
 
-// The news of disks that stopped the clock, until it's run again. The week has the news of files.
-pub var alarms: List<Event> = []
-
-pub live is_alarmed = not @alarms.is_empty() or not @current.new_losses.is_empty()
+pub live is_alarmed = @current.alarm.is_raised()
 pub live stripes = @current.array.stripes
 pub live files_at_risk = @current.files_at_risk()
 pub live work_ahead = forecast.work_ahead(@current)
 pub live returns_expected = forecast.returns_after(@current, @work_ahead)
+
+fn reopened(found: Record) -> Week {
+  var played = found.replay()
+  played.forget_disk_news()
+  played
+}
 
 pub fn start(wanted: Scenario, seed: WeekNumber) {
   take_up(Record { scenario: wanted, number: seed })
@@ -58,14 +60,12 @@ pub fn go_back(moment: Tick) {
   take_up(wanted)
   @saved.set(@record)
   @overlay = :nothing
-
-  // Monday's dead disk came with the week, and never stopped the clock.
-  if moment > 0 { raise_alarms() }
 }
 
 // Every tab has the same week, so that one which was left open can't save an older one over it.
 fn follow_other_tab() {
   take_up(@saved.found else return)
+  @current.forget_disk_news()
   if @overlay is :pulling(_) | :report | :post_mortem(..) | :going_back(..) { @overlay = :nothing }
 }
 
@@ -79,7 +79,6 @@ fn take_up(wanted: Record) {
 
   @record = wanted
   @is_running = false
-  @alarms = []
 }
 
 pub fn make(move: Move) {
@@ -110,8 +109,7 @@ pub fn run_at(wanted: Speed) {
   @speed = wanted
   if @current.is_over() { return }
   @is_running = true
-  @alarms = []
-  @current.acknowledge_losses()
+  @current.acknowledge_alarm()
 }
 
 task keep_time {
@@ -129,30 +127,10 @@ fn tick() {
   @current.advance()
   @record.now = @current.now
   @saved.set(@record)
+  if @is_alarmed { @is_running = false }
   if @current.is_over() {
     @is_running = false
     @overlay = :report
     if not @record.is_practice() { best.note(@record.scenario, goals.stars(@current)) }
-    return
-  }
-
-  raise_alarms()
-}
-
-// The clock has just reached this moment, so all of the log's entries for it are the last tick's.
-fn raise_alarms() {
-  latest = @current.journal.filter(entry => entry.tick == @current.now)
-  @alarms = latest.map(entry => entry.event).filter(needs_a_decision)
-  if @is_alarmed { @is_running = false }
-}
-
-fn needs_a_decision(event: Event) -> Bool {
-  match event {
-    // A delivery is only worth stopping for if there's a disk to use it on.
-    :spare_arrived => @current.array.disks.any(disk => disk is :dead | :clicking)
-
-    // A file goes by how it stands when the tick is over, which is in `new_losses`.
-    :file_became(..) => false
-    else => event.is_alarm()
   }
 }

@@ -65,8 +65,3 @@ pub fn Event.text(self) -> Text {
     :file_became(id, :gone) => "{catalog.files[id].name} is lost for good."
   }
 }
-
-// An alarm stands out in the log, and may stop the clock, so that there's time to think.
-pub fn Event.is_alarm(self) -> Bool {
-  self is :disk_clicking(_) | :disk_failed(_) | :spare_arrived | :file_became(_, :gone)
-}

@@ -1,5 +1,6 @@
 // One week at the office: its state, and what always holds of it. Each thing that happens in it has
 // a part in week/. The parts share this file's imports, and only they can see its private fields.
+import ./alarm { Alarm }
 import ./array { DiskArray, differs_only_at, gains_nothing, gains_piece }
 import ./calendar { Shift }
 import ./catalog
@@ -30,8 +31,8 @@ pub type Week {
   pub readonly spare_due: Int? = none,
   pub readonly last_read: List<Int?> = List.filled(catalog.stripe_count, none),
   pub readonly fates: List<Fate> = List.filled(catalog.files.size, Fate.readable),
-  // The files that the last tick left worse off, or a pull since, until they've been acknowledged.
-  pub readonly new_losses: Losses = Losses {},
+  // Why the clock has stopped, until that's been acknowledged. A new week has none.
+  pub readonly alarm: Alarm = Alarm {},
   pub readonly journal: List<Entry> = [],
   pub readonly history: List<Sample> = [],
   // For each job, the effort that has gone toward its next stripe.

@@ -1,7 +1,7 @@
-// What stopped the clock. The banner scrolls away, so a phone has this at its foot as well.
+// The alarm in words. The banner scrolls away, so a phone has it in a strip at its foot as well.
 import icons { Icon }
 import ../game
-import ../rules/journal { Event }
+import ../rules/alarm { Alarm }
 import ../rules/losses { Losses }
 import ./wording
 
@@ -9,20 +9,20 @@ pub view AlarmStrip() {
   if game.is_alarmed {
     <div class="alarm-strip">
       <Icon name={icons.triangle_alert}/>
-      <p>{worst_first(game.alarms, game.current.new_losses)}</p>
+      <p>{worst_first(game.current.alarm)}</p>
     </div>
   }
 }
 
-pub fn full_text(alarms: [Event], lost: Losses) -> Text {
-  (alarms.map(alarm => alarm.text()) + loss_sentences(lost, most: 5)).join(" ")
+pub fn full_text(raised: Alarm) -> Text {
+  (raised.disks.map(event => event.text()) + loss_sentences(raised.files, most: 5)).join(" ")
 }
 
 // The strip cuts off what doesn't fit, so a failure and the files lost for good lead.
-fn worst_first(alarms: [Event], lost: Losses) -> Text {
-  failures = alarms.filter(alarm => alarm is :disk_failed(_)).map(alarm => alarm.text())
-  others = alarms.filter(alarm => alarm is not :disk_failed(_)).map(alarm => alarm.text())
-  (failures + loss_sentences(lost, most: 2) + others).join(" ")
+fn worst_first(raised: Alarm) -> Text {
+  failures = raised.disks.filter(event => event is :disk_failed(_)).map(event => event.text())
+  others = raised.disks.filter(event => event is not :disk_failed(_)).map(event => event.text())
+  (failures + loss_sentences(raised.files, most: 2) + others).join(" ")
 }
 
 // One failure can take many files, so each group shares a sentence.

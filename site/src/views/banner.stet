@@ -14,7 +14,7 @@ pub view Banner() {
     <Icon name={if @is_urgent { icons.triangle_alert } else { icons.lightbulb }}/>
     <p role="status">
       if game.is_alarmed {
-        <b>"{alarm.full_text(game.alarms, game.current.new_losses)} The clock has stopped. "</b>
+        <b>"{alarm.full_text(game.current.alarm)} The clock has stopped. "</b>
       }
       <span class="advice">{advice_text(@pressing)}</span>
     </p>

@@ -28,7 +28,7 @@ test "the log declares each file that a pull takes, with the newest entry first"
 
 test "a failure, a delivery and each file lost for good are bold, and a file on tape isn't" {
   tab = resume(brink_of_everything().until(time(:wednesday, 6, 20)))
-  (lines, bold) = (tab.texts(css(".log .what")), tab.texts(css(".log .alarm .what")))
+  (lines, bold) = (tab.texts(css(".log .what")), tab.texts(css(".log .bold .what")))
   expect bold[0] == "The courier has brought a spare disk." and bold[7] == "Disk 4 has failed."
   expect bold[1..7].all(line => line.ends_with(" is lost for good."))
   expect lines[..9].filter(line => not bold.has(line))

@@ -1,9 +1,10 @@
 // Whole generated weeks, compared after every tick and move with the model in plain_week.tests.
 import random
+import ../alarm { Alarm }
 import ../calendar { Shift }
 import ../catalog
 import ../forecast
-import ../journal { Fate, Reader }
+import ../journal { Event, Fate, Reader }
 import ../losses { Losses }
 import ../office
 import ../plain_week { PlainStripe, PlainWeek }
@@ -84,9 +85,18 @@ fn advance_both(edit week: Week, edit plain: PlainWeek) {
   before = week.fates
   left_over = plain.advance(Job.all.map(job => Int(planned.shares_for(job))))
   week.advance()
-  expect week.new_losses == losses_since(before, plain)
+  expect week.alarm == Alarm { disks: disk_news(plain), files: losses_since(before, plain) }
   expect week.history.last()
     == Sample { work: office.work_done(began, left_over, held_back), at_risk: at_risk.size }
+}
+
+// What the model's last tick gives the technician to decide about a disk.
+fn disk_news(plain: PlainWeek) -> List<Event> {
+  if plain.now == calendar.deadline { return [] }
+  wants_a_spare = plain.disks.has(:dead) or plain.disks.has(:clicking)
+  plain.log.filter(it => it.0 == plain.now).map(it => it.1).filter(event => {
+    event is :disk_clicking(_) | :disk_failed(_) or (event == :spare_arrived and wants_a_spare)
+  })
 }
 
 // The files that have come to each of the two fates, by the model.

@@ -37,7 +37,7 @@ pub fn Week.make(edit self, move: Move) {
     (old @losses_without(bay)).names_changes(old @fates, @fates)
   }
 
-  // Those files join the new losses. The rest stay, though one may go from on tape to gone.
+  // Those files join the alarm's. The rest stay, though one may go from on tape to gone.
   claim keeps_up_losses(self, old self)
 
   // Hurrying a file marks or clears just its stripes, and no other move does.
@@ -71,9 +71,9 @@ spec fn keeps_up_losses(after: Week, before: Week) -> Bool {
     (was, fate) = (before.fates[id], after.fates[id])
     is_newly_gone = fate == :gone and was != :gone
     is_newly_on_tape = fate == :on_tape and was != :on_tape
-    after.new_losses.gone.has(file) == (before.new_losses.gone.has(file) or is_newly_gone)
-      and after.new_losses.on_tape.has(file)
-        == ((before.new_losses.on_tape.has(file) or is_newly_on_tape) and not is_newly_gone)
+    after.alarm.files.gone.has(file) == (before.alarm.files.gone.has(file) or is_newly_gone)
+      and after.alarm.files.on_tape.has(file)
+        == ((before.alarm.files.on_tape.has(file) or is_newly_on_tape) and not is_newly_gone)
   }
 }
 
@@ -100,9 +100,7 @@ fn Week.replace_disk(edit self, bay: Bay) {
   @note(:disk_replaced(bay))
   @note_fates()
   @note_rebuilt_disks()
-  @new_losses = @new_losses.followed_by(losses.between(fates_before, @fates))
+  @alarm.add_pull(losses.between(fates_before, @fates))
   proof losses_were_foretold(bay, self, old self)
   proof warning_came_true(bay, old @losses_without(bay), self, old self)
 }
-
-pub fn Week.acknowledge_losses(edit self) { @new_losses = Losses {} }

@@ -16,7 +16,7 @@ test "a file that a tick has just restored is a new loss again if a pull takes i
   week.undergo(:opened(0))
   week.make(:give(:day, :backup, 10))
   while week.fates[0] == :on_tape { week.advance() }
-  expect week.new_losses.is_empty()
+  expect week.alarm.files.is_empty()
 
   while week.array.stripes[0].protection() > 0 {
     week.undergo(:bad_spot(0, sound_bay(week, 0)))
@@ -24,7 +24,7 @@ test "a file that a tick has just restored is a new loss again if a pull takes i
   }
 
   week.make(:replace_disk(sound_bay(week, 0)))
-  expect week.fates[0] == :on_tape and week.new_losses.on_tape.has(catalog.files[0])
+  expect week.fates[0] == :on_tape and week.alarm.files.on_tape.has(catalog.files[0])
 }
 
 test "a hurried file's stripe that needs repair only later moves up then, unless it's been cleared" {

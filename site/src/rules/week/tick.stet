@@ -26,8 +26,8 @@ pub fn Week.advance(edit self) {
       and sample.work == office.work_done(old @now, left_over, old office.hindrance(@array.stripes))
   }
 
-  // The new losses go by how each file stands at the end of the tick, whatever happened on the way.
-  claim if not old @is_over() { @new_losses.names_changes(old @fates, @fates) }
+  // The alarm goes by how each file stands at the end of the tick, whatever happened on the way.
+  claim if not old @is_over() { @alarm.files.names_changes(old @fates, @fates) }
 
   // Every read goes through a function that's proved to log what it finds.
   claim never uses Stripe.read except [Week.read, Week.rebuild, Week.back_up]
@@ -43,7 +43,7 @@ pub fn Week.advance(edit self) {
   @books.add(work)
   @history.push(Sample { work, at_risk: @files_at_risk().size })
 
-  fates_before = @fates
+  (fates_before, already_logged) = (@fates, @journal.size)
   @now += 1
   @run_jobs(split)
 
@@ -57,8 +57,14 @@ pub fn Week.advance(edit self) {
 
   if @is_over() { @audit() }
   @note_rebuilt_disks()
-  @new_losses = losses.between(fates_before, @fates)
+  lost = losses.between(fates_before, @fates)
+  @alarm = alarm.after_tick(@now, @journal[already_logged..], @array.disks, lost)
   proof array.gains_came_earlier(@array.stripes, worked, old @array.stripes)
 }
 
 spec fn Week.split_planned(self) -> Split { @plan.during(calendar.shift_of(@now)) }
+
+pub fn Week.acknowledge_alarm(edit self) { @alarm = Alarm {} }
+
+// After a reload, and in a tab that only follows, the alarm names just the files.
+pub fn Week.forget_disk_news(edit self) { @alarm.disks = [] }
