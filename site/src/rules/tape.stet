@@ -6,17 +6,9 @@ import ./stripe { Stripe, data_pieces }
 // What the tape holds of one stripe. A copy is outdated once the staff have changed the stripe.
 pub type Backup = absent | outdated | current
 
-pub type Tape {
-  pub readonly backups: List<Backup>,
-  // The stripes that the technician has asked to have copied first.
-  pub readonly pinned: Set<Int> = Set(),
-}
+pub type Tape { pub readonly backups: List<Backup> }
 
 pub fn Tape.new(backups: List<Backup>) -> Tape { Tape { backups } }
-
-pub fn Tape.set_pinned(edit self, at: Int, is_pinned: Bool) {
-  if is_pinned { @pinned.add(at) } else { @pinned.swap_remove(at) }
-}
 
 pub fn Tape.outdate(edit self, at: Int) {
   claim @backups == (old @backups).with_item_at(at, @backups[at])
@@ -35,7 +27,7 @@ pub fn Tape.is_gone_for_good(self, stripes: [Stripe], at: Int) -> Bool {
 
 // The positions of the stripes that the drive has work on. Restores come first, and then what's
 // pinned. After that it's what has no copy at all, and the least protected before the rest.
-pub fn Tape.queue(self, stripes: [Stripe]) -> List<Int> {
+pub fn Tape.queue(self, stripes: [Stripe], pinned: Set<Int>) -> List<Int> {
   var waiting = List<Int>()
   for at, subject in stripes {
     if has_work(subject, @backups[at]) { waiting.push(at) }
@@ -43,7 +35,7 @@ pub fn Tape.queue(self, stripes: [Stripe]) -> List<Int> {
 
   waiting.sort_by(at => {
     subject = stripes[at]
-    (not subject.is_unreadable(), not @pinned.has(at), Int(@backups[at]), subject.protection())
+    (not subject.is_unreadable(), not pinned.has(at), Int(@backups[at]), subject.protection())
   })
 
   waiting

@@ -2,12 +2,9 @@ import ./helpers { array_of, sketch_of, sketched }
 
 test "restores come first, then pins, then the exposed stripes that have no copy" {
   stripes = ["oooooo..", "moooo...", "moooo...", "oooooo..", "mxooo...", "oooooo.."].map(sketched)
-  var tape = Tape([:absent, :outdated, :absent, :outdated, :current, :current])
-  expect tape.queue(stripes) == [4, 2, 0, 1, 3]
-  tape.set_pinned(3, true)
-  expect tape.queue(stripes) == [4, 3, 2, 0, 1]
-  tape.set_pinned(3, false)
-  expect tape.queue(stripes) == [4, 2, 0, 1, 3]
+  tape = Tape([:absent, :outdated, :absent, :outdated, :current, :current])
+  expect tape.queue(stripes, Set()) == [4, 2, 0, 1, 3]
+  expect tape.queue(stripes, Set.of([3])) == [4, 3, 2, 0, 1]
 }
 
 test "a backup reads the stripe, and copies nothing if that shows it to be unreadable" {
@@ -20,14 +17,14 @@ test "a backup reads the stripe, and copies nothing if that shows it to be unrea
 
   expect disks.stripes.map(sketch_of) == ["mxooo...", "mxoooo.."]
   expect tape.backups == [:absent, :current]
-  expect tape.is_gone_for_good(disks.stripes, 0) and tape.queue(disks.stripes).is_empty()
+  expect tape.is_gone_for_good(disks.stripes, 0) and tape.queue(disks.stripes, Set()).is_empty()
 }
 
 test "a restore waits until there are enough disks to write to" {
   var disks = array_of(["ooooo..."]), tape = Tape([:outdated])
   disks.lose_disk(0)
   disks.lose_disk(1)
-  expect tape.queue(disks.stripes).is_empty() and not tape.is_gone_for_good(disks.stripes, 0)
+  expect tape.queue(disks.stripes, Set()).is_empty() and not tape.is_gone_for_good(disks.stripes, 0)
 
   disks.replace_disk(1)
   tape.work_on(edit disks, 0)

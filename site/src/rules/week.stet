@@ -24,7 +24,9 @@ pub type Week {
   pub readonly array: DiskArray,
   pub readonly tape: Tape,
   pub readonly plan: Plan = Plan.factory(),
-  // The stripes that the technician has asked to have rebuilt sooner, whether or not they need it.
+  // The stripes of the files whose boxes are ticked, whether or not a job has work on them. A file
+  // is pinned by "Back up first", and hurried by "Rebuild sooner".
+  pub readonly pinned: Set<Int> = Set(),
   pub readonly hurried: Set<Int> = Set(),
   pub readonly books: office.Books = office.Books {},
   // This is none while there's a spare disk on the shelf.
@@ -64,8 +66,8 @@ pub type Week {
   // present, and for a stripe with no copy, it never changes its word on the past.
   claim every at in 0..catalog.stripe_count { @harms[at].mirrors(@array.stripes[at], @now) }
   claim every method { keeps_the_past(self, old self) }
-  // Only the technician says what's to be rebuilt sooner.
-  claim every method except [make, hurry] { @hurried == old @hurried }
+  // Only the technician ticks or clears a box.
+  claim every method except [make] { @pinned == old @pinned and @hurried == old @hurried }
   // The log is only ever added to.
   claim every method { @journal.starts_with(old @journal) }
 
@@ -102,7 +104,7 @@ spec fn keeps_the_past(after: Week, before: Week) -> Bool {
 }
 
 pub fn Week.new(chosen: Scenario, seed: Int) -> Week {
-  claim result.declares_truly() and result.hurried.is_empty()
+  claim result.declares_truly() and result.pinned.is_empty() and result.hurried.is_empty()
 
   setup = scenario.set_up(chosen, seed)
   harms = setup.array.stripes.map(Harms.on_monday)

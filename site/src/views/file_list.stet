@@ -68,7 +68,7 @@ fn line_for(played: Week, file: OfficeFile) -> Line {
     copied,
     percent_copied: 100 * copied / file.size(),
     outdated: backups.count(backup => backup == :outdated),
-    is_pinned: played.tape.pinned.has(file.start),
+    is_pinned: played.pinned.has(file.start),
     is_hurried: played.hurried.has(file.start),
   }
 }
@@ -137,21 +137,28 @@ view Cell(line: Line, field: Str) {
     "condition" => <ConditionBadge condition={line.condition}/>
     "fatal_disks" => <span class="fatal">{line.fatal_disks}</span>
     "percent_copied" => <span class="copied" class.muted={line.copied == 0}>{tape_text(line)}</span>
-    "is_pinned" => <input
-      type="checkbox"
-      aria-label="Back up {line.name} first"
-      checked={line.is_pinned}
-      disabled={game.current.is_over()}
-      on.change={game.make(:pin(line.id, checked))}
+    "is_pinned" => <FileBox
+      label="Back up {line.name} first"
+      is_ticked={line.is_pinned}
+      on.toggle={game.make(:pin(line.id, value))}
     />
-    else => <input
-      type="checkbox"
-      aria-label="Rebuild {line.name} sooner"
-      checked={line.is_hurried}
-      disabled={game.current.is_over()}
-      on.change={game.make(:hurry(line.id, checked))}
+    "is_hurried" => <FileBox
+      label="Rebuild {line.name} sooner"
+      is_ticked={line.is_hurried}
+      on.toggle={game.make(:hurry(line.id, value))}
     />
+    else => "{panic("every column has a cell")}"
   }
+}
+
+view FileBox(label: Str, is_ticked: Bool, on.toggle: Bool) {
+  <input
+    type="checkbox"
+    aria-label={label}
+    checked={is_ticked}
+    disabled={game.current.is_over()}
+    on.change={on.toggle(checked)}
+  />
 }
 
 // Opens the file at its weakest stripe.

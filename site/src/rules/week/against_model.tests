@@ -47,7 +47,7 @@ fn expect_agreement(week: Week, plain: PlainWeek) {
     expect plain.stripes[at] == PlainStripe {
       cells: plain_week.cells_of(real),
       backup: week.tape.backups[at],
-      is_pinned: week.tape.pinned.has(at),
+      is_pinned: week.pinned.has(at),
       is_hurried: week.hurried.has(at),
       read_at: week.last_read[at],
     }

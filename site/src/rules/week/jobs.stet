@@ -7,7 +7,7 @@ pub fn Week.queue(self, job: Job) -> List<Int> {
   match job {
     :rebuild => repair_order.queue(@array.stripes, @hurried)
     :check => List.filled_by(count, step => (@next_to_check + step) % count)
-    :backup => @tape.queue(@array.stripes)
+    :backup => @tape.queue(@array.stripes, @pinned)
   }
 }
 

@@ -3,6 +3,7 @@ part of week
 
 pub const courier_hours = 26
 
+// Saved weeks have these names in them, so they can't change.
 pub type Move =
   | replace_disk(Bay)
   | give(shift: Shift, job: Job, shares: Shares)
@@ -40,29 +41,29 @@ pub fn Week.make(edit self, move: Move) {
   // Those files join the alarm's. The rest stay, though one may go from on tape to gone.
   claim keeps_up_losses(self, old self)
 
-  // Hurrying a file marks or clears just its stripes, and no other move does.
-  claim if move is :hurry(id, is_hurried) and not old @is_over() {
-    every at: Int {
-      @hurried.has(at)
-        == if catalog.files[id].holds(at) { is_hurried } else { old @hurried.has(at) }
-    }
+  // A file's box marks or clears just that file's stripes, and no other move does.
+  claim if move is :pin(id, is_ticked) and not old @is_over() {
+    marks_only(catalog.files[id], is_ticked, @pinned, old @pinned)
+  } else {
+    @pinned == old @pinned
+  }
+
+  claim if move is :hurry(id, is_ticked) and not old @is_over() {
+    marks_only(catalog.files[id], is_ticked, @hurried, old @hurried)
   } else {
     @hurried == old @hurried
   }
 
-  // It changes nothing else. So the rebuild neither gains time nor loses any, and the tape's order
-  // stays.
+  // It changes nothing else. So no job gains time or loses any, and the other box stays as it is.
+  claim if move is :pin(..) { identical(self, Week { ..old self, pinned: @pinned }) }
   claim if move is :hurry(..) { identical(self, Week { ..old self, hurried: @hurried }) }
 
   if @is_over() { return }
   match move {
     :replace_disk(bay) => @replace_disk(bay)
     :give(shift, job, shares) => @plan.set(shift, job, shares)
-    :pin(id, is_pinned) => {
-      file = catalog.files[id]
-      for at in file.start..file.end { @tape.set_pinned(at, is_pinned) }
-    }
-    :hurry(id, is_hurried) => @hurry(catalog.files[id], is_hurried)
+    :pin(id, is_ticked) => mark(edit @pinned, catalog.files[id], is_ticked)
+    :hurry(id, is_ticked) => mark(edit @hurried, catalog.files[id], is_ticked)
   }
 }
 
@@ -77,13 +78,22 @@ spec fn keeps_up_losses(after: Week, before: Week) -> Bool {
   }
 }
 
-fn Week.hurry(edit self, file: catalog.OfficeFile, is_hurried: Bool) {
-  claim every at: Int {
-    @hurried.has(at) == if file.holds(at) { is_hurried } else { old @hurried.has(at) }
-  }
+fn mark(edit marked: Set<Int>, file: catalog.OfficeFile, is_ticked: Bool) {
+  claim marks_only(file, is_ticked, marked, old marked)
 
   for at in file.start..file.end {
-    if is_hurried { @hurried.add(at) } else { @hurried.swap_remove(at) }
+    if is_ticked { marked.add(at) } else { marked.swap_remove(at) }
+  }
+}
+
+spec fn marks_only(
+  file: catalog.OfficeFile,
+  is_ticked: Bool,
+  after: Set<Int>,
+  before: Set<Int>,
+) -> Bool {
+  every at: Int {
+    after.has(at) == if file.holds(at) { is_ticked } else { before.has(at) }
   }
 }
 

@@ -59,3 +59,12 @@ test "hurrying a file and clearing it again, however often, leaves the week as i
     expect week == untouched
   }
 }
+
+test "pinning a file puts it first for the tape, and clearing it puts the order back" {
+  var week = Week(:busy, 1)
+  usual = week.queue(:backup)
+  week.make(:pin(23, true))
+  expect week.queue(:backup)[..2].sorted() == [94, 95] and not usual[..2].has(94)
+  week.make(:pin(23, false))
+  expect week.queue(:backup) == usual
+}
