@@ -77,6 +77,9 @@ pub fn OfficeFile.size(self) -> Int { @end - @start }
 
 pub fn OfficeFile.holds(self, at: Int) -> Bool { @start <= at < @end }
 
+// People count a file's stripes from 1.
+pub fn OfficeFile.stripe_number(self, at: Int) -> Int { at - @start + 1 }
+
 pub fn OfficeFile.stripes_in(self, all: [Stripe]) -> [Stripe] { all[@start..@end] }
 
 pub fn file_of(at: Int) -> OfficeFile {
@@ -85,6 +88,7 @@ pub fn file_of(at: Int) -> OfficeFile {
 
 expect files.size == file_count and stripe_count == 96
 expect (file_of(2).name, file_of(3).name) == ("Client list", "Alder Dental")
+expect [2, 3, 6].map(at => file_of(at).stripe_number(at)) == [3, 1, 4]
 
 test "each stripe is in exactly one file" {
   at = each(0..stripe_count)

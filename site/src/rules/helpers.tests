@@ -1,4 +1,5 @@
 import ./array { DiskArray }
+import ./catalog { OfficeFile }
 import ./stripe { Bay, Stripe, bay_count }
 
 // Builds a stripe from a sketch with one character for each bay: `.` is unused, `o` is sound, `?`
@@ -46,4 +47,8 @@ fn bays_in(sketch: Str) -> [Bool; bay_count] {
   var uses_bay = [false; bay_count]
   for bay in 0..bay_count { uses_bay[bay] = sketch[bay] != '.' }
   uses_bay
+}
+
+pub fn file_over(start: Size, end: Size) -> OfficeFile {
+  OfficeFile { id: start, name: "", about: "", use: :working, spare: 2, start, end }
 }

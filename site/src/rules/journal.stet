@@ -1,7 +1,7 @@
 // What has happened during the week, as the console reports it.
 import ./catalog
-import ./stripe { Bay, Stripe }
-import ./tape { Tape }
+import ./file_state { Fate }
+import ./stripe { Bay }
 
 pub table Reader | label: Str {
   rebuild        | "The rebuild"
@@ -10,9 +10,6 @@ pub table Reader | label: Str {
   staff          | "Someone in the office"
   audit          | "The closing audit"
 }
-
-// Whether a file can be read, and if not, whether the tape can bring it back.
-pub type Fate = readable | on_tape | gone
 
 pub type Event =
   | disk_clicking(Bay)
@@ -24,30 +21,6 @@ pub type Event =
   | file_became(file: Int, fate: Fate)
 
 pub data Entry { key id: Int, tick: Int, event: Event }
-
-// A file is readable if all of its stripes are, and gone if one that isn't has no copy.
-pub spec fn is_fate(fate: Fate, file: catalog.OfficeFile, stripes: [Stripe], copies: Tape) -> Bool {
-  file.end <= stripes.size
-    and file.end <= copies.backups.size
-    and (fate == :readable)
-      == (every at in file.start..file.end { not stripes[at].is_unreadable() })
-    and (fate == :gone) == any at in file.start..file.end {
-      stripes[at].is_unreadable() and copies.backups[at] == :absent
-    }
-}
-
-pub fn fate_of(file: catalog.OfficeFile, stripes: [Stripe], copies: Tape) -> Fate {
-  require file.end <= stripes.size and file.end <= copies.backups.size
-  claim is_fate(result, file, stripes, copies)
-
-  var fate = Fate.readable
-  for at in file.start..file.end {
-    if copies.is_gone_for_good(stripes, at) { return :gone }
-    if stripes[at].is_unreadable() { fate = :on_tape }
-  }
-
-  fate
-}
 
 // People count bays and stripes from 1.
 pub fn Event.text(self) -> Text {

@@ -1,6 +1,6 @@
 // Files that have been lost, or would be, in the two groups that the console keeps apart.
 import ./catalog { OfficeFile }
-import ./journal { Fate }
+import ./file_state { Fate }
 
 pub data Losses { gone: List<OfficeFile> = [], on_tape: List<OfficeFile> = [] }
 

@@ -2,7 +2,6 @@
 import ./calendar
 import ./catalog
 import ./plan { Shares }
-import ./risk
 import ./stripe { Stripe }
 
 pub const returns_due = 200
@@ -25,7 +24,7 @@ pub fn drag_of(slow_stripes: Int, all_stripes: Int) -> Int {
 
 pub fn hindrance(stripes: [Stripe]) -> Hindrance {
   working = catalog.files.filter(file => file.use == :working)
-  unreadable = working.count(file => risk.standing(file.stripes_in(stripes)) == :unreadable)
+  unreadable = working.count(file => file.stripes_in(stripes).any(it => it.is_unreadable()))
   Hindrance {
     drag: drag_of(stripes.count(is_slow), stripes.size),
     blocked: 100 * unreadable / working.size,

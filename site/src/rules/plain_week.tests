@@ -2,8 +2,9 @@
 // code, so that one slip can't change both.
 import ./array { Disk }
 import ./catalog
+import ./file_state { Fate }
 import ./harm { Exit, Finding }
-import ./journal { Event, Fate, Reader }
+import ./journal { Event, Reader }
 import ./post_mortem { Cause, LostPiece, LostStripe }
 import ./scenario { Cue, Happening, Setup }
 import ./stripe { Bay, Stripe }

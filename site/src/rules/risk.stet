@@ -1,29 +1,8 @@
 // Which files are in danger, going by what's known of their stripes and what the tape holds.
 import ./catalog { OfficeFile }
-import ./journal { Fate }
+import ./file_state { Fate }
 import ./stripe { Bay, Stripe, bay_count }
 import ./tape { Tape }
-
-// The worst comes first.
-pub type Standing = unreadable | at_risk | weakened | whole
-
-// A file is as safe as its weakest stripe.
-pub fn standing(stripes: [Stripe]) -> Standing {
-  claim (result == :unreadable) == stripes.any(it => it.is_unreadable())
-  claim (result == :at_risk) == is_one_failure_from_loss(stripes)
-  claim (result == :whole) == stripes.all(it => it.lost_count() == 0)
-
-  if stripes.any(it => it.is_unreadable()) { return :unreadable }
-  if stripes.any(it => it.protection() == 0) { return :at_risk }
-  if stripes.any(it => it.lost_count() > 0) { :weakened } else { :whole }
-}
-
-// The file can be read now, and there's a disk without which it couldn't be.
-spec fn is_one_failure_from_loss(stripes: [Stripe]) -> Bool {
-  not stripes.any(it => it.is_unreadable()) and any subject in stripes {
-    any bay in 0..bay_count { subject.depends_on(bay) }
-  }
-}
 
 // The ids only go up, as they do in the catalog, so no file comes twice.
 spec fn is_in_order(files: [OfficeFile]) -> Bool {
@@ -35,8 +14,8 @@ spec fn is_in_order(files: [OfficeFile]) -> Bool {
 // Losing this bay's disk would make the file unreadable, or would lose it for good if it's waiting
 // for the tape.
 pub spec fn is_fatal(bay: Bay, file: OfficeFile, stripes: [Stripe], copies: Tape) -> Bool {
-  is_readable = journal.is_fate(:readable, file, stripes, copies)
-  is_on_tape = journal.is_fate(:on_tape, file, stripes, copies)
+  is_readable = file_state.is_fate(:readable, file, stripes, copies)
+  is_on_tape = file_state.is_fate(:on_tape, file, stripes, copies)
   (is_readable or is_on_tape) and any at in file.start..file.end {
     stripes[at].depends_on(bay) and (is_readable or copies.backups[at] == :absent)
   }
@@ -46,6 +25,8 @@ spec fn is_at_risk(file: OfficeFile, stripes: [Stripe], copies: Tape) -> Bool {
   any bay in 0..bay_count { is_fatal(bay, file, stripes, copies) }
 }
 
+// The files that one disk's failure would leave worse off. That's each whose condition is
+// `:at_risk`, and also any `:on_tape` that could still be lost for good.
 pub fn files_at_risk(files: [OfficeFile], stripes: [Stripe], copies: Tape) -> List<OfficeFile> {
   require every file in files { file.end <= stripes.size and file.end <= copies.backups.size }
   claim every file in result { files.has(file) and is_at_risk(file, stripes, copies) }
@@ -75,12 +56,20 @@ pub fn files_at_risk(files: [OfficeFile], stripes: [Stripe], copies: Tape) -> Li
   found
 }
 
+// The list and the condition differ only over a file that needs the tape.
+pub proof fn listed_is_wider(file: OfficeFile, stripes: [Stripe], copies: Tape) {
+  require file.end <= stripes.size and file.end <= copies.backups.size
+
+  spec condition = file_state.condition_of(file, stripes, copies)
+  claim if condition != :on_tape { is_at_risk(file, stripes, copies) == (condition == :at_risk) }
+}
+
 // The bays whose disk is all that keeps the file readable, or keeps it from being lost for good.
 pub fn fatal_bays(file: OfficeFile, stripes: [Stripe], copies: Tape) -> List<Bay> {
   require file.end <= stripes.size and file.end <= copies.backups.size
   claim every bay in 0..bay_count { result.has(bay) == is_fatal(bay, file, stripes, copies) }
 
-  fate = journal.fate_of(file, stripes, copies)
+  fate = file_state.fate_of(file, stripes, copies)
   if fate == :gone { return [] }
   var bays = List<Bay>()
   for bay in 0..bay_count {
@@ -115,7 +104,8 @@ pub proof fn fatal_means_fatal(
   was: Fate,
   fate: Fate,
 ) {
-  require journal.is_fate(was, file, before, copies) and journal.is_fate(fate, file, after, copies)
+  require file_state.is_fate(was, file, before, copies)
+    and file_state.is_fate(fate, file, after, copies)
   require every at in file.start..file.end {
     after[at].is_unreadable() == (before[at].is_unreadable() or before[at].depends_on(bay))
   }

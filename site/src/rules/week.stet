@@ -4,8 +4,9 @@ import ./alarm { Alarm }
 import ./array { DiskArray, differs_only_at, gains_nothing, gains_piece }
 import ./calendar { Shift }
 import ./catalog
+import ./file_state { Condition, Fate }
 import ./harm { Finding, Harms }
-import ./journal { Entry, Event, Fate, Reader }
+import ./journal { Entry, Event, Reader }
 import ./losses { Losses }
 import ./office
 import ./plan { Job, Plan, Shares, Split }
@@ -114,6 +115,10 @@ pub fn Week.new(chosen: Scenario, seed: Int) -> Week {
 }
 
 pub fn Week.is_over(self) -> Bool { @now >= calendar.deadline }
+
+pub fn Week.condition_of(self, file: catalog.OfficeFile) -> Condition {
+  file_state.condition_of(file, @array.stripes, @tape)
+}
 
 fn Week.note(edit self, event: Event) {
   @journal.push(Entry { id: @journal.size, tick: @now, event })

@@ -3,7 +3,7 @@ import test_tabs { BrowserTab, css, open_tab, role, wait }
 import ../playing { begin_week, go_back_to, resume, resume_on_phone, scroll_to }
 import ../rules/calendar { deadline }
 import ../rules/catalog
-import ../rules/journal { Fate }
+import ../rules/file_state { Fate }
 import ../weeks { WeekSoFar, kind_week, tax_week, time, week_from_hell }
 
 with test_tabs

@@ -1,7 +1,7 @@
 // The banner's advice. What it says of why the clock stopped is tested in alarm.tests.
 import test_tabs { css, role, wait }
 import ../playing { begin_week, resume }
-import ../rules/journal { Fate }
+import ../rules/file_state { Fate }
 import ../weeks { WeekSoFar, tax_week, time }
 import ./pulling { files_becoming, troubled }
 

@@ -21,5 +21,5 @@ header { display: flex; flex-wrap: wrap; align-items: center; justify-content: s
   .rows { inset-inline: -12px }
   .rows :global(:is(td, th)) { padding-inline: 3px; font-size: 0.8rem }
   .rows :global(:is(td, th):nth-child(3)) { display: none }
-  .rows .badge { padding: 2px 4px; font-size: 0.75rem; line-height: 1.15; white-space: normal }
+  .rows :global(.badge) { padding: 2px 4px; font-size: 0.75rem; line-height: 1.15; white-space: normal }
 }

@@ -4,22 +4,15 @@ import extra/data_table
 import widgets/tabs
 import ../game
 import ../rules/catalog { OfficeFile }
+import ../rules/file_state { Condition }
 import ../rules/risk
 import ../rules/week { Week }
+import ./condition_badge { ConditionBadge }
 
 table Listing | label: Str   | when_empty: Str {
   at_risk     | "At risk"    | "No file is one failure from loss, as far as anyone knows."
   unreadable  | "Unreadable" | "Every file can be read, as far as anyone knows."
   everything  | "All"        | ""
-}
-
-// The worst comes first, which is how the table sorts.
-pub table Condition | label: Str       | tone: Literal {
-  gone              | "Lost for good"  | "danger"
-  on_tape           | "Needs the tape" | "danger"
-  at_risk           | "At risk"        | "warning"
-  weakened          | "Weakened"       | ""
-  whole             | "Whole"          | "success"
 }
 
 data Line {
@@ -46,15 +39,6 @@ const columns: List<data_table.Column> = [
   data_table.column("is_hurried", "Rebuild sooner", sortable: false),
 ]
 
-pub fn condition_of(played: Week, file: OfficeFile) -> Condition {
-  match risk.standing(file.stripes_in(played.array.stripes)) {
-    :unreadable => if played.fates[file.id] == :gone { :gone } else { :on_tape }
-    :at_risk => :at_risk
-    :weakened => :weakened
-    :whole => :whole
-  }
-}
-
 fn line_for(played: Week, file: OfficeFile) -> Line {
   fatal_bays = risk.fatal_bays(file, played.array.stripes, played.tape)
   backups = played.tape.backups[file.start..file.end]
@@ -62,7 +46,7 @@ fn line_for(played: Week, file: OfficeFile) -> Line {
   Line {
     id: file.id,
     name: file.name,
-    condition: condition_of(played, file),
+    condition: played.condition_of(file),
     fatal_disks: fatal_bays.map(bay => "{bay + 1}").join(" "),
     stripes: file.size(),
     copied,
@@ -123,10 +107,6 @@ pub view FileList() {
       </data_table.Table>
     </tabs.Panel>
   </section>
-}
-
-pub view ConditionBadge(condition: Condition) {
-  <span class="badge {condition.tone}">{condition.label}</span>
 }
 
 view Cell(line: Line, field: Str) {

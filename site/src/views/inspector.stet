@@ -5,7 +5,7 @@ import ../game
 import ../rules/catalog
 import ../rules/stripe { Piece }
 import ../rules/tape { Backup }
-import ./file_list { ConditionBadge }
+import ./condition_badge { ConditionBadge }
 import ./sums { Card }
 import ./wording
 
@@ -30,7 +30,7 @@ pub view Inspector(at: Int) {
     <div class="inspector">
       <header>
         <h2 id="file-title">{@file.name}</h2>
-        <ConditionBadge condition={file_list.condition_of(game.current, @file)}/>
+        <ConditionBadge condition={game.current.condition_of(@file)}/>
         <p class="muted">{@file.about}</p>
       </header>
       <tabs.Tabs
@@ -45,7 +45,7 @@ pub view Inspector(at: Int) {
             class.warning={game.stripes[position].protection() == 0}
             class.danger={game.stripes[position].is_unreadable()}
           >
-            "Stripe {position - @file.start + 1}"
+            "Stripe {@file.stripe_number(position)}"
           </span>
         }
       </tabs.Tabs>

@@ -20,7 +20,9 @@ pub view PostMortem(file: OfficeFile) {
           " lost more than that, with no copy on tape."
         </p>
       </header>
-      for lost in @stripes { <Story lost={lost} number={lost.at - file.start + 1}/> }
+      for lost in @stripes {
+        <Story lost={lost} number={file.stripe_number(lost.at)}/>
+      }
       <footer>
         <button
           class="primary"

@@ -2,7 +2,7 @@
 import test_tabs { css, role, wait }
 import ../playing { begin_week, resume }
 import ../rules/catalog { OfficeFile }
-import ../rules/journal { Fate }
+import ../rules/file_state { Fate }
 import ../rules/scenario { WeekNumber }
 import ../rules/week { Week }
 import ../weeks { WeekSoFar, tax_week, time }
@@ -136,7 +136,7 @@ pub fn files_becoming(fate: Fate, played: Week, disk: Int) -> List<OfficeFile> {
   var array = played.array
   array.lose_disk(disk - 1)
   catalog.files.filter(file => {
-    played.fates[file.id] != fate and journal.fate_of(file, array.stripes, played.tape) == fate
+    played.fates[file.id] != fate and file_state.fate_of(file, array.stripes, played.tape) == fate
   })
 }
 

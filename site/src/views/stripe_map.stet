@@ -5,7 +5,6 @@ import ../rules/calendar
 import ../rules/catalog { OfficeFile }
 import ../rules/plan { Job }
 import ../rules/stripe { bay_count }
-import ./file_list
 import ./planner { icon_for }
 import ./pointing
 import ./wording
@@ -24,7 +23,7 @@ pub view StripeMap() {
 }
 
 view FileColumns(file: OfficeFile) {
-  live condition = file_list.condition_of(game.current, file)
+  live condition = game.current.condition_of(file)
 
   <div class="file" style.flex-grow={file.size()}>
     <span class="name name-{@condition.name}">{file.name}</span>

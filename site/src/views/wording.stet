@@ -34,7 +34,7 @@ pub fn warnings_of(foreseen: Losses, most: Int = Int.max_value()) -> List<Text> 
 
 pub fn stripe_name(at: Int) -> Text {
   file = catalog.file_of(at)
-  "{file.name}, stripe {at - file.start + 1} of {file.size()}"
+  "{file.name}, stripe {file.stripe_number(at)} of {file.size()}"
 }
 
 pub fn stripe_state(shown: Stripe) -> Text {

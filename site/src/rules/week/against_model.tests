@@ -3,8 +3,9 @@ import random
 import ../alarm { Alarm }
 import ../calendar { Shift }
 import ../catalog
+import ../file_state { Fate }
 import ../forecast
-import ../journal { Event, Fate, Reader }
+import ../journal { Event, Reader }
 import ../losses { Losses }
 import ../office
 import ../plain_week { PlainStripe, PlainWeek }

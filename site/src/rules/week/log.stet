@@ -10,14 +10,14 @@ fn Week.note_fates(edit self) {
   proof catalog.files_lie_end_to_end()
   for done, file in catalog.files {
     invariant every id in 0..done {
-      journal.is_fate(@fates[id], catalog.files[id], @array.stripes, @tape)
+      file_state.is_fate(@fates[id], catalog.files[id], @array.stripes, @tape)
     }
 
     invariant every id in 0..@fates.size {
       if @fates[id] != old @fates[id] { id < done and @has_logged(:file_became(id, @fates[id])) }
     }
 
-    fate = journal.fate_of(file, @array.stripes, @tape)
+    fate = file_state.fate_of(file, @array.stripes, @tape)
     if fate != @fates[file.id] { @note(:file_became(file.id, fate)) }
     @fates[file.id] = fate
   }
@@ -25,7 +25,7 @@ fn Week.note_fates(edit self) {
 
 // Each file is declared readable, on tape or gone exactly as its stripes and the tape have it.
 pub spec fn Week.declares_truly(self) -> Bool {
-  every id, file in catalog.files { journal.is_fate(@fates[id], file, @array.stripes, @tape) }
+  every id, file in catalog.files { file_state.is_fate(@fates[id], file, @array.stripes, @tape) }
 }
 
 // A rebuild is over when nothing waits for it, whether the last stripe was rebuilt or lost.

@@ -34,7 +34,10 @@ pub fn Week.losses_without(self, bay: Bay) -> Losses {
 
   var supposed = @array
   supposed.lose_disk(bay)
-  losses.between(@fates, catalog.files.map(file => journal.fate_of(file, supposed.stripes, @tape)))
+  losses.between(
+    @fates,
+    catalog.files.map(file => file_state.fate_of(file, supposed.stripes, @tape)),
+  )
 }
 
 // A file is named under the fate that it would have without this disk, unless it has that already.
