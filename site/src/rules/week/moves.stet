@@ -98,6 +98,17 @@ spec fn marks_only(
 }
 
 fn Week.replace_disk(edit self, bay: Bay) {
+  claim gains_nothing(@array.stripes, old @array.stripes) and keeps_up_losses(self, old self)
+  claim if old @can_replace_disk() {
+    @array.disks[bay] == :replacement
+      and @spare_due is not none
+      and every at in 0..@array.stripes.size {
+        stripe.loses_only(bay, :blank, @array.stripes[at], old @array.stripes[at])
+      }
+  } else {
+    identical(self, old self)
+  }
+
   claim if old @declares_truly() { was_foretold(self, old self) }
   claim if old @can_replace_disk() { (old @losses_without(bay)).names_changes(old @fates, @fates) }
 

@@ -46,16 +46,19 @@ pub fn Week.advance(edit self) {
   (fates_before, already_logged) = (@fates, @journal.size)
   @now += 1
   @run_jobs(split)
+  prove keeps_the_past(self, old self)
 
   // Only the jobs write, so what's true of their gains is true of the whole tick's.
   spec worked = @array.stripes
   @follow_script()
+  prove keeps_the_past(self, old self)
   if @spare_due == @now {
     @spare_due = none
     @note(:spare_arrived)
   }
 
   if @is_over() { @audit() }
+  prove keeps_the_past(self, old self)
   @note_rebuilt_disks()
   lost = losses.between(fates_before, @fates)
   @alarm = alarm.after_tick(@now, @journal[already_logged..], @array.disks, lost)
