@@ -16,6 +16,22 @@
   --lost: light-dark(#c9352b, #ff6a5c);
 }
 
+/* The rack's grays, for all that's drawn as part of the server: in the rack, the primer or the inspector. */
+:root {
+  --rack-ground: #1b1f22;
+  --rack-text: #d5dadd;
+  --rack-label: #aab3b9;
+  --rack-faint: #99a2a8;
+  --rack-sheen: #ffffff24;
+}
+
+/* The map is read by its key, so both take these shades of a sound piece from here. */
+:root {
+  --sound-trusted: #4f9c8a;
+  --sound-stale: #3d5a56;
+  --sound-exposed: #e0a434;
+}
+
 html, body { background: var(--paper) }
 
 h1, h2 { font-family: var(--font-heading); letter-spacing: 0 }
@@ -43,7 +59,7 @@ h1, h2 { font-family: var(--font-heading); letter-spacing: 0 }
 
 /* Pieces and tape copies look the same on the map and in its key. Shape tells them apart too. */
 .piece, .tape { border-radius: 2px }
-.piece-sound { background: var(--sound, #4f9c8a); transition: background-color 500ms }
+.piece-sound { background: var(--sound, var(--sound-trusted)); transition: background-color 500ms }
 .piece-unused { background: radial-gradient(circle, #ffffff26 1px, transparent 1.5px) }
 .piece-blank { box-shadow: inset 0 0 0 1px var(--rebuild) }
 .piece-missing { background: repeating-linear-gradient(135deg, #b5463c 0 1.5px, transparent 1.5px 5px) }
@@ -59,6 +75,14 @@ h1, h2 { font-family: var(--font-heading); letter-spacing: 0 }
 
 dialog.broad { width: min(760px, 100vw - 20px); max-width: none }
 dialog.broad h2 { margin: 0; font-size: 1.7rem }
+
+/* Where a dialog has to scroll, this keeps its buttons in view. A sticky box stops short of the
+   look's 24px of padding, where the text would show under it. So it goes that much lower, to the
+   dialog's edge, and brings some padding of its own. */
+.sticky-footer { --own-padding: 16px; position: sticky; bottom: -24px; padding-bottom: var(--own-padding); background: var(--popover) }
+
+/* That padding needn't lengthen the dialog. A form's footer is left as the look spaces it. */
+:not(form) > .sticky-footer { margin-bottom: calc(-1 * var(--own-padding)); padding-top: 8px }
 
 /* A contrast theme drops backgrounds and shadows, so whatever tells by its color keeps its own. */
 @media (forced-colors: active) {

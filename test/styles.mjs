@@ -46,10 +46,25 @@ async function theLogsBadNewsIsBold(tab) {
   ]);
 }
 
+// The help is long enough to scroll here, and all of the sticky footers share its rule.
+async function aStickyFooterReachesTheDialogsEdge(tab) {
+  await tab.send("Emulation.setDeviceMetricsOverride", { width: 390, height: 600, deviceScaleFactor: 1, mobile: false });
+  await tab.resume({ moves: [replaceDisk(8)] });
+  await tab.click("[aria-label=Help]");
+  const gap = await tab.run(() => {
+    const [dialog, footer] = document.querySelectorAll("dialog, dialog footer");
+    const inside = dialog.getBoundingClientRect().top + dialog.clientTop + dialog.clientHeight;
+    return inside - footer.getBoundingClientRect().bottom;
+  });
+  assert.ok(Math.abs(gap) < 1, `the footer is ${gap} pixels from the edge`);
+}
+
 await withTab(async tab => {
   for (const scheme of ["dark", "light"]) {
     await tab.setTheme(scheme, { isForced: false });
     await soundPiecesHaveTheKeysColors(tab);
     await theLogsBadNewsIsBold(tab);
   }
+
+  await aStickyFooterReachesTheDialogsEdge(tab);
 });

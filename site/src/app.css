@@ -38,13 +38,14 @@ hgroup p { contain: inline-size; margin: 0; color: var(--muted-foreground) }
   .desk { grid-template-columns: minmax(0, 1fr) }
 }
 
-/* A phone always has room at the foot for an alarm, so that one neither moves nor hides anything. */
+/* A phone always has room at the foot for an alarm, so that one neither moves nor hides anything.
+   alarm.css and clock.css give the heights, and the few pixels more are a gap above them. */
 @media (max-height: 500px) {
-  main { padding-bottom: calc(20px + 4rem) }
+  main { padding-bottom: calc(var(--alarm-strip-height) + 9px) }
 }
 
 @media (max-width: 700px) {
-  main { padding: 12px 10px calc(76px + 4rem) }
+  main { padding: 12px 10px calc(var(--clock-bar-height) + var(--alarm-strip-height) + 4px) }
   header { justify-content: start; gap: 8px 0 }
   h1 { font-size: 1.4rem }
   header > :global(.tally) { order: 1 }

@@ -23,9 +23,10 @@ footer p { flex-basis: 100% }
 .number-field { display: flex; flex: none; align-items: center; gap: 8px; white-space: nowrap }
 .number-field input { flex: none; width: 5em }
 .shuffle { margin-inline-end: auto }
+footer .primary { flex-grow: 1 }
 
-/* Where the briefing has to scroll, the way to start stays in view. */
-@media (max-width: 700px), (max-height: 620px) {
-  footer { position: sticky; bottom: -24px; padding-bottom: 16px; background: var(--popover) }
-  footer .primary { flex-grow: 1 }
+/* A larger window has room for the whole briefing, so its footer is a plain one. */
+@media (width > 700px) and (height > 620px) {
+  footer.sticky-footer { position: static; padding-bottom: 0; background: none }
+  footer .primary { flex-grow: 0 }
 }

@@ -43,7 +43,7 @@ pub view Briefing() {
           </label>
         }
       </fieldset>
-      <footer>
+      <footer class="sticky-footer">
         <p class="muted">
           "Each week number brings its own mishaps, and some may not be winnable."
         </p>

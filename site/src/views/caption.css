@@ -4,13 +4,13 @@
 .caption:has(.explanation) .key { visibility: hidden }
 .explanation { margin: 0; color: #fff }
 
-.key { display: flex; flex-wrap: wrap; gap: 2px 12px; margin: 0; padding: 0; list-style: none; color: #aab3b9 }
+.key { display: flex; flex-wrap: wrap; gap: 2px 12px; margin: 0; padding: 0; list-style: none; color: var(--rack-label) }
 .key li { display: flex; align-items: center; gap: 6px; margin: 0 }
 .key .piece { width: 9px; height: 15px }
 .key .tape { width: 10px; height: 10px; margin: 0 }
 .name { color: var(--name-color) }
-.stale { --sound: #3d5a56 }
-.exposed { --sound: #e0a434 }
+.stale { --sound: var(--sound-stale) }
+.exposed { --sound: var(--sound-exposed) }
 
 @media (max-width: 1120px) {
   .caption { min-height: 3lh }

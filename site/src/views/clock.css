@@ -3,6 +3,13 @@
 .time b { font-family: var(--font-digits) }
 .run { width: 6.5em }
 
+/* The page keeps this height free for the bar below. The look makes a button 44px tall for a finger. */
+:global(:root) {
+  --clock-padding: 8px;
+  --clock-border: 1px;
+  --clock-bar-height: calc(44px + 2 * var(--clock-padding) + var(--clock-border));
+}
+
 /* A phone shows one panel at a time, so the clock stays within reach at the bottom. */
 @media (max-width: 700px) {
   .clock {
@@ -10,8 +17,8 @@
     z-index: 10;
     inset: auto 0 0;
     flex-wrap: nowrap;
-    padding: 8px 10px;
-    border-top: 1px solid var(--border);
+    padding: var(--clock-padding) 10px;
+    border-top: var(--clock-border) solid var(--border);
     background: var(--card);
   }
 

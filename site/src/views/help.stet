@@ -64,7 +64,7 @@ pub view Help() {
         </li>
       </ul>
       <shortcuts.Sheet commands={commands}/>
-      <footer><button on.click={game.close()}>"Close"</button></footer>
+      <footer class="sticky-footer"><button on.click={game.close()}>"Close"</button></footer>
     </div>
   </dialog.Dialog>
 }

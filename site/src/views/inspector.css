@@ -13,13 +13,13 @@ footer { display: flex; justify-content: end; gap: 8px }
   margin: 0;
   padding: 14px;
   border-radius: 10px;
-  background: #1b1f22;
-  color: #d5dadd;
+  background: var(--rack-ground);
+  color: var(--rack-text);
   list-style: none;
 }
 
 .cards li { display: grid; gap: 4px; width: 84px; margin: 0; text-align: center }
-.cards small { line-height: 1.3; color: #aab3b9 }
+.cards small { line-height: 1.3; color: var(--rack-label) }
 .piece { display: grid; place-content: center; height: 52px; border-radius: 5px; font: 1.3rem var(--font-digits); color: #fff }
 .piece-bad_spot { background: #c9352b }
 

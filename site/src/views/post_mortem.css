@@ -5,10 +5,7 @@ p { margin: 0 }
 .verdict { color: var(--foreground) }
 
 /* Try again stays clear of the button that confirms it, where a double click would land. */
-footer { display: flex; justify-content: space-between; gap: 8px }
-
-/* A long story scrolls, and the buttons stay in view. */
-footer { position: sticky; bottom: -24px; margin: -8px 0 -16px; padding-block: 8px 16px; background: var(--popover) }
+footer { display: flex; justify-content: space-between; gap: 8px; margin-top: -8px }
 
 /* The losses are beads on a thread, and those that took the stripe past saving are filled in. */
 ol { margin: 0 0 8px 5px; padding: 0; border-inline-start: 2px solid var(--border); list-style: none }

@@ -23,7 +23,7 @@ pub view PostMortem(file: OfficeFile) {
       for lost in @stripes {
         <Story lost={lost} number={file.stripe_number(lost.at)}/>
       }
-      <footer>
+      <footer class="sticky-footer">
         <button
           class="primary"
           on.click={game.offer_to_go_back(post_mortem.time_to_try_again(@stripes))}

@@ -1,8 +1,9 @@
-/* The caddies and the map share these heights, which is what lines their rows up. */
+/* The caddies and the map share the three heights, which is what lines their rows up. */
 .rack {
   --names-height: 66px;
   --row-height: 22px;
   --row-gap: 3px;
+  --engraving: #d9cdb0;
   display: grid;
   grid-template-columns: 164px minmax(0, 1fr);
   gap: 0 12px;
@@ -10,8 +11,8 @@
   border: 1px solid #000;
   border-radius: 12px;
   background: linear-gradient(#22262a, #15181b);
-  box-shadow: inset 0 1px #ffffff24, 0 6px 18px -8px #0009;
-  color: #d5dadd;
+  box-shadow: inset 0 1px var(--rack-sheen), 0 6px 18px -8px #0009;
+  color: var(--rack-text);
 }
 
 .bays {
@@ -28,12 +29,12 @@ p { margin: 0 }
   align-self: center;
   font: 700 1.05rem/1.25 var(--font-digits);
   letter-spacing: 0.12em;
-  color: #d9cdb0;
+  color: var(--engraving);
 }
 
-.plate small { display: block; font: 0.75rem var(--font-sans); letter-spacing: 0; color: #99a2a8 }
-.shelf { align-self: center; font-size: 0.8rem; color: #d9cdb0 }
-.row-name { align-self: center; text-align: end; font-size: 0.8rem; color: #aab3b9 }
+.plate small { display: block; font: 0.75rem var(--font-sans); letter-spacing: 0; color: var(--rack-faint) }
+.shelf { align-self: center; font-size: 0.8rem; color: var(--engraving) }
+.row-name { align-self: center; text-align: end; font-size: 0.8rem; color: var(--rack-label) }
 
 .caddy {
   --lamp: #5fd08a;

@@ -7,10 +7,7 @@ li > :global(svg) { flex: none; width: 34px; height: 34px; stroke-width: 1.3; co
 .met:nth-child(2) > :global(svg) { animation-delay: 200ms }
 .met:nth-child(3) > :global(svg) { animation-delay: 400ms }
 .lost-file { white-space: nowrap }
-footer { display: flex; flex-wrap: wrap; justify-content: end; gap: 8px }
-
-/* Where the report has to scroll, it opens at the top, with its buttons in view. */
-footer { position: sticky; bottom: -24px; margin: -8px 0 -16px; padding-block: 8px 16px; background: var(--popover) }
+footer { display: flex; flex-wrap: wrap; justify-content: end; gap: 8px; margin-top: -8px }
 
 @media (max-width: 700px) {
   footer { display: grid; grid-template-columns: auto auto; justify-content: stretch }

@@ -30,7 +30,7 @@ pub view Report() {
       }
       <WeekChart/>
       <p class="audit">{audit_text(game.current)}</p>
-      <footer>
+      <footer class="sticky-footer">
         <button class="ghost" autofocus on.click={game.close()}>"Look at the array"</button>
         <button class="go-back" on.click={game.offer_to_go_back(game.current.now)}>
           "Go back"

@@ -10,7 +10,7 @@
   font-size: 11px;
   line-height: 14px;
   white-space: nowrap;
-  color: var(--name-color, #99a2a8);
+  color: var(--name-color, var(--rack-faint));
 }
 
 .column {
@@ -26,16 +26,16 @@
   padding: 0 1px;
   border-radius: 3px;
   cursor: pointer;
-  --sound: #3d5a56;
+  --sound: var(--sound-stale);
 }
 
-.trusted { --sound: #4f9c8a }
+.trusted { --sound: var(--sound-trusted) }
 .just-read { --sound: #c4fff0 }
 .exposed { --sound: #a97a26 }
-.exposed.trusted { --sound: #e0a434 }
+.exposed.trusted { --sound: var(--sound-exposed) }
 .unreadable, .unreadable.trusted { --sound: #7c322c }
 .doomed, .doomed.trusted { --sound: var(--lost); --exposed: var(--lost) }
-.pointed { background: #ffffff24 }
+.pointed { background: var(--rack-sheen) }
 
 .protection {
   display: grid;
